@@ -26,10 +26,13 @@ pub fn per_zone(zones: [Int], subset: u64) -> List<Int> {
   counts
 }
 
-pub fn all_subsets(zones: [Int]) -> List<u64> { List.filled_by(1 << zones.sum(), mask => u64(mask)) }
+pub fn all_subsets(zones: [Int]) -> List<u64> {
+  List.filled_by(1 << zones.sum(), mask => u64(mask))
+}
 
 pub fn spanning_subsets(zones: [Int], size: Int) -> List<u64> {
-  all_subsets(zones).filter(subset => size_of(subset) == size and not per_zone(zones, subset).has(0))
+  all_subsets(zones)
+    .filter(subset => size_of(subset) == size and not per_zone(zones, subset).has(0))
 }
 
 pub fn small(number: Integer) -> Int { number.to_int() else panic("the model's counts fit an Int") }

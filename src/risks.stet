@@ -1,0 +1,77 @@
+// What overloaded tenants do to the others, when every tenant's subset is drawn independently from
+// those that span the zones, each as likely as any other.
+import big { Integer }
+import ./binomials { Binomials }
+import ./chances { Chance }
+import ./fleets { Fleet, Positive }
+import ./subsets { Count, count_spanning }
+
+pub data Scenario {
+  fleet: Fleet,
+  need: Positive,   // working servers that a tenant needs
+  noisy: Positive,  // tenants that overload at once
+}
+
+// A smaller subset would miss a zone, or leave its tenant down even when nobody overloads.
+pub fn Scenario.smallest_size(self) -> Positive { max(@fleet.zones.size, @need) }
+
+pub fn Scenario.allows(self, size: Int) -> Bool { @smallest_size() <= size <= @fleet.servers }
+
+// The chance that a bystander has fewer than `need` servers that none of the noisy tenants hold.
+//
+// Take any set of servers. It's all working for the bystander if the bystander's subset contains it
+// and each noisy tenant's subset avoids it, and those are independent. Asking who avoids a server,
+// and not who hits it, is what makes a server that's swamped twice count as lost once. With S(j)
+// the number of such cases over all sets of j servers, inclusion and exclusion gives those in which
+// at least r servers work as the sum, for j from r up, of (-1)^(j - r) C(j - 1, r - 1) S(j).
+pub fn outage_chance(scenario: Scenario, size: Count, edit binomials: Binomials) -> Chance {
+  require scenario.allows(size)
+
+  fleet = scenario.fleet
+  var survivals = Integer.from_int(0)
+  fleet.each_layout(size, working => {
+    count = working.sum()
+    if count < scenario.need { return }
+    term = fleet.count_sets(working, edit binomials)
+      .mul(count_containing(fleet, working, size, edit binomials))
+      .mul(binomials.choose(count - 1, scenario.need - 1))
+      .mul(count_avoiding(fleet, working, size, edit binomials).pow(scenario.noisy))
+    survivals = if (count - scenario.need) % 2 == 0 {
+      survivals.add(term)
+    } else {
+      survivals.sub(term)
+    }
+  })
+
+  subsets = count_spanning(fleet.zones, 0, size, edit binomials)
+  cases = subsets.mul(subsets.pow(scenario.noisy))
+
+  // allow(slow-guard): One comparison for each size checks that the signed sum is a probability.
+  Chance { hits: cases.sub(survivals), cases }
+}
+
+// Counts the spanning subsets that contain a given set of servers, which has this layout.
+fn count_containing(
+  fleet: Fleet,
+  layout: [Count],
+  size: Count,
+  edit binomials: Binomials,
+) -> Integer {
+  var unreached = List<Count>(), spare = 0
+  for at, servers in fleet.zones {
+    if layout[at] == 0 { unreached.push(servers) } else { spare += servers - layout[at] }
+  }
+
+  count_spanning(unreached, spare, size - layout.sum(), edit binomials)
+}
+
+// Counts the spanning subsets that have none of a given set of servers, which has this layout.
+fn count_avoiding(
+  fleet: Fleet,
+  layout: [Count],
+  size: Count,
+  edit binomials: Binomials,
+) -> Integer {
+  remaining = List<Count>.filled_by(layout.size, at => fleet.zones[at] - layout[at])
+  count_spanning(remaining, 0, size, edit binomials)
+}
