@@ -4,7 +4,7 @@ import big { Integer }
 import ./binomials { Binomials }
 import ./chances { Chance }
 import ./fleets { Fleet, Positive }
-import ./subsets { Count, count_spanning }
+import ./subsets { Count, Split, count_by_overlap, count_spanning }
 
 pub data Scenario {
   fleet: Fleet,
@@ -74,4 +74,53 @@ fn count_avoiding(
 ) -> Integer {
   remaining = List<Count>.filled_by(layout.size, at => fleet.zones[at] - layout[at])
   count_spanning(remaining, 0, size, edit binomials)
+}
+
+// How the spanning subsets overlap one tenant's, which is among them.
+pub data Blast {
+  layout: List<Count>,        // the tenant's servers in each zone
+  by_overlap: List<Integer>,  // how many subsets share 0 of them, 1, and so on
+  taken_down: Chance,         // the subsets that go down if this tenant alone overloads, out of all
+}
+
+// The fewest servers that a neighbor has to share with an overloaded tenant to go down.
+pub fn Scenario.fatal_overlap(self, size: Count) -> Int { size - @need + 1 }
+
+// The overlaps depend on how the tenant's servers are spread, so this finds the layout that takes
+// down the most subsets.
+pub fn worst_blast(scenario: Scenario, size: Count, edit binomials: Binomials) -> Blast {
+  require scenario.allows(size)
+
+  fleet = scenario.fleet
+  var worst = List<Count>(), most = Integer.from_int(0)
+  fleet.each_layout(size, layout => {
+    if layout.sum() < size { return }
+    fatal =
+      count_by_overlap(splits(fleet, layout), size, scenario.fatal_overlap(size), edit binomials)
+    taken_down = total(fatal)
+    if taken_down.compare(most) > 0 {
+      worst = copy layout
+      most = taken_down
+    }
+  })
+
+  Blast {
+    layout: worst,
+    by_overlap: count_by_overlap(splits(fleet, worst), size, 0, edit binomials),
+    // allow(slow-guard): It's one comparison for each size.
+    taken_down: Chance { hits: most, cases: count_spanning(fleet.zones, 0, size, edit binomials) },
+  }
+}
+
+fn splits(fleet: Fleet, layout: [Count]) -> List<Split> {
+  List.filled_by(layout.size, at => Split {
+    held: layout[at],
+    others: fleet.zones[at] - layout[at],
+  })
+}
+
+fn total(counts: [Integer]) -> Integer {
+  var sum = Integer.from_int(0)
+  for count in counts { sum = sum.add(count) }
+  sum
 }

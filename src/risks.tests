@@ -1,4 +1,4 @@
-import ./brute_force { size_of, small, small_fleets, spanning_subsets }
+import ./brute_force { first_servers, size_of, small, small_fleets, spanning_subsets }
 
 fn scenario_of(zones: [Int], need: Positive, noisy: Positive) -> Scenario {
   fleet = Fleet.of(zones.map(servers => Positive(servers))) else panic("it's a fleet")
@@ -54,4 +54,42 @@ test "the outage chance matches trying every draw of subsets" {
       }
     }
   }
+}
+
+test "no tenant takes down more subsets than the worst one" {
+  var binomials = Binomials.new()
+  for zones in small_fleets() {
+    for size in zones.size..=zones.sum() {
+      subsets = spanning_subsets(zones, size)
+      for need in 1..=size {
+        blast = worst_blast(scenario_of(zones, need, 1), size, edit binomials)
+        worst = first_servers(zones, blast.layout.map(count => Int(count)))
+        victims = subsets.map(tenant => subsets.count(other => size_of(other & ~tenant) < need))
+        position = subsets.find(worst) else panic("the worst tenant breaks the zone rule")
+        expect victims[position] == victims.max()
+        expect small(blast.taken_down.hits) == victims[position]
+        expect small(blast.taken_down.cases) == subsets.size
+        expect blast.by_overlap.map(small) == List.filled_by(
+          size + 1,
+          overlap => subsets.count(other => size_of(other & worst) == overlap),
+        )
+      }
+    }
+  }
+}
+
+// This fleet is too large to list, but with one noisy tenant there's a second way to the answer.
+test "on a large fleet, the overlaps agree with the outage chance" {
+  need = each(1..13)
+  var binomials = Binomials.new(), outages = Integer.from_int(0)
+  scenario = scenario_of([700, 3, 700, 90], need, 1)
+  fleet = scenario.fleet
+  fleet.each_layout(12, layout => {
+    if layout.sum() < 12 { return }
+    counts = count_by_overlap(splits(fleet, layout), 12, 0, edit binomials)
+    expect total(counts) == count_spanning(fleet.zones, 0, 12, edit binomials)
+    outages = outages.add(fleet.count_sets(layout, edit binomials).mul(total(counts[13 - need..])))
+  })
+
+  expect outage_chance(scenario, 12, edit binomials).hits == outages
 }
