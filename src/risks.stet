@@ -24,10 +24,11 @@ pub fn Scenario.allows(self, size: Int) -> Bool { @smallest_size() <= size <= @f
 // and not who hits it, is what makes a server that's swamped twice count as lost once. With S(j)
 // the number of such cases over all sets of j servers, inclusion and exclusion gives those in which
 // at least r servers work as the sum, for j from r up, of (-1)^(j - r) C(j - 1, r - 1) S(j).
-pub fn outage_chance(scenario: Scenario, size: Count, edit binomials: Binomials) -> Chance {
+pub fn outage_chance(scenario: Scenario, size: Count) -> Chance {
   require scenario.allows(size)
 
   fleet = scenario.fleet
+  var binomials = Binomials.new()
   var survivals = Integer.from_int(0)
   fleet.each_layout(size, working => {
     count = working.sum()
@@ -88,10 +89,11 @@ pub fn Scenario.fatal_overlap(self, size: Count) -> Int { size - @need + 1 }
 
 // The overlaps depend on how the tenant's servers are spread, so this finds the layout that takes
 // down the most subsets.
-pub fn worst_blast(scenario: Scenario, size: Count, edit binomials: Binomials) -> Blast {
+pub fn worst_blast(scenario: Scenario, size: Count) -> Blast {
   require scenario.allows(size)
 
   fleet = scenario.fleet
+  var binomials = Binomials.new()
   var worst = List<Count>(), most = Integer.from_int(0)
   fleet.each_layout(size, layout => {
     if layout.sum() < size { return }

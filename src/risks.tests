@@ -6,8 +6,7 @@ fn scenario_of(zones: [Int], need: Positive, noisy: Positive) -> Scenario {
 }
 
 fn outage(zones: [Int], size: Count, need: Positive, noisy: Positive) -> Text {
-  var binomials = Binomials.new()
-  outage_chance(scenario_of(zones, need, noisy), size, edit binomials).fraction()
+  outage_chance(scenario_of(zones, need, noisy), size).fraction()
 }
 
 // With one zone and one noisy tenant, the two subsets have to be the same.
@@ -34,7 +33,6 @@ fn with_another_tenant(swamped: Map<u64, Int>, subsets: [u64]) -> Map<u64, Int> 
 }
 
 test "the outage chance matches trying every draw of subsets" {
-  var binomials = Binomials.new()
   for zones in small_fleets() {
     for size in zones.size..=zones.sum() {
       subsets = spanning_subsets(zones, size)
@@ -47,7 +45,7 @@ test "the outage chance matches trying every draw of subsets" {
         }
 
         for need in 1..=size {
-          chance = outage_chance(scenario_of(zones, need, noisy), size, edit binomials)
+          chance = outage_chance(scenario_of(zones, need, noisy), size)
           expect (small(chance.hits), small(chance.cases))
             == (by_working[..need].sum(), by_working.sum())
         }
@@ -57,12 +55,11 @@ test "the outage chance matches trying every draw of subsets" {
 }
 
 test "no tenant takes down more subsets than the worst one" {
-  var binomials = Binomials.new()
   for zones in small_fleets() {
     for size in zones.size..=zones.sum() {
       subsets = spanning_subsets(zones, size)
       for need in 1..=size {
-        blast = worst_blast(scenario_of(zones, need, 1), size, edit binomials)
+        blast = worst_blast(scenario_of(zones, need, 1), size)
         worst = first_servers(zones, blast.layout.map(count => Int(count)))
         victims = subsets.map(tenant => subsets.count(other => size_of(other & ~tenant) < need))
         position = subsets.find(worst) else panic("the worst tenant breaks the zone rule")
@@ -91,5 +88,5 @@ test "on a large fleet, the overlaps agree with the outage chance" {
     outages = outages.add(fleet.count_sets(layout, edit binomials).mul(total(counts[13 - need..])))
   })
 
-  expect outage_chance(scenario, 12, edit binomials).hits == outages
+  expect outage_chance(scenario, 12).hits == outages
 }
