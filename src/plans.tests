@@ -1,12 +1,8 @@
 import ./fleets { Fleet }
+import ./risks { Noisy }
 
 // Returns the sizes that were weighed, and the one that's recommended.
-fn sizes(
-  zones: [Positive],
-  ranges: [(Positive, Positive)],
-  need: Positive,
-  noisy: Positive,
-) -> Text {
+fn sizes(zones: [Positive], ranges: [(Positive, Positive)], need: Positive, noisy: Noisy) -> Text {
   fleet = Fleet.of(zones) else panic("it's a fleet")
   plan = make_plan(Scenario { fleet, need, noisy }, ranges.map(((first, last)) => SizeRange {
     first,

@@ -6,10 +6,13 @@ import ./chances { Chance }
 import ./fleets { Fleet, Positive }
 import ./subsets { Count, Split, count_by_overlap, count_spanning }
 
+// This is an exponent, and `pow` takes a Size.
+pub type Noisy = Size where it >= 1, "has to be at least 1"
+
 pub data Scenario {
   fleet: Fleet,
-  need: Positive,   // working servers that a tenant needs
-  noisy: Positive,  // tenants that overload at once
+  need: Positive,  // working servers that a tenant needs
+  noisy: Noisy,    // tenants that overload at once
 }
 
 // A smaller subset would miss a zone, or leave its tenant down even when nobody overloads.

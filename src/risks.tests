@@ -1,11 +1,11 @@
 import ./brute_force { first_servers, size_of, small, small_fleets, spanning_subsets }
 
-fn scenario_of(zones: [Int], need: Positive, noisy: Positive) -> Scenario {
+fn scenario_of(zones: [Int], need: Positive, noisy: Noisy) -> Scenario {
   fleet = Fleet.of(zones.map(servers => Positive(servers))) else panic("it's a fleet")
   Scenario { fleet, need, noisy }
 }
 
-fn outage(zones: [Int], size: Count, need: Positive, noisy: Positive) -> Text {
+fn outage(zones: [Int], size: Count, need: Positive, noisy: Noisy) -> Text {
   outage_chance(scenario_of(zones, need, noisy), size).fraction()
 }
 

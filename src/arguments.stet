@@ -1,0 +1,32 @@
+// The lists that the command line takes.
+import ./fleets { Fleet, Positive }
+import ./plans { SizeRange }
+
+fn parse_positive(text: Str) -> Positive? { Positive.of(try text.trim().to_int()) }
+
+// Reads each zone's number of servers, as in "4,4,3".
+pub fn parse_fleet(text: Str) -> Fleet? {
+  var zones = List<Positive>()
+  for part in text.split(',') { zones.push(try parse_positive(part)) }
+  Fleet.of(zones)
+}
+
+// Reads sizes and ranges of them, as in "3-6,9".
+pub fn parse_sizes(text: Str) -> List<SizeRange>? {
+  var ranges = List<SizeRange>()
+  for part in text.split(',') {
+    (start, end) = part.cut('-')
+    first = try parse_positive(start)
+    last = try parse_positive(end else start)
+    if first > last { return none }
+    ranges.push(SizeRange { first, last })
+  }
+
+  ranges
+}
+
+expect parse_fleet("4, 4,3")?.servers == 11
+expect parse_fleet(each("", "4,", "4,0", "4,-1", "4.5", "9223372036854775807,1")) is none
+
+expect parse_sizes("3-6,9") == [SizeRange { first: 3, last: 6 }, SizeRange { first: 9, last: 9 }]
+expect parse_sizes(each("", "0", "-3", "3-", "6-3", "1-2-3", "3,,4", "x")) is none

@@ -1,0 +1,56 @@
+// Writes a plan for a person to read.
+import unicode
+import ./plans { Plan, SizeRange }
+import ./risks { Scenario }
+import ./subsets { Count }
+
+pub fn report(scenario: Scenario, ranges: [SizeRange], plan: Plan) -> Text {
+  var sections: List<Text> = [assumptions(scenario)]
+  if ranges.any(range => not scenario.allows(range.first) or not scenario.allows(range.last)) {
+    sections.push("Some candidates were left out. {size_limits(scenario)}\n")
+  }
+
+  sections.push(comparison(plan))
+  sections.push(recommendation(plan))
+  sections.join("\n")
+}
+
+pub fn size_limits(scenario: Scenario) -> Text {
+  least = scenario.smallest_size()
+  reason = if least == scenario.need { "what a tenant needs" } else { "one for each zone" }
+  "A size has to be from {least} ({reason}) to {scenario.fleet.servers} (every server)."
+}
+
+fn assumptions(scenario: Scenario) -> Text {
+  fleet = scenario.fleet
+  servers = fleet.servers.with_noun("server", "servers")
+  zones = fleet.zones.size.with_noun("zone", "zones")
+  needed = scenario.need.with_noun("working server", "working servers")
+  "Fleet: {servers} in {zones} ({per_zone(fleet.zones)}).\n"
+    + "A tenant has a server in every zone, and needs {needed}.\n"
+    + "Overloaded at once: {scenario.noisy.with_noun("tenant", "tenants")}.\n"
+}
+
+fn per_zone(counts: [Count]) -> Text { counts.map(count => count.with_commas()).join(" + ") }
+
+fn comparison(plan: Plan) -> Text {
+  var rows: List<List<Text>> = [["size", "subsets", "outage chance", "odds"]]
+  for candidate in plan.candidates {
+    rows.push([
+      "{candidate.size}",
+      candidate.blast.taken_down.cases.decimal().with_commas(),
+      candidate.outage.percent(),
+      candidate.outage.odds(),
+    ])
+  }
+
+  unicode.format_table(rows, [:right, :right, :right, :left])
+}
+
+fn recommendation(plan: Plan) -> Text {
+  best = plan.recommended
+  var text =
+    "Recommended size: {best.size}, with a bystander's outage chance of {best.outage.percent()}.\n"
+  if best.outage.is_certain() { text.add("No candidate protects a bystander at all.\n") }
+  text
+}
