@@ -29,6 +29,35 @@ test "a plan compares the sizes that fit" with scenarios {
   })
 }
 
+test "a plan gives each size's exact chance and overlaps" with scenarios {
+  with_tool(() => {
+    // Of the 10 triples, the 4 without the lone server miss its zone.
+    expected = """
+      Fleet: 5 servers in 2 zones (1 + 4).
+      A tenant has a server in every zone, and needs 2 working servers.
+      Overloaded at once: 1 tenant.
+
+      Size 3
+      A bystander's outage chance is exactly 5/6.
+      The worst single tenant (1 + 2) takes down 5 of 6 subsets:
+      overlap  subsets  neighbor
+            0        0  up
+            1        1  up
+            2        4  down
+            3        1  down
+        total        6
+
+      size  subsets  outage chance  odds
+         3        6         83.33%  1 in 1.2
+
+      Recommended size: 3, with a bystander's outage chance of 83.33%.
+
+      """
+    expect run_command("plan --zones 1,4 --sizes 3 --need 2 --noisy 1")
+      == CommandResult { stdout: expected }
+  })
+}
+
 test "a plan says when no size helps" with scenarios {
   with_tool(() => {
     report = run_command("plan --zones 1,4 --sizes 2-3 --need 2 --noisy 1").stdout

@@ -1,6 +1,7 @@
 // Writes a plan for a person to read.
+import big { Integer }
 import unicode
-import ./plans { Plan, SizeRange }
+import ./plans { Candidate, Plan, SizeRange }
 import ./risks { Scenario }
 import ./subsets { Count }
 
@@ -10,6 +11,7 @@ pub fn report(scenario: Scenario, ranges: [SizeRange], plan: Plan) -> Text {
     sections.push("Some candidates were left out. {size_limits(scenario)}\n")
   }
 
+  for candidate in plan.candidates { sections.push(details(scenario, candidate)) }
   sections.push(comparison(plan))
   sections.push(recommendation(plan))
   sections.join("\n")
@@ -33,12 +35,31 @@ fn assumptions(scenario: Scenario) -> Text {
 
 fn per_zone(counts: [Count]) -> Text { counts.map(count => count.with_commas()).join(" + ") }
 
+fn with_commas(count: Integer) -> Text { count.decimal().with_commas() }
+
+fn details(scenario: Scenario, candidate: Candidate) -> Text {
+  blast = candidate.blast
+  victims = with_commas(blast.taken_down.hits)
+  subsets = with_commas(blast.taken_down.cases)
+  var rows: List<List<Text>> = [["overlap", "subsets", "neighbor"]]
+  for overlap, count in blast.by_overlap {
+    state = if overlap >= scenario.fatal_overlap(candidate.size) { "down" } else { "up" }
+    rows.push(["{overlap}", with_commas(count), state])
+  }
+
+  rows.push(["total", subsets])
+  "Size {candidate.size}\n"
+    + "A bystander's outage chance is exactly {candidate.outage.fraction()}.\n"
+    + "The worst single tenant ({per_zone(blast.layout)}) takes down {victims} of {subsets} subsets:\n"
+    + unicode.format_table(rows, [:right, :right, :left])
+}
+
 fn comparison(plan: Plan) -> Text {
   var rows: List<List<Text>> = [["size", "subsets", "outage chance", "odds"]]
   for candidate in plan.candidates {
     rows.push([
       "{candidate.size}",
-      candidate.blast.taken_down.cases.decimal().with_commas(),
+      with_commas(candidate.blast.taken_down.cases),
       candidate.outage.percent(),
       candidate.outage.odds(),
     ])
