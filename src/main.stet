@@ -13,10 +13,11 @@ type Command =
   | plan(PlanOptions)  // compare subset sizes, and recommend one
 
 data PlanOptions {
-  zones: Text,     // servers in each zone, such as 4,4,4
-  sizes: Text,     // candidate subset sizes, such as 3-6,9
-  need: Positive,  // working servers that a tenant needs
-  noisy: Noisy,    // tenants that may overload at once
+  zones: Text,         // servers in each zone, such as 4,4,4
+  sizes: Text,         // candidate subset sizes, such as 3-6,9
+  need: Positive,      // working servers that a tenant needs
+  noisy: Noisy,        // tenants that may overload at once
+  tenants: Positive?,  // tenants in all, to see how many neighbors one could take down
 }
 
 Command is cli.Cli
@@ -39,9 +40,13 @@ fn run_plan(options: PlanOptions) -> u8 {
     fail BadInput { message: "--need is above the fleet's number of servers, {fleet.servers}" }
   }
 
+  if options.tenants is some(tenants) and tenants <= scenario.noisy {
+    fail BadInput { message: "--tenants has to be above --noisy, or nobody is a bystander" }
+  }
+
   plan = plans.make_plan(scenario, ranges)
     else fail BadInput { message: "no candidate fits. {plan_report.size_limits(scenario)}" }
-  io.write_stdout(plan_report.report(scenario, ranges, plan))
+  io.write_stdout(plan_report.report(scenario, ranges, plan, options.tenants))
   0
 }
 

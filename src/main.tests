@@ -58,6 +58,22 @@ test "a plan gives each size's exact chance and overlaps" with scenarios {
   })
 }
 
+test "a plan counts neighbors if it knows how many tenants there are" with scenarios {
+  with_tool(() => {
+    // One in 8 and one in 28 of the 56 neighbors have the same subset.
+    expect run_command("plan --zones 8 --sizes 1-2 --need 1 --noisy 1 --tenants 57").stdout
+      .contains("""
+        Among 57 tenants, the worst single one takes down on average:
+        size  neighbors down
+           1               7
+           2               2
+
+        """)
+    expect run_command("plan --zones 8 --sizes 2 --need 1 --noisy 2 --tenants 2")
+      == refusal("--tenants has to be above --noisy, or nobody is a bystander")
+  })
+}
+
 test "a plan says when no size helps" with scenarios {
   with_tool(() => {
     report = run_command("plan --zones 1,4 --sizes 2-3 --need 2 --noisy 1").stdout

@@ -1,11 +1,12 @@
 // Writes a plan for a person to read.
 import big { Integer }
 import unicode
+import ./fleets { Positive }
 import ./plans { Candidate, Plan, SizeRange }
 import ./risks { Scenario }
 import ./subsets { Count }
 
-pub fn report(scenario: Scenario, ranges: [SizeRange], plan: Plan) -> Text {
+pub fn report(scenario: Scenario, ranges: [SizeRange], plan: Plan, tenants: Positive?) -> Text {
   var sections: List<Text> = [assumptions(scenario)]
   if ranges.any(range => not scenario.allows(range.first) or not scenario.allows(range.last)) {
     sections.push("Some candidates were left out. {size_limits(scenario)}\n")
@@ -13,6 +14,7 @@ pub fn report(scenario: Scenario, ranges: [SizeRange], plan: Plan) -> Text {
 
   for candidate in plan.candidates { sections.push(details(scenario, candidate)) }
   sections.push(comparison(plan))
+  if tenants is some(count) { sections.push(neighbors_down(plan, count)) }
   sections.push(recommendation(plan))
   sections.join("\n")
 }
@@ -66,6 +68,17 @@ fn comparison(plan: Plan) -> Text {
   }
 
   unicode.format_table(rows, [:right, :right, :right, :left])
+}
+
+// Each neighbor is as likely to go down as a subset is, so the average is that share of them.
+fn neighbors_down(plan: Plan, tenants: Positive) -> Text {
+  var rows: List<List<Text>> = [["size", "neighbors down"]]
+  for candidate in plan.candidates {
+    rows.push(["{candidate.size}", candidate.blast.taken_down.expected_in(tenants - 1)])
+  }
+
+  "Among {tenants.with_noun("tenant", "tenants")}, the worst single one takes down on average:\n"
+    + unicode.format_table(rows, [:right, :right])
 }
 
 fn recommendation(plan: Plan) -> Text {
