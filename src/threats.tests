@@ -1,0 +1,36 @@
+// With five servers, generated tenants often overlap.
+type Holding = u8 where it < 32
+type Need = Int where 1 <= it <= 5
+
+fn tenant_with(holding: Holding) -> Tenant {
+  servers: List<Size> = [3, 0, 4, 1, 2]
+  Tenant { name: "", servers: servers.filter(server => ((holding >> server) & 1) == 1) }
+}
+
+fn threats(holdings: [Holding], need: Need) -> Text {
+  index = Index.of(holdings.map(tenant_with))
+  "{List.filled_by(holdings.size, victim => index.threats_to(victim, need))}"
+}
+
+// Twins take each other down, but nobody is a threat to itself.
+expect threats([0b011, 0b011, 0b110], 1) == "[[1], [0], []]"
+
+// The danger can run just one way.
+expect threats([0b011, 0b111], 1) == "[[1], []]"
+
+// A tenant with too few servers is no victim, but it's still a threat.
+expect threats([0b001, 0b011], 2) == "[[], [0]]"
+
+test "the threats match trying every pair" (holdings: List<Holding>, need: Need) {
+  index = Index.of(holdings.map(tenant_with))
+  for victim, held in holdings {
+    var expected = List<Size>()
+    for noisy, swamped in holdings {
+      left = (held & ~swamped).count_ones()
+      expect servers_left(index.tenants[victim], index.tenants[noisy]) == left
+      if noisy != victim and left < need <= held.count_ones() { expected.push(noisy) }
+    }
+
+    expect index.threats_to(victim, need) == expected
+  }
+}
