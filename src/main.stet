@@ -3,6 +3,8 @@ import cli
 import io
 import system
 import ./arguments
+import ./assignments { Assignment, BadLine }
+import ./audit_report
 import ./fleets { Positive }
 import ./plan_report
 import ./plans
@@ -11,6 +13,8 @@ import ./risks { Noisy, Scenario }
 // Sizes tenants' random server subsets, so that one tenant's overload rarely takes down another.
 type Command =
   | plan(PlanOptions)  // compare subset sizes, and recommend one
+  // check an assignment, with lines like: acme east/1 west/3
+  | audit(file: cli.FileOrDash, AuditOptions)
 
 data PlanOptions {
   zones: Text,         // servers in each zone, such as 4,4,4
@@ -20,11 +24,17 @@ data PlanOptions {
   tenants: Positive?,  // tenants in all, to see how many neighbors one could take down
 }
 
+data AuditOptions {
+  need: Positive,  // working servers that a tenant needs
+}
+
 Command is cli.Cli
+AuditOptions is cli.Cli
 PlanOptions is cli.Cli { zones as "--zones LIST", sizes as "--sizes LIST" }
 
 type BadInput { message: Text }
 
+const exit_findings: u8 = 1
 const exit_bad_input: u8 = 2
 const exit_lost_output: u8 = 3
 
@@ -50,10 +60,41 @@ fn run_plan(options: PlanOptions) -> u8 {
   0
 }
 
+// Reads standard input if there's no path.
+fn read_assignment(path: Path?) -> Assignment {
+  var assignment = Assignment.new(), line_number = 0
+  io.reader_or_stdin(path).each_line(line => {
+    line_number += 1
+    assignment.add_line(line)
+  }) catch failure {
+    message = match failure {
+      BadLine(bad) => "line {line_number}: {bad.message()}"
+      io.Error(e) => "{e}"
+    }
+
+    fail BadInput { message }
+  }
+
+  // An export that failed shouldn't pass its audit.
+  if assignment.zones.is_empty() {
+    fail BadInput { message: "the assignment has no servers in it" }
+  }
+
+  assignment
+}
+
+fn run_audit(path: Path?, need: Positive) -> u8 {
+  assignment = read_assignment(path)
+  var is_clean = false
+  io.with_stdout(add => { is_clean = audit_report.write_audit(assignment, need, add) })
+  if is_clean { 0 } else { exit_findings }
+}
+
 fn main() -> u8 {
   command = cli.read<Command>("overlap", reject_repeats: true) catch e { return cli.report(e) }
   match command {
     :plan(options) => run_plan(options)
+    :audit(file, options) => run_audit(file.path(), options.need)
   } catch failure {
     match failure {
       BadInput(bad) => io.report(exit_bad_input, "overlap: {system.unquoted_line(bad.message)}")

@@ -1,5 +1,5 @@
 // These tests run the real main on a simulated machine.
-import server/scenarios { CommandResult, run_command }
+import server/scenarios { CommandResult, run_command, write_file }
 
 fn with_tool(scene: fn()) { scenarios.run(main, autostart: false, scene) }
 
@@ -98,5 +98,78 @@ test "a plan refuses input that makes no sense" with scenarios {
     expect run_command("plan --zones 4,4 --sizes 3 --need 1 --noisy 0").exit_code == 2
     expect run_command("plan --zones 4 --sizes 3 --need 1 --noisy {Int.max_value()}").exit_code == 2
     expect run_command("plan --zones 4,4 --sizes 3 --sizes 4 --need 1 --noisy 1").exit_code == 2
+  })
+}
+
+test "an audit lists each kind of finding, and exits with 1" with scenarios {
+  with_tool(() => {
+    write_file(
+      "tenants",
+      """
+        acme   a/1 b/1 c/1
+        birch  a/1 b/1 c/2 c/3
+        cedar  a/2 b/1 c/1
+        delta  a/2 a/3 c/3
+        elm    b/2
+        """,
+    )
+    expected = """
+      Assignment: 5 tenants on 8 servers in 3 zones (a: 3, b: 2, c: 3).
+      A tenant needs 2 working servers.
+
+      dangerous pair: birch takes down acme, leaving it 1 of 3 servers
+      dangerous pair: cedar takes down acme, leaving it 1 of 3 servers
+      dangerous pair: acme takes down cedar, leaving it 1 of 3 servers
+      zone rule: delta has no server in b
+      zone rule: elm has no server in a, c
+      too few servers: elm has 1, so it's down already
+
+      neighbors down  if this tenant overloads
+                   1  acme
+                   1  birch
+                   1  cedar
+
+      Dangerous pairs: 3
+      Tenants that miss a zone: 2
+      Tenants with too few servers: 1
+
+      """
+    expect run_command("audit tenants --need 2") == CommandResult { exit_code: 1, stdout: expected }
+  })
+}
+
+test "the tenant that takes down the most is ranked first" with scenarios {
+  with_tool(() => {
+    report = run_command("audit - --need 1", input: "x a/1\ny a/1 a/2\nz a/1 a/2 a/3\n").stdout
+    expect report.contains("overloads\n             2  z\n             1  y\n\n")
+  })
+}
+
+test "an audit exits with 0 only if it finds nothing" with scenarios {
+  with_tool(() => {
+    safe = "x a/1 b/1\r\ny a/1 b/2\r\n"
+    expected = """
+      Assignment: 2 tenants on 3 servers in 2 zones (a: 1, b: 2).
+      A tenant needs 1 working server.
+
+      Dangerous pairs: 0
+      Tenants that miss a zone: 0
+      Tenants with too few servers: 0
+
+      """
+    expect run_command("audit - --need 1", input: safe) == CommandResult { stdout: expected }
+    expect run_command("audit - --need 2", input: safe).exit_code == 1
+    expect run_command("audit - --need 3", input: safe).exit_code == 1
+    expect run_command("audit - --need 1", input: safe + "z a/2").exit_code == 1
+  })
+}
+
+test "an audit refuses a file that it can't trust" with scenarios {
+  with_tool(() => {
+    expect run_command("audit gone --need 1") == refusal("\"gone\": no such file or folder")
+    expect run_command("audit - --need 1", input: "# nobody\n")
+      == refusal("the assignment has no servers in it")
+    expect run_command("audit - --need 1", input: "x a/1\n\ny a1\n")
+      == refusal("line 3: expected a server as ZONE/NAME, but found a1")
   })
 }
