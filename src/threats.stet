@@ -7,13 +7,27 @@ pub fn servers_left(victim: Tenant, noisy: Tenant) -> Size {
   victim.servers.count(server => not noisy.servers.has(server))
 }
 
-// The tenants, and for each server the positions of those that hold it.
-pub type Index { pub readonly tenants: List<Tenant>, holders: Map<Size, List<Size>> }
+// A sketch has one of 64 bits set for each of a tenant's servers, so a clear bit rules a server
+// out.
+fn bit_of(server: Size) -> u64 { u64(1) << (server % 64) }
+
+fn sketch_of(servers: [Size]) -> u64 {
+  var sketch: u64 = 0
+  for server in servers { sketch |= bit_of(server) }
+  sketch
+}
+
+// With its sketch here, most tenants can be ruled out without fetching their servers from memory.
+data Holder { position: Size, sketch: u64 }
+
+// The tenants, and for each server those that hold it.
+pub type Index { pub readonly tenants: List<Tenant>, holders: Map<Size, List<Holder>> }
 
 pub fn Index.of(take tenants: List<Tenant>) -> Index {
-  var holders = Map<Size, List<Size>>()
+  var holders = Map<Size, List<Holder>>()
   for position, tenant in tenants {
-    for server in tenant.servers { holders.get_or_insert(server, []).push(position) }
+    holder = Holder { position, sketch: sketch_of(tenant.servers) }
+    for server in tenant.servers { holders.get_or_insert(server, []).push(holder) }
   }
 
   Index { tenants, holders }
@@ -30,11 +44,14 @@ pub fn Index.threats_to(self, victim: Size, need: Positive) -> List<Size> {
   // Of any `need` of the victim's servers, a threat holds at least one. So it's enough to try the
   // holders of those that have the fewest.
   quietest = servers.sorted_by(server => @holders_of(server).size)
+  sketch = sketch_of(servers)
   var threats = Set<Size>()
   for server in quietest[..need] {
     for noisy in @holders_of(server) {
-      if noisy != victim and not survives(servers, @tenants[noisy].servers, need) {
-        threats.add(noisy)
+      surely_left = (sketch & ~noisy.sketch).count_ones()
+      if surely_left >= need or noisy.position == victim { continue }
+      if servers_left(@tenants[victim], @tenants[noisy.position]) < need {
+        threats.add(noisy.position)
       }
     }
   }
@@ -42,17 +59,6 @@ pub fn Index.threats_to(self, victim: Size, need: Positive) -> List<Size> {
   threats.keys().sorted()
 }
 
-fn Index.holders_of(self, server: Size) -> [Size] {
+fn Index.holders_of(self, server: Size) -> [Holder] {
   @holders.get(server) else panic("a tenant's server has a holder")
-}
-
-// Most pairs are safe, and this stops as soon as it knows that.
-fn survives(servers: [Size], swamped: [Size], need: Positive) -> Bool {
-  var working = 0
-  for server in servers {
-    if not swamped.has(server) { working += 1 }
-    if working == need { return true }
-  }
-
-  false
 }

@@ -3,8 +3,10 @@ type Holding = u8 where it < 32
 type Need = Int where 1 <= it <= 5
 
 fn tenant_with(holding: Holding) -> Tenant {
-  servers: List<Size> = [3, 0, 4, 1, 2]
-  Tenant { name: "", servers: servers.filter(server => ((holding >> server) & 1) == 1) }
+  // Some of these share a bit in a sketch.
+  servers: List<Size> = [64, 0, 63, 1, 129]
+  held = List.filled_by(5, bit => bit).filter(bit => ((holding >> bit) & 1) == 1)
+  Tenant { name: "", servers: held.map(bit => servers[bit]) }
 }
 
 fn threats(holdings: [Holding], need: Need) -> Text {
