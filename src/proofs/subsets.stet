@@ -1,0 +1,114 @@
+// Why the signed sum over pools counts the subsets that span the zones.
+part of subsets
+
+// The count by inclusion and exclusion, with `held` and `others` more servers that are free to use.
+spec fn signed_sum(zones: [Split], held: Int, others: Int, size: Int, overlap: Int) -> Int {
+  zone = zones.last() else return binomial(held, overlap) * binomial(others, size - overlap)
+  rest = zones[..zones.size - 1]
+  signed_sum(rest, held + zone.held, others + zone.others, size, overlap)
+    - signed_sum(rest, held, others, size, overlap)
+}
+
+// What some pools count, when `zones` have yet to be added to them.
+spec fn pooled(pools: [Pool], zones: [Split], size: Int, overlap: Int) -> Int {
+  pools.sum(pool => pool.weight.value() * signed_sum(zones, pool.held, pool.others, size, overlap))
+}
+
+spec fn ends_with_largest(pools: [Pool]) -> Bool {
+  pools.size > 0 and every pool in pools {
+    pool.held <= pools[pools.size - 1].held and pool.others <= pools[pools.size - 1].others
+  }
+}
+
+spec fn all_within(merged: [Pool], pools: [Pool], zone: Split) -> Bool {
+  largest = pools.last() else return false
+  every pool in merged {
+    pool.held <= largest.held + zone.held and pool.others <= largest.others + zone.others
+  }
+}
+
+// What the pools would count with the servers of `zone` in each.
+spec fn pooled_with(pools: [Pool], zone: Split, zones: [Split], size: Int, overlap: Int) -> Int {
+  pools.sum(
+    pool => pool.weight.value()
+      * signed_sum(zones, pool.held + zone.held, pool.others + zone.others, size, overlap)
+  )
+}
+
+proof fn adds_zone(pools: [Pool], zones: [Split], size: Int, overlap: Int) {
+  require zones.size > 0
+  claim pooled(pools, zones, size, overlap)
+    == pooled_with(pools, zones[zones.size - 1], zones[..zones.size - 1], size, overlap)
+      - pooled(pools, zones[..zones.size - 1], size, overlap)
+  decreases pools.size
+
+  if pools.size > 0 { adds_zone(pools[..pools.size - 1], zones, size, overlap) }
+}
+
+// Pascal's rule carries over to the signed sum.
+proof fn one_more_server(zones: [Split], held: Int, others: Int, size: Int, overlap: Int) {
+  require held >= 0, others >= 0
+  claim signed_sum(zones, held + 1, others, size, overlap)
+    == signed_sum(zones, held, others, size, overlap)
+      + signed_sum(zones, held, others, size - 1, overlap - 1)
+  claim signed_sum(zones, held, others + 1, size, overlap)
+    == signed_sum(zones, held, others, size, overlap)
+      + signed_sum(zones, held, others, size - 1, overlap)
+  decreases zones.size
+
+  if zones.last() is some(zone) {
+    one_more_server(zones[..zones.size - 1], held + zone.held, others + zone.others, size, overlap)
+    one_more_server(zones[..zones.size - 1], held, others, size, overlap)
+  }
+}
+
+// The subsets that reach a zone are all the subsets, less those that stay out of it.
+proof fn reaches_or_stays_out(zones: [Split], held: Int, others: Int, size: Int, overlap: Int) {
+  require held >= 0, others >= 0
+  claim overlapping(zones, held, others, false, size, overlap)
+    == overlapping(zones, held, others, true, size, overlap)
+      - overlapping(zones, 0, 0, true, size, overlap)
+  decreases held + others
+
+  if held > 0 {
+    reaches_or_stays_out(zones, held - 1, others, size, overlap)
+  } else if others > 0 {
+    reaches_or_stays_out(zones, held, others - 1, size, overlap)
+  }
+}
+
+proof fn inclusion_and_exclusion(zones: [Split], held: Int, others: Int, size: Int, overlap: Int) {
+  require held >= 0, others >= 0
+  claim overlapping(zones, held, others, true, size, overlap)
+    == signed_sum(zones, held, others, size, overlap)
+  decreases (zones.size, held + others)
+
+  if held > 0 {
+    one_more_server(zones, held - 1, others, size, overlap)
+    inclusion_and_exclusion(zones, held - 1, others, size, overlap)
+    inclusion_and_exclusion(zones, held - 1, others, size - 1, overlap - 1)
+  } else if others > 0 {
+    one_more_server(zones, held, others - 1, size, overlap)
+    inclusion_and_exclusion(zones, held, others - 1, size, overlap)
+    inclusion_and_exclusion(zones, held, others - 1, size - 1, overlap)
+  } else if zones.last() is some(zone) {
+    rest = zones[..zones.size - 1]
+    reaches_or_stays_out(rest, zone.held, zone.others, size, overlap)
+    inclusion_and_exclusion(rest, zone.held, zone.others, size, overlap)
+    inclusion_and_exclusion(rest, 0, 0, size, overlap)
+  }
+}
+
+proof fn nothing_held(zones: [Count], splits: [Split], left: Int, is_reached: Bool, size: Int) {
+  require left >= 0, zones.size == splits.size
+  require every at, split in splits { split.held == 0 and split.others == zones[at] }
+  claim overlapping(splits, 0, left, is_reached, size, 0) == spanning(zones, left, is_reached, size)
+  decreases (zones.size, left)
+
+  if left > 0 {
+    nothing_held(zones, splits, left - 1, is_reached, size)
+    nothing_held(zones, splits, left - 1, true, size - 1)
+  } else if zones.last() is some(next) {
+    nothing_held(zones[..zones.size - 1], splits[..splits.size - 1], next, false, size)
+  }
+}
