@@ -4,7 +4,10 @@ import big { Integer }
 import ./binomials { Binomials }
 import ./chances { Chance }
 import ./fleets { Fleet, Positive }
-import ./subsets { Count, Split, count_by_overlap, count_spanning }
+import ./subsets {
+  Count, Split, are_splits_of, count_by_overlap, count_spanning, overlapping, overlaps_add_up,
+  spanning,
+}
 
 // This is an exponent, and `pow` takes a Size.
 pub type Noisy = Size where it >= 1, "has to be at least 1"
@@ -90,34 +93,54 @@ pub data Blast {
 // The fewest servers that a neighbor has to share with an overloaded tenant to go down.
 pub fn Scenario.fatal_overlap(self, size: Count) -> Int { size - @need + 1 }
 
-// The overlaps depend on how the tenant's servers are spread, so this finds the layout that takes
-// down the most subsets.
+// The overlaps with the tenant whose overload takes down the most subsets.
 pub fn worst_blast(scenario: Scenario, size: Count) -> Blast {
   require scenario.allows(size)
+  claim result.taken_down.cases.value() == spanning(scenario.fleet.zones, 0, true, size)
+  claim result.by_overlap.size == size + 1
+  claim every overlap, count in result.by_overlap {
+    count.value() == overlapping(splits(scenario.fleet, result.layout), 0, 0, true, size, overlap)
+  }
+
+  claim result.by_overlap.sum(count => count.value()) == result.taken_down.cases.value()
+  claim result.taken_down.hits.value()
+    == result.by_overlap[size - scenario.need + 1..].sum(count => count.value())
 
   fleet = scenario.fleet
   var binomials = Binomials.new()
+  layout = worst_layout(scenario, size, edit binomials)
+  zones = splits(fleet, layout)
+  by_overlap = count_by_overlap(zones, size, 0, edit binomials)
+  proof overlaps_add_up(by_overlap, zones, fleet.zones, size)
+  hits = total(by_overlap[scenario.fatal_overlap(size)..])
+  cases = count_spanning(fleet.zones, 0, size, edit binomials)
+
+  // allow(slow-guard): It's one comparison for each size.
+  Blast { layout, by_overlap, taken_down: Chance { hits, cases } }
+}
+
+// The overlaps depend on how a tenant's servers are spread, so this tries each way.
+fn worst_layout(scenario: Scenario, size: Count, edit binomials: Binomials) -> List<Count> {
+  fleet = scenario.fleet
+  fatal = scenario.fatal_overlap(size)
   var worst = List<Count>(), most = Integer.from_int(0)
   fleet.each_layout(size, layout => {
     if layout.sum() < size { return }
-    fatal =
-      count_by_overlap(splits(fleet, layout), size, scenario.fatal_overlap(size), edit binomials)
-    taken_down = total(fatal)
+    taken_down = total(count_by_overlap(splits(fleet, layout), size, fatal, edit binomials))
     if taken_down.compare(most) > 0 {
       worst = copy layout
       most = taken_down
     }
   })
 
-  Blast {
-    layout: worst,
-    by_overlap: count_by_overlap(splits(fleet, worst), size, 0, edit binomials),
-    // allow(slow-guard): It's one comparison for each size.
-    taken_down: Chance { hits: most, cases: count_spanning(fleet.zones, 0, size, edit binomials) },
-  }
+  worst
 }
 
-fn splits(fleet: Fleet, layout: [Count]) -> List<Split> {
+pub fn splits(fleet: Fleet, layout: [Count]) -> List<Split> {
+  require layout.size == fleet.zones.size
+  claim are_splits_of(result, fleet.zones)
+  claim every at, split in result { split.held == layout[at] }
+
   List.filled_by(layout.size, at => Split {
     held: layout[at],
     others: fleet.zones[at] - layout[at],
@@ -125,6 +148,8 @@ fn splits(fleet: Fleet, layout: [Count]) -> List<Split> {
 }
 
 fn total(counts: [Integer]) -> Integer {
+  claim result.value() == counts.sum(count => count.value())
+
   var sum = Integer.from_int(0)
   for count in counts { sum = sum.add(count) }
   sum

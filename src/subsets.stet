@@ -102,6 +102,23 @@ pub fn count_by_overlap(
   counts
 }
 
+pub spec fn are_splits_of(splits: [Split], zones: [Count]) -> Bool {
+  splits.size == zones.size and every at, split in splits { split.held + split.others == zones[at] }
+}
+
+// Whichever servers are held, the counts by overlap add up to the number of spanning subsets.
+pub proof fn overlaps_add_up(counts: [Integer], splits: [Split], zones: [Count], size: Int) {
+  require are_splits_of(splits, zones), counts.size == size + 1
+  require every overlap, count in counts {
+    count.value() == overlapping(splits, 0, 0, true, size, overlap)
+  }
+
+  claim counts.sum(count => count.value()) == spanning(zones, 0, true, size)
+
+  sum_of_counts(counts, splits, size)
+  each_subset_has_one_overlap(zones, splits, 0, 0, true, size, size + 1)
+}
+
 fn count_in_pools(
   pools: [Pool],
   size: Count,

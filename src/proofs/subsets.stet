@@ -112,3 +112,121 @@ proof fn nothing_held(zones: [Count], splits: [Split], left: Int, is_reached: Bo
     nothing_held(zones[..zones.size - 1], splits[..splits.size - 1], next, false, size)
   }
 }
+
+// The subsets whose overlap is below `end`.
+spec fn overlapping_below(
+  zones: [Split],
+  held: Int,
+  others: Int,
+  is_reached: Bool,
+  size: Int,
+  end: Int,
+) -> Int {
+  decreases max(end, 0)
+
+  if end <= 0 { return 0 }
+  overlapping_below(zones, held, others, is_reached, size, end - 1)
+    + overlapping(zones, held, others, is_reached, size, end - 1)
+}
+
+proof fn no_negative_overlap(
+  zones: [Split],
+  held: Int,
+  others: Int,
+  is_reached: Bool,
+  size: Int,
+  overlap: Int,
+) {
+  require held >= 0, others >= 0, overlap < 0
+  claim overlapping(zones, held, others, is_reached, size, overlap) == 0
+  decreases (zones.size, held + others)
+
+  if held > 0 {
+    no_negative_overlap(zones, held - 1, others, is_reached, size, overlap)
+    no_negative_overlap(zones, held - 1, others, true, size - 1, overlap - 1)
+  } else if others > 0 {
+    no_negative_overlap(zones, held, others - 1, is_reached, size, overlap)
+    no_negative_overlap(zones, held, others - 1, true, size - 1, overlap)
+  } else if zones.last() is some(next) {
+    no_negative_overlap(zones[..zones.size - 1], next.held, next.others, false, size, overlap)
+  }
+}
+
+// A sum over overlaps takes or leaves the next server just as each of its terms does.
+proof fn next_server(
+  zones: [Split],
+  held: Int,
+  others: Int,
+  is_reached: Bool,
+  size: Int,
+  end: Int,
+) {
+  require held >= 0, others >= 0
+  claim overlapping_below(zones, held, others, is_reached, size, end)
+    == if held > 0 {
+      overlapping_below(zones, held - 1, others, is_reached, size, end)
+        + overlapping_below(zones, held - 1, others, true, size - 1, end - 1)
+    } else if others > 0 {
+      overlapping_below(zones, held, others - 1, is_reached, size, end)
+        + overlapping_below(zones, held, others - 1, true, size - 1, end)
+    } else if not is_reached {
+      0
+    } else if zones.last() is some(next) {
+      overlapping_below(zones[..zones.size - 1], next.held, next.others, false, size, end)
+    } else {
+      Int(size == 0 and end > 0)
+    }
+
+  decreases max(end, 0)
+
+  if end > 0 { next_server(zones, held, others, is_reached, size, end - 1) }
+  if held > 0 {
+    no_negative_overlap(zones, held - 1, others, true, size - 1, -1)
+  }
+}
+
+proof fn each_subset_has_one_overlap(
+  zones: [Count],
+  splits: [Split],
+  held: Int,
+  others: Int,
+  is_reached: Bool,
+  size: Int,
+  end: Int,
+) {
+  require held >= 0, others >= 0, end > size, are_splits_of(splits, zones)
+  claim overlapping_below(splits, held, others, is_reached, size, end)
+    == spanning(zones, held + others, is_reached, size)
+  decreases (zones.size, held + others)
+
+  next_server(splits, held, others, is_reached, size, end)
+  if held > 0 {
+    each_subset_has_one_overlap(zones, splits, held - 1, others, is_reached, size, end)
+    each_subset_has_one_overlap(zones, splits, held - 1, others, true, size - 1, end - 1)
+  } else if others > 0 {
+    each_subset_has_one_overlap(zones, splits, held, others - 1, is_reached, size, end)
+    each_subset_has_one_overlap(zones, splits, held, others - 1, true, size - 1, end)
+  } else if splits.last() is some(next) {
+    each_subset_has_one_overlap(
+      zones[..zones.size - 1],
+      splits[..splits.size - 1],
+      next.held,
+      next.others,
+      false,
+      size,
+      end,
+    )
+  }
+}
+
+proof fn sum_of_counts(counts: [Integer], splits: [Split], size: Int) {
+  require every overlap, count in counts {
+    count.value() == overlapping(splits, 0, 0, true, size, overlap)
+  }
+
+  claim counts.sum(count => count.value())
+    == overlapping_below(splits, 0, 0, true, size, counts.size)
+  decreases counts.size
+
+  if counts.size > 0 { sum_of_counts(counts[..counts.size - 1], splits, size) }
+}
