@@ -1,5 +1,5 @@
 // Weighs the candidate sizes, and recommends one.
-import ./chances { Chance }
+import ./chances { Chance, is_at_most, order_is_transitive }
 import ./fleets { Positive }
 import ./risks { Blast, Scenario, outage_chance, worst_blast }
 import ./subsets { Count }
@@ -11,8 +11,38 @@ pub data Candidate { size: Count, outage: Chance, blast: Blast }
 
 pub data Plan { candidates: List<Candidate>, recommended: Candidate }
 
+// The engineer asked about this size, and it spans the zones, meets the need and fits the fleet.
+pub spec fn is_eligible(scenario: Scenario, ranges: [SizeRange], size: Int) -> Bool {
+  (any range in ranges { range.first <= size <= range.last })
+    and size >= scenario.fleet.zones.size
+    and size >= scenario.need
+    and size <= scenario.fleet.servers
+}
+
 // Returns none if the scenario allows none of the sizes.
 pub fn make_plan(scenario: Scenario, ranges: [SizeRange]) -> Plan? {
+  claim every size: Count {
+    is_eligible(scenario, ranges, size)
+      == (result is some(plan) and plan.candidates.any(candidate => candidate.size == size))
+  }
+
+  claim if result is some(plan) {
+    plan.candidates.has(plan.recommended) and every candidate in plan.candidates {
+      is_at_most(plan.recommended.outage, candidate.outage)
+    }
+  }
+
+  claim if result is some(plan) {
+    every candidate in plan.candidates {
+      candidate.outage == outage_chance(scenario, candidate.size)
+    }
+  }
+
+  // Nobody is told to hand out subsets that can't span the zones, or that are down from the start.
+  claim if result is some(plan) {
+    plan.recommended.size >= scenario.need and plan.recommended.size >= scenario.fleet.zones.size
+  }
+
   candidates = allowed_sizes(scenario, ranges).map(size => Candidate {
     size,
     outage: outage_chance(scenario, size),
@@ -25,11 +55,21 @@ pub fn make_plan(scenario: Scenario, ranges: [SizeRange]) -> Plan? {
 
 // Lists each size once, in rising order.
 fn allowed_sizes(scenario: Scenario, ranges: [SizeRange]) -> List<Count> {
+  claim every size: Count { result.has(size) == is_eligible(scenario, ranges, size) }
+
   var sizes = List<Count>()
-  for range in ranges {
+  for at, range in ranges {
+    invariant every size: Count { sizes.has(size) == is_eligible(scenario, ranges[..at], size) }
+
     first = max(range.first, scenario.smallest_size())
     last = min(range.last, scenario.fleet.servers)
-    for size in first..=last { sizes.push_unique(size) }
+    for added in first..=last {
+      invariant every size: Count {
+        sizes.has(size) == (is_eligible(scenario, ranges[..at], size) or first <= size < added)
+      }
+
+      sizes.push_unique(added)
+    }
   }
 
   sizes.sort()
@@ -38,9 +78,27 @@ fn allowed_sizes(scenario: Scenario, ranges: [SizeRange]) -> List<Count> {
 
 // A tie goes to the earlier candidate, which is the smaller size.
 fn safest(candidates: [Candidate]) -> Candidate? {
+  claim (result is none) == candidates.is_empty()
+  claim if result is some(best) {
+    candidates.has(best) and every other in candidates { is_at_most(best.outage, other.outage) }
+  }
+
   if candidates.is_empty() { return none }
   var best = 0
   for at, candidate in candidates {
+    invariant 0 <= best < candidates.size
+    invariant every earlier in 0..at {
+      is_at_most(candidates[best].outage, candidates[earlier].outage)
+    }
+
+    prove every earlier in 0..at {
+      if is_at_most(candidate.outage, candidates[best].outage) {
+        is_at_most(candidate.outage, candidates[earlier].outage)
+      }
+    } by {
+      order_is_transitive(candidate.outage, candidates[best].outage, candidates[earlier].outage)
+    }
+
     if candidate.outage.is_below(candidates[best].outage) { best = at }
   }
 
