@@ -1,9 +1,27 @@
 // Finds the dangerous pairs, in which one tenant's overload alone takes the other down.
+part proofs/threats
+
 import ./assignments { Tenant }
 import ./fleets { Positive }
 
+pub spec fn working(servers: [Size], swamped: [Size]) -> Int {
+  servers.count(server => not swamped.has(server))
+}
+
+// The victim has enough servers, but not while the other tenant overloads.
+pub spec fn takes_down(tenants: [Tenant], noisy: Int, victim: Int, need: Int) -> Bool {
+  0 <= noisy < tenants.size
+    and 0 <= victim < tenants.size
+    and noisy != victim
+    and working(tenants[victim].servers, tenants[noisy].servers)
+      < need
+      <= tenants[victim].servers.size
+}
+
 // How many of the victim's servers still work while the noisy tenant overloads.
 pub fn servers_left(victim: Tenant, noisy: Tenant) -> Size {
+  claim result == working(victim.servers, noisy.servers)
+
   victim.servers.count(server => not noisy.servers.has(server))
 }
 
@@ -12,8 +30,15 @@ pub fn servers_left(victim: Tenant, noisy: Tenant) -> Size {
 fn bit_of(server: Size) -> u64 { u64(1) << (server % 64) }
 
 fn sketch_of(servers: [Size]) -> u64 {
+  claim result == sketched(servers)
+
   var sketch: u64 = 0
-  for server in servers { sketch |= bit_of(server) }
+  for at, server in servers {
+    invariant sketch == sketched(servers[..at])
+
+    sketch |= bit_of(server)
+  }
+
   sketch
 }
 
@@ -22,21 +47,65 @@ data Holder { position: Size, sketch: u64 }
 
 // The tenants, and for each server those that hold it.
 pub type Index { pub readonly tenants: List<Tenant>, holders: Map<Size, List<Holder>> }
+  claim lists_holders(@holders, @tenants)
+
+spec fn is_listed(
+  holders: Map<Size, List<Holder>>,
+  server: Size,
+  position: Int,
+  sketch: u64,
+) -> Bool {
+  holders.get(server) is some(listed)
+    and any holder in listed { holder.position == position and holder.sketch == sketch }
+}
+
+spec fn lists_holders(holders: Map<Size, List<Holder>>, tenants: [Tenant]) -> Bool {
+  every position, tenant in tenants {
+    every server in tenant.servers {
+      is_listed(holders, server, position, sketched(tenant.servers))
+    }
+  }
+}
 
 pub fn Index.of(take tenants: List<Tenant>) -> Index {
+  claim result.tenants == old tenants
+
   var holders = Map<Size, List<Holder>>()
   for position, tenant in tenants {
+    invariant lists_holders(holders, tenants[..position])
+
     holder = Holder { position, sketch: sketch_of(tenant.servers) }
-    for server in tenant.servers { holders.get_or_insert(server, []).push(holder) }
+    for at, server in tenant.servers {
+      invariant lists_holders(holders, tenants[..position])
+      invariant every earlier in tenant.servers[..at] {
+        is_listed(holders, earlier, position, holder.sketch)
+      }
+
+      add_holder(edit holders, server, holder)
+    }
   }
 
   Index { tenants, holders }
+}
+
+fn add_holder(edit holders: Map<Size, List<Holder>>, server: Size, holder: Holder) {
+  claim is_listed(holders, server, holder.position, holder.sketch)
+  claim every other: Size, position: Int, sketch: u64 {
+    if is_listed(old holders, other, position, sketch) {
+      is_listed(holders, other, position, sketch)
+    }
+  }
+
+  holders.get_or_insert(server, []).push(holder)
 }
 
 // Returns the positions of the other tenants that would take the victim down, in rising order. A
 // victim that has too few servers is down already, and so nobody takes it down.
 pub fn Index.threats_to(self, victim: Size, need: Positive) -> List<Size> {
   require victim < @tenants.size
+  claim every noisy: Size {
+    result.has(noisy) == takes_down(@tenants, noisy, victim, need)
+  }
 
   servers = @tenants[victim].servers
   if servers.size < need { return [] }
@@ -46,14 +115,42 @@ pub fn Index.threats_to(self, victim: Size, need: Positive) -> List<Size> {
   quietest = servers.sorted_by(server => @holders_of(server).size)
   sketch = sketch_of(servers)
   var threats = Set<Size>()
-  for server in quietest[..need] {
-    for noisy in @holders_of(server) {
+  for at, server in quietest[..need] {
+    invariant every other in threats { takes_down(@tenants, other, victim, need) }
+    invariant every other: Size {
+      if takes_down(@tenants, other, victim, need) and not threats.has(other) {
+        every tried in quietest[..at] { not @tenants[other].servers.has(tried) }
+      }
+    }
+
+    holders = @holders_of(server)
+    for next, noisy in holders {
+      invariant every other in threats { takes_down(@tenants, other, victim, need) }
+      invariant every other: Size {
+        if takes_down(@tenants, other, victim, need) and not threats.has(other) {
+          (every tried in quietest[..at] { not @tenants[other].servers.has(tried) })
+            and every holder in holders[..next] {
+              holder.position != other or holder.sketch != sketched(@tenants[other].servers)
+            }
+        }
+      }
+
+      proof if noisy.position < @tenants.size {
+        sketches_undercount(servers, @tenants[noisy.position].servers)
+      }
+
       surely_left = (sketch & ~noisy.sketch).count_ones()
       if surely_left >= need or noisy.position == victim { continue }
       if servers_left(@tenants[victim], @tenants[noisy.position]) < need {
         threats.add(noisy.position)
       }
     }
+  }
+
+  prove every other: Size {
+    if takes_down(@tenants, other, victim, need) { threats.has(other) }
+  } by {
+    a_threat_holds_one(servers, quietest, @tenants[other].servers, need)
   }
 
   threats.keys().sorted()
