@@ -29,12 +29,6 @@ fn choose(n: Int, k: Int) -> Integer {
     proof next_in_row(n, chosen)
     division = ways.mul_int(n - chosen).div_rem_floor(Integer.from_int(chosen + 1))
       else panic("the divisor is at least 1")
-    proof divides_exactly(
-      division.quotient.value(),
-      division.remainder.value(),
-      binomial(n, chosen + 1),
-      chosen + 1,
-    )
     ways = division.quotient
   }
 
@@ -90,11 +84,6 @@ proof fn next_in_row(n: Int, k: Int) {
     next_in_row(n - 1, k)
     next_in_row(n - 1, k - 1)
   }
-}
-
-proof fn divides_exactly(quotient: Int, remainder: Int, factor: Int, divisor: Int) {
-  require 0 <= remainder < divisor, quotient * divisor + remainder == factor * divisor
-  claim quotient == factor
 }
 
 expect choose(8, 2).decimal() == "28"

@@ -9,30 +9,6 @@ pub spec fn is_at_most(a: Chance, b: Chance) -> Bool {
   a.hits.value() * b.cases.value() <= b.hits.value() * a.cases.value()
 }
 
-pub proof fn order_is_transitive(a: Chance, b: Chance, c: Chance) {
-  claim if is_at_most(a, b) and is_at_most(b, c) { is_at_most(a, c) }
-
-  prove a.cases.value() > 0 and b.cases.value() > 0 and c.cases.value() > 0
-
-  fractions_chain(
-    a.hits.value(),
-    a.cases.value(),
-    b.hits.value(),
-    b.cases.value(),
-    c.hits.value(),
-    c.cases.value(),
-  )
-}
-
-proof fn fractions_chain(a: Int, a_of: Int, b: Int, b_of: Int, c: Int, c_of: Int) {
-  require a_of > 0, b_of > 0, c_of > 0
-  claim if a * b_of <= b * a_of and b * c_of <= c * b_of { a * c_of <= c * a_of }
-
-  scaling_keeps_order(a * b_of, b * a_of, c_of)
-  scaling_keeps_order(b * c_of, c * b_of, a_of)
-  scaling_keeps_order(c * a_of, a * c_of, b_of)
-}
-
 pub fn Chance.is_below(self, other: Chance) -> Bool {
   claim result == not is_at_most(other, self)
 

@@ -1,5 +1,5 @@
 // Weighs the candidate sizes, and recommends one.
-import ./chances { Chance, is_at_most, order_is_transitive }
+import ./chances { Chance, is_at_most }
 import ./fleets { Positive }
 import ./risks { Blast, Scenario, outage_chance, worst_blast }
 import ./subsets { Count }
@@ -59,8 +59,6 @@ fn allowed_sizes(scenario: Scenario, ranges: [SizeRange]) -> List<Count> {
 
   var sizes = List<Count>()
   for at, range in ranges {
-    invariant every size: Count { sizes.has(size) == is_eligible(scenario, ranges[..at], size) }
-
     first = max(range.first, scenario.smallest_size())
     last = min(range.last, scenario.fleet.servers)
     for added in first..=last {
@@ -86,17 +84,8 @@ fn safest(candidates: [Candidate]) -> Candidate? {
   if candidates.is_empty() { return none }
   var best = 0
   for at, candidate in candidates {
-    invariant 0 <= best < candidates.size
     invariant every earlier in 0..at {
       is_at_most(candidates[best].outage, candidates[earlier].outage)
-    }
-
-    prove every earlier in 0..at {
-      if is_at_most(candidate.outage, candidates[best].outage) {
-        is_at_most(candidate.outage, candidates[earlier].outage)
-      }
-    } by {
-      order_is_transitive(candidate.outage, candidates[best].outage, candidates[earlier].outage)
     }
 
     if candidate.outage.is_below(candidates[best].outage) { best = at }

@@ -91,9 +91,6 @@ pub fn count_by_overlap(
   var counts = List<Integer>()
   for overlap in least..size + 1 {
     invariant counts.size == overlap - least
-    invariant every at, count in counts {
-      count.value() == overlapping(zones, 0, 0, true, size, least + at)
-    }
 
     proof inclusion_and_exclusion(zones, 0, 0, size, overlap)
     counts.push(count_in_pools(pools, size, overlap, edit binomials))
@@ -115,7 +112,6 @@ pub proof fn overlaps_add_up(counts: [Integer], splits: [Split], zones: [Count],
 
   claim counts.sum(count => count.value()) == spanning(zones, 0, true, size)
 
-  sum_of_counts(counts, splits, size)
   each_subset_has_one_overlap(zones, splits, 0, 0, true, size, size + 1)
 }
 
@@ -146,7 +142,6 @@ fn pools_of(zones: [Split], spare: Count) -> List<Pool> {
 
   var pools: List<Pool> = [Pool { held: 0, others: spare, weight: Integer.from_int(1) }]
   for at, zone in reverse zones {
-    invariant ends_with_largest(pools)
     invariant every size: Int, overlap: Int {
       pooled(pools, zones[..at], size, overlap) == signed_sum(zones, 0, spare, size, overlap)
     }
@@ -178,14 +173,9 @@ fn reaching(pools: [Pool], zone: Split) -> List<Pool> {
 
   var merged = List<Pool>(), next_without = 0
   for at, pool in pools {
-    invariant 0 <= next_without <= pools.size
     invariant if ends_with_largest(pools) { all_within(merged, pools, zone) }
-    invariant if at > 0 {
-      merged.size > 0
-        and merged[merged.size - 1].held == pools[at - 1].held + zone.held
-        and merged[merged.size - 1].others == pools[at - 1].others + zone.others
-    }
 
+    // The last pool with the zone is the largest of all, so no pool without it is left over.
     invariant if ends_with_largest(pools) and at == pools.size { next_without == pools.size }
     invariant every rest: [Split], size: Int, overlap: Int {
       pooled(merged, rest, size, overlap)

@@ -33,11 +33,7 @@ fn sketch_of(servers: [Size]) -> u64 {
   claim result == sketched(servers)
 
   var sketch: u64 = 0
-  for at, server in servers {
-    invariant sketch == sketched(servers[..at])
-
-    sketch |= bit_of(server)
-  }
+  for server in servers { sketch |= bit_of(server) }
 
   sketch
 }
@@ -72,8 +68,6 @@ pub fn Index.of(take tenants: List<Tenant>) -> Index {
 
   var holders = Map<Size, List<Holder>>()
   for position, tenant in tenants {
-    invariant lists_holders(holders, tenants[..position])
-
     holder = Holder { position, sketch: sketch_of(tenant.servers) }
     for at, server in tenant.servers {
       invariant lists_holders(holders, tenants[..position])

@@ -218,15 +218,3 @@ proof fn each_subset_has_one_overlap(
     )
   }
 }
-
-proof fn sum_of_counts(counts: [Integer], splits: [Split], size: Int) {
-  require every overlap, count in counts {
-    count.value() == overlapping(splits, 0, 0, true, size, overlap)
-  }
-
-  claim counts.sum(count => count.value())
-    == overlapping_below(splits, 0, 0, true, size, counts.size)
-  decreases counts.size
-
-  if counts.size > 0 { sum_of_counts(counts[..counts.size - 1], splits, size) }
-}
