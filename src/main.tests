@@ -96,6 +96,8 @@ test "a plan refuses input that makes no sense" with scenarios {
     )
     expect run_command("plan --zones 4,4 --sizes 3 --need 0 --noisy 1").exit_code == 2
     expect run_command("plan --zones 4,4 --sizes 3 --need 1 --noisy 0").exit_code == 2
+    expect run_command("plan --zones 4,4 --sizes 3 --need 1 --noisy -1")
+      == refusal("--noisy: has to be from 1 to 2^56 (see --help)")
     expect run_command("plan --zones 4 --sizes 3 --need 1 --noisy {Int.max_value()}").exit_code == 2
     expect run_command("plan --zones 4,4 --sizes 3 --sizes 4 --need 1 --noisy 1").exit_code == 2
   })

@@ -10,7 +10,7 @@ import ./subsets {
 }
 
 // This is an exponent, and `pow` takes a Size.
-pub type Noisy = Size where it >= 1, "has to be at least 1"
+pub type Noisy = Int where 1 <= it <= 1 << 56, "has to be from 1 to 2^56"
 
 pub data Scenario {
   fleet: Fleet,
