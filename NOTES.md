@@ -16,3 +16,21 @@
 5. A size that leaves a tenant too few servers, or can't span the zones, is never recommended.
 6. The audit reports every dangerous pair, and no pair that's safe.
 7. A risk is never rounded to "never" or to "always".
+
+## Other rules
+- A tie for the lowest risk goes to the smaller size. Risks are compared exactly, not as printed.
+- Candidates that can't span the zones, are below the need or are above the fleet are left out, and
+  the report says so. If none is left, that's an error.
+- Two tenants may draw the same subset, so the worst tenant's own subset is among those it takes down.
+- `--need` and `--noisy` have no defaults, since a default could understate the risk. Both are at
+  least 1, `--tenants` has to be above `--noisy`, and no option may be given twice.
+- Rounded numbers have four significant digits. A chance just short of certain is `>99.99%`.
+- A dangerous pair has a direction, so two tenants that take each other down count as two pairs.
+- A tenant with fewer servers than it needs is reported as down already, and as nobody's victim. It
+  can still take others down.
+- The audit knows only the zones and servers that its file names. It prints how many it saw, so that
+  a misspelled server or a zone that nobody uses can be noticed.
+- In an assignment, spaces, tabs and commas separate names, and a word that begins with `#` starts a
+  comment. Names are compared exactly, and `east/1` and `west/1` are different servers.
+- The audit refuses a file with no servers, a repeated tenant, a server that's twice on one line, a
+  server that isn't `ZONE/NAME`, a tenant's name with a slash, or a name that isn't printable UTF-8.
