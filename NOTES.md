@@ -34,3 +34,5 @@
   comment. Names are compared exactly, and `east/1` and `west/1` are different servers.
 - The audit refuses a file with no servers, a repeated tenant, a server that's twice on one line, a
   server that isn't `ZONE/NAME`, a tenant's name with a slash, or a name that isn't printable UTF-8.
+- A character that doesn't show isn't printable: a no-break or zero-width space, a joiner, a variation
+  selector, or one that's private or unassigned. A comment may have them.

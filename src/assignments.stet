@@ -1,6 +1,7 @@
 // Reads an existing assignment, which has a line such as `acme east/1 west/3` for each tenant.
 //
 // A server that's spelled in two ways would hide a dangerous pair, so anything odd is refused.
+import unicode
 
 // Servers are numbered in the order that they first appear, and so are zones.
 pub data Tenant { name: Text, servers: List<Size> }
@@ -32,13 +33,21 @@ pub fn BadLine.message(self) -> Text {
 
 const separators = ascii_set(" \t,")
 
+// A Braille cell with no dots counts as a symbol, but looks like a space.
+const blank_braille: Char = '\u{2800}'
+
+fn is_visible(c: Char) -> Bool {
+  if Int(c) < 128 { return c is '!'..='~' }
+  unicode.is_printable(c) and not unicode.is_default_ignorable(c) and c != blank_braille
+}
+
 pub fn Assignment.new() -> Assignment { Assignment {} }
 
 pub fn Assignment.add_line(edit self, line: [u8]) {
   text = line.utf8() else fail BadLine.not_text
   var words = text.split_in(separators).filter(word => not word.is_empty())
   if words.find_where(word => word.starts_with("#")) is some(comment) { words.truncate(comment) }
-  if words.any(word => word.chars.any(c => c.is_unsafe_to_print())) { fail BadLine.not_text }
+  if words.any(word => not word.chars.all(is_visible)) { fail BadLine.not_text }
 
   name = words.first() else return
   if name.has('/') { fail BadLine.no_name(name) }

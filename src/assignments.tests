@@ -22,6 +22,37 @@ expect parse("acme a/1 a/1") fails :repeated_server("a/1")
 expect parse("acme a/1\nacme a/2") fails :repeated_tenant("acme")
 expect parse("acme\u{1b}[2J a/1") fails :not_text
 
+test "a name can't hide a character that doesn't show" {
+  // These are spaces, joiners, a soft hyphen, a byte-order mark, a variation selector, a Hangul
+  // filler, a blank Braille cell, and a private and an unassigned character.
+  hidden = each(
+    "\u{200b}",
+    "\u{a0}",
+    "\u{3000}",
+    "\u{200d}",
+    "\u{2060}",
+    "\u{ad}",
+    "\u{feff}",
+    "\u{fe0f}",
+    "\u{3164}",
+    "\u{2800}",
+    "\u{e000}",
+    "\u{378}",
+  )
+  expect parse(
+    each("a e/1{hidden}", "a e{hidden}/1", "a{hidden} e/1", "a e/1 {hidden}")
+  ) fails :not_text
+  expect parse("a e/1 # {hidden}").tenants.size == 1
+}
+
+test "what's visible is safe to print" {
+  for code in 0..=0x10ffff {
+    if Char.of(u32(code)) is some(c) and c.is_unsafe_to_print() { expect not is_visible(c) }
+  }
+}
+
+expect parse("株式会社 東京/一 zürich/№1 दिल्ली/१").zones == ["東京", "zürich", "दिल्ली"]
+
 test "any bytes are read or refused, without a panic" (lines: List<List<u8>>) {
   var assignment = Assignment.new()
   for line in lines {

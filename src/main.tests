@@ -175,3 +175,13 @@ test "an audit refuses a file that it can't trust" with scenarios {
       == refusal("line 3: expected a server as ZONE/NAME, but found a1")
   })
 }
+
+test "a character that doesn't show can't hide a dangerous pair" with scenarios {
+  with_tool(() => {
+    expect run_command("audit - --need 1", input: "a e/1\nb e/1\n").exit_code == 1
+    for hidden in ["\u{200b}", "\u{a0}"] {
+      expect run_command("audit - --need 1", input: "a e/1{hidden}\nb e/1\n")
+        == refusal("line 1: it isn't printable UTF-8 text")
+    }
+  })
+}
