@@ -3,6 +3,9 @@
 import big { Integer }
 import ./binomials { Binomials }
 import ./chances { Chance }
+import ./draws {
+  are_overlaps_with, drawable, overlaps_match_the_list, spanning_counts_the_list, spread,
+}
 import ./fleets { Fleet, Positive }
 import ./subsets {
   Count, Split, are_splits_of, count_by_overlap, count_spanning, overlapping, overlaps_add_up,
@@ -102,6 +105,13 @@ pub fn worst_blast(scenario: Scenario, size: Count) -> Blast {
     count.value() == overlapping(splits(scenario.fleet, result.layout), 0, 0, true, size, overlap)
   }
 
+  claim result.taken_down.cases.value() == drawable(scenario.fleet.zones, size).size
+  claim every tenant in drawable(scenario.fleet.zones, size) {
+    if spread(scenario.fleet.zones, tenant) == splits(scenario.fleet, result.layout) {
+      are_overlaps_with(result.by_overlap, scenario.fleet.zones, size, tenant)
+    }
+  }
+
   claim result.by_overlap.sum(count => count.value()) == result.taken_down.cases.value()
   claim result.taken_down.hits.value()
     == result.by_overlap[size - scenario.need + 1..].sum(count => count.value())
@@ -112,6 +122,8 @@ pub fn worst_blast(scenario: Scenario, size: Count) -> Blast {
   zones = splits(fleet, layout)
   by_overlap = count_by_overlap(zones, size, 0, edit binomials)
   proof overlaps_add_up(by_overlap, zones, fleet.zones, size)
+  proof spanning_counts_the_list(fleet.zones, size)
+  proof overlaps_match_the_list(by_overlap, zones, fleet.zones, size)
   hits = total(by_overlap[scenario.fatal_overlap(size)..])
   cases = count_spanning(fleet.zones, 0, size, edit binomials)
 

@@ -99,7 +99,7 @@ proof fn inclusion_and_exclusion(zones: [Split], held: Int, others: Int, size: I
   }
 }
 
-proof fn nothing_held(zones: [Count], splits: [Split], left: Int, is_reached: Bool, size: Int) {
+pub proof fn nothing_held(zones: [Count], splits: [Split], left: Int, is_reached: Bool, size: Int) {
   require left >= 0, zones.size == splits.size
   require every at, split in splits { split.held == 0 and split.others == zones[at] }
   claim overlapping(splits, 0, left, is_reached, size, 0) == spanning(zones, left, is_reached, size)
@@ -216,5 +216,26 @@ proof fn each_subset_has_one_overlap(
       size,
       end,
     )
+  }
+}
+
+// It makes no difference if a zone's other servers are gone through before its held ones.
+pub proof fn next_other_server(
+  zones: [Split],
+  held: Int,
+  others: Int,
+  is_reached: Bool,
+  size: Int,
+  overlap: Int,
+) {
+  require held >= 0, others > 0
+  claim overlapping(zones, held, others, is_reached, size, overlap)
+    == overlapping(zones, held, others - 1, is_reached, size, overlap)
+      + overlapping(zones, held, others - 1, true, size - 1, overlap)
+  decreases held
+
+  if held > 0 {
+    next_other_server(zones, held - 1, others, is_reached, size, overlap)
+    next_other_server(zones, held - 1, others, true, size - 1, overlap - 1)
   }
 }

@@ -1,0 +1,63 @@
+// What the program's numbers mean, said by listing every subset that a tenant could draw. Only
+// claims use this module, and it shares no formula with the code.
+//
+// A *set* of servers has a Bool for each server of the fleet, zone by zone.
+part proofs/draws
+
+import big { Integer }
+import ./subsets {
+  Count, Split, are_splits_of, next_other_server, nothing_held, overlapping, spanning,
+}
+
+pub spec fn all_sets(servers: Int) -> List<List<Bool>> {
+  claim every set in result { set.size == max(servers, 0) }
+  decreases max(servers, 0)
+
+  if servers <= 0 { return [[]] }
+  fewer = all_sets(servers - 1)
+  fewer.map(set => set + [false]) + fewer.map(set => set + [true])
+}
+
+pub spec fn size_of(set: [Bool]) -> Int { set.count(is_in => is_in) }
+
+// How many servers are in both sets.
+pub spec fn shared_by(a: [Bool], b: [Bool]) -> Int {
+  claim 0 <= result <= min(size_of(a), size_of(b))
+
+  if a.is_empty() or b.is_empty() { return 0 }
+  shared_by(a[..a.size - 1], b[..b.size - 1]) + Int(a[a.size - 1] and b[b.size - 1])
+}
+
+// For each zone, how many of its servers are in the set, and how many aren't.
+pub spec fn spread(zones: [Count], set: [Bool]) -> List<Split> {
+  claim are_splits_of(result, zones)
+
+  zone = zones.last() else return []
+  start = max(set.size - zone, 0)
+  held = size_of(set[start..])
+  spread(zones[..zones.size - 1], set[..start]) + [Split { held, others: zone - held }]
+}
+
+// The zone rule.
+pub spec fn spans(zones: [Count], set: [Bool]) -> Bool {
+  every split in spread(zones, set) { split.held >= 1 }
+}
+
+// Every subset that a tenant could be given.
+pub spec fn drawable(zones: [Count], size: Int) -> List<List<Bool>> {
+  all_sets(zones.sum()).filter(set => size_of(set) == size and spans(zones, set))
+}
+
+// How many of those have just `overlap` of a tenant's servers.
+pub spec fn sharing(zones: [Count], size: Int, tenant: [Bool], overlap: Int) -> Int {
+  drawable(zones, size).count(set => shared_by(set, tenant) == overlap)
+}
+
+pub spec fn are_overlaps_with(
+  counts: [Integer],
+  zones: [Count],
+  size: Int,
+  tenant: [Bool],
+) -> Bool {
+  every overlap, count in counts { count.value() == sharing(zones, size, tenant, overlap) }
+}

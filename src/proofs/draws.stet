@@ -1,0 +1,188 @@
+// Why counting server by server agrees with the list of subsets.
+part of draws
+
+// A count over all sets splits into those without the last server, and those with it.
+pub proof fn count_by_last_server(
+  servers: Int,
+  test: fn([Bool]) -> Bool,
+  if_left: fn([Bool]) -> Bool,
+  if_taken: fn([Bool]) -> Bool,
+) {
+  require servers > 0
+  require every set in all_sets(servers - 1) { test(set + [false]) == if_left(set) }
+  require every set in all_sets(servers - 1) { test(set + [true]) == if_taken(set) }
+  claim all_sets(servers).count(set => test(set))
+    == all_sets(servers - 1).count(set => if_left(set))
+      + all_sets(servers - 1).count(set => if_taken(set))
+}
+
+// The set has `left` servers of one more zone after those of `zones`, as in `overlapping`.
+spec fn is_counted(
+  set: [Bool],
+  zones: [Count],
+  left: Int,
+  is_reached: Bool,
+  size: Int,
+  tenant: [Bool],
+  overlap: Int,
+) -> Bool {
+  start = set.size - left
+  0 <= start <= set.size
+    and spans(zones, set[..start])
+    and (is_reached or size_of(set[start..]) > 0)
+    and size_of(set) == size
+    and shared_by(set, tenant) == overlap
+}
+
+spec fn counted(
+  zones: [Count],
+  left: Int,
+  is_reached: Bool,
+  size: Int,
+  tenant: [Bool],
+  overlap: Int,
+) -> Int {
+  all_sets(tenant.size)
+    .count(set => is_counted(set, zones, left, is_reached, size, tenant, overlap))
+}
+
+proof fn counts_next_server(
+  zones: [Count],
+  left: Int,
+  is_reached: Bool,
+  size: Int,
+  tenant: [Bool],
+  is_held: Bool,
+  overlap: Int,
+) {
+  require 0 < left <= tenant.size + 1
+  claim counted(zones, left, is_reached, size, tenant + [is_held], overlap)
+    == counted(zones, left - 1, is_reached, size, tenant, overlap)
+      + counted(zones, left - 1, true, size - 1, tenant, overlap - Int(is_held))
+
+  count_by_last_server(
+    tenant.size + 1,
+    set => is_counted(set, zones, left, is_reached, size, tenant + [is_held], overlap),
+    set => is_counted(set, zones, left - 1, is_reached, size, tenant, overlap),
+    set => is_counted(set, zones, left - 1, true, size - 1, tenant, overlap - Int(is_held)),
+  )
+}
+
+proof fn counts_next_zone(zones: [Count], size: Int, tenant: [Bool], overlap: Int) {
+  require zones.size > 0, zones[zones.size - 1] <= tenant.size
+  claim counted(zones, 0, true, size, tenant, overlap)
+    == counted(zones[..zones.size - 1], zones[zones.size - 1], false, size, tenant, overlap)
+
+  rest = zones[..zones.size - 1]
+  zone = zones[zones.size - 1]
+  prove every set in all_sets(tenant.size) {
+    is_counted(set, zones, 0, true, size, tenant, overlap)
+      == is_counted(set, rest, zone, false, size, tenant, overlap)
+  } by {
+    spans_last_zone(zones, set)
+    prove set[..set.size] == set
+  }
+}
+
+proof fn spans_last_zone(zones: [Count], set: [Bool]) {
+  require zones.size > 0, zones[zones.size - 1] <= set.size
+
+  spec start = set.size - zones[zones.size - 1]
+  claim spans(zones, set)
+    == (spans(zones[..zones.size - 1], set[..start]) and size_of(set[start..]) > 0)
+}
+
+proof fn counts_as_overlapping(
+  zones: [Count],
+  left: Int,
+  is_reached: Bool,
+  size: Int,
+  tenant: [Bool],
+  overlap: Int,
+) {
+  require left >= 0, tenant.size == zones.sum() + left
+
+  spec start = tenant.size - left
+  spec held = size_of(tenant[start..])
+  claim counted(zones, left, is_reached, size, tenant, overlap)
+    == overlapping(spread(zones, tenant[..start]), held, left - held, is_reached, size, overlap)
+
+  decreases (zones.size, left)
+
+  if left > 0 {
+    rest = tenant[..tenant.size - 1]
+    is_held = tenant[tenant.size - 1]
+    prove rest + [is_held] == tenant
+    counts_next_server(zones, left, is_reached, size, rest, is_held, overlap)
+    counts_as_overlapping(zones, left - 1, is_reached, size, rest, overlap)
+    counts_as_overlapping(zones, left - 1, true, size - 1, rest, overlap - Int(is_held))
+    prove rest[..start] == tenant[..start]
+    prove size_of(rest[start..]) == held - Int(is_held)
+    if not is_held {
+      next_other_server(
+        spread(zones, tenant[..start]),
+        held,
+        left - held,
+        is_reached,
+        size,
+        overlap,
+      )
+    }
+  } else if not is_reached {
+    prove counted(zones, left, is_reached, size, tenant, overlap) == 0
+  } else if zones.last() is some(zone) {
+    counts_next_zone(zones, size, tenant, overlap)
+    counts_as_overlapping(zones[..zones.size - 1], zone, false, size, tenant, overlap)
+  }
+}
+
+// Which of a zone's servers a tenant holds makes no difference, but only how many.
+pub proof fn spread_decides_overlaps(zones: [Count], size: Int, tenant: [Bool], overlap: Int) {
+  require tenant.size == zones.sum()
+  claim sharing(zones, size, tenant, overlap)
+    == overlapping(spread(zones, tenant), 0, 0, true, size, overlap)
+
+  counts_as_overlapping(zones, 0, true, size, tenant, overlap)
+}
+
+pub proof fn spread_adds_up(zones: [Count], set: [Bool]) {
+  require set.size == zones.sum()
+  claim spread(zones, set).sum(split => split.held) == size_of(set)
+  decreases zones.size
+
+  if zones.last() is some(zone) {
+    spread_adds_up(zones[..zones.size - 1], set[..set.size - zone])
+  }
+}
+
+// Every subset shares nothing with a tenant that has no servers.
+pub proof fn spanning_counts_the_list(zones: [Count], size: Int) {
+  claim spanning(zones, 0, true, size) == drawable(zones, size).size
+
+  nobody = range_list(0, zones.sum()).map(_ => false)
+  prove size_of(nobody) == 0
+  spread_adds_up(zones, nobody)
+  spread_decides_overlaps(zones, size, nobody, 0)
+  nothing_held(zones, spread(zones, nobody), 0, true, size)
+}
+
+pub proof fn overlaps_match_the_list(
+  counts: [Integer],
+  splits: [Split],
+  zones: [Count],
+  size: Int,
+) {
+  require every overlap, count in counts {
+    count.value() == overlapping(splits, 0, 0, true, size, overlap)
+  }
+
+  claim every tenant in drawable(zones, size) {
+    if spread(zones, tenant) == splits { are_overlaps_with(counts, zones, size, tenant) }
+  } by {
+    prove every overlap, count in counts {
+      count.value() == sharing(zones, size, tenant, overlap)
+    } by {
+      spread_decides_overlaps(zones, size, tenant, overlap)
+    }
+  }
+}
