@@ -2,6 +2,8 @@
 //
 // A *layout* is a number of servers for each zone. Servers in one zone are interchangeable, and so
 // are zones of one size, so a single layout stands for a great many sets of servers.
+part proofs/fleets
+
 import big { Integer }
 import ./binomials { Binomials }
 import ./subsets { Count }
@@ -13,12 +15,37 @@ pub type Fleet {
   pub readonly servers: Count,
   twins: List<Int?>,  // For each zone, the nearest earlier one of the same size.
 }
+  claim @zones.size > 0 and @servers == @zones.sum()
+  claim every zone in @zones { zone >= 1 }
+  claim are_twins(@twins, @zones)
+
+spec fn is_twin(twin: Int?, zones: [Count], at: Int) -> Bool {
+  nearest = twin else -1
+  0 <= at < zones.size
+    and (twin is none or (0 <= nearest < at and zones[nearest] == zones[at]))
+    and every between in nearest + 1..at { zones[between] != zones[at] }
+}
+
+spec fn are_twins(twins: [Int?], zones: [Count]) -> Bool {
+  twins.size == zones.size and every at, twin in twins { is_twin(twin, zones, at) }
+}
 
 // Returns none if there's no zone, or if the servers add up to more than an Int holds.
 pub fn Fleet.of(zones: [Positive]) -> Fleet? {
+  claim (result is none) == (zones.is_empty() or zones.sum() > Int.max_value())
+  claim if result is some(fleet) { fleet.zones == zones }
+
   if zones.is_empty() { return none }
   var servers = 0, twins = List<Int?>(), latest = Map<Int, Int>()
   for at, zone in zones {
+    invariant servers == zones[..at].sum() and twins.size == at
+    invariant every earlier, twin in twins { is_twin(twin, zones, earlier) }
+    invariant every earlier in 0..at {
+      latest.get(zones[earlier]) is some(last) and earlier <= last
+    }
+
+    invariant every size, last in latest { 0 <= last < at and zones[last] == size }
+
     servers = try servers.checked_add(zone)
     twins.push(if latest.get(zone) is some(twin) { twin } else { none })
     latest[zone] = at
@@ -27,33 +54,83 @@ pub fn Fleet.of(zones: [Positive]) -> Fleet? {
   Fleet { zones: zones.map(zone => Count(zone)), servers, twins }
 }
 
-// Visits the layout of each set of servers that's part of a spanning subset of `size`. Of layouts
-// that differ only by swapping equal zones, it visits the one with its larger numbers first.
-pub fn Fleet.each_layout(self, size: Count, visit: fn([Count])) {
-  require @zones.size <= size <= @servers
-
-  // Every zone is owed one server, so only a zone's second and later ones use up the slack.
-  var layout = List<Count>.filled(@zones.size, 0), slack = size - @zones.size
-  visit(layout)
-
-  // This counts up like an odometer, where a wheel that can't go higher is reset.
-  var at = layout.size - 1
-  while at >= 0 {
-    most = if @twins[at] is some(twin) { layout[twin] } else { @zones[at] }
-    if layout[at] < most and (layout[at] == 0 or slack > 0) {
-      if layout[at] > 0 { slack -= 1 }
-      layout[at] += 1
-      visit(layout)
-      at = layout.size - 1
-    } else {
-      if layout[at] > 0 { slack += layout[at] - 1 }
-      layout[at] = 0
-      at -= 1
+// Of the layouts that differ only by swapping equal zones, the *standard* one has its larger
+// numbers first.
+pub spec fn is_standard(zones: [Count], layout: [Count]) -> Bool {
+  layout.size == zones.size and every at, count in layout {
+    count <= zones[at] and every earlier in 0..at {
+      if zones[earlier] == zones[at] { layout[earlier] >= count }
     }
   }
 }
 
-// Counts the sets of servers that a layout from `each_layout` stands for.
+// The size of the smallest spanning subset that contains a set with this layout.
+pub spec fn spanning_size(layout: [Count]) -> Int { layout.sum(count => max(count, 1)) }
+
+pub spec fn is_visited(zones: [Count], size: Int, layout: [Count]) -> Bool {
+  is_standard(zones, layout) and spanning_size(layout) <= size
+}
+
+// The order of a dictionary, for two layouts of one fleet.
+pub spec fn precedes(a: [Count], b: [Count]) -> Bool {
+  claim if a == b { not result }
+
+  if a.is_empty() or b.is_empty() { return false }
+  precedes(a[..a.size - 1], b[..b.size - 1])
+    or (a[..a.size - 1] == b[..b.size - 1] and a[a.size - 1] < b[b.size - 1])
+}
+
+// The layout that has no servers, from which `advance` reaches all the others.
+pub fn Fleet.empty_layout(self) -> List<Count> {
+  claim is_visited(@zones, @zones.size, result) and result.sum() == 0
+  claim every other: [Count] {
+    if other.size == result.size { precedes(result, other) == (other != result) }
+  } by {
+    zeros_come_first(result, other, 0)
+  }
+
+  List<Count>.filled(@zones.size, 0)
+}
+
+// Steps to the next standard layout of a set of servers that's part of a spanning subset of `size`.
+// Returns false if there are no more.
+pub fn Fleet.advance(self, edit layout: [Count], size: Count) -> Bool {
+  proved require is_visited(@zones, size, layout)
+  claim is_visited(@zones, size, layout)
+
+  // None is skipped, and none comes twice.
+  claim every other: [Count] {
+    if is_visited(@zones, size, other) {
+      precedes(old layout, other) == (result and (other == layout or precedes(layout, other)))
+    }
+  }
+
+  // Every zone is owed one server, so only a zone's second and later ones use up the slack.
+  var slack = size - layout.sum(count => max(count, 1))
+
+  // This counts up like an odometer, where a wheel that can't go higher is reset.
+  for at in reverse 0..layout.size {
+    invariant is_visited(@zones, size, layout) and slack == size - spanning_size(layout)
+    invariant layout[..at] == (old layout)[..at]
+      and every later in at..layout.size { layout[later] == 0 }
+    invariant is_last_with(@zones, size, old layout, at)
+
+    most = if @twins[at] is some(twin) { layout[twin] } else { @zones[at] }
+    if layout[at] < most and (layout[at] == 0 or slack > 0) {
+      layout[at] += 1
+      proof turns_to_the_next(@zones, size, old layout, layout, at)
+      return true
+    }
+
+    proof cannot_turn(@zones, size, old layout, layout, at)
+    if layout[at] > 0 { slack += layout[at] - 1 }
+    layout[at] = 0
+  }
+
+  false
+}
+
+// Counts the sets of servers that a layout from `advance` stands for.
 pub fn Fleet.count_sets(self, layout: [Count], edit binomials: Binomials) -> Integer {
   require layout.size == @zones.size
 

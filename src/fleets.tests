@@ -6,8 +6,11 @@ expect Fleet.of([Int.max_value(), 1]) is none
 
 test "equal zones share a layout" {
   fleet = Fleet.of([2, 1, 2]) else panic("it's a fleet")
-  var whole = List<Text>()
-  fleet.each_layout(4, layout => if layout.sum() == 4 { whole.push("{layout}") })
+  var whole = List<Text>(), layout = fleet.empty_layout()
+  while fleet.advance(edit layout, 4) {
+    if layout.sum() == 4 { whole.push("{layout}") }
+  }
+
   expect whole == ["[2, 1, 1]"]
 }
 
@@ -29,11 +32,13 @@ test "the layouts stand for each part of a spanning subset once" {
         }
       }
 
-      fleet.each_layout(size, layout => {
+      var layout = fleet.empty_layout()
+      loop {
         key = unordered(zones, layout.map(count => Int(count)))
         expect not found.has(key)
         found[key] = small(fleet.count_sets(layout, edit binomials))
-      })
+        if not fleet.advance(edit layout, size) { break }
+      }
 
       expect found == expected
     }

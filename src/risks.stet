@@ -39,9 +39,10 @@ pub fn outage_chance(scenario: Scenario, size: Count) -> Chance {
   fleet = scenario.fleet
   var binomials = Binomials.new()
   var survivals = Integer.from_int(0)
-  fleet.each_layout(size, working => {
+  var working = fleet.empty_layout()
+  while fleet.advance(edit working, size) {
     count = working.sum()
-    if count < scenario.need { return }
+    if count < scenario.need { continue }
     term = fleet.count_sets(working, edit binomials)
       .mul(count_containing(fleet, working, size, edit binomials))
       .mul(binomials.choose(count - 1, scenario.need - 1))
@@ -51,7 +52,7 @@ pub fn outage_chance(scenario: Scenario, size: Count) -> Chance {
     } else {
       survivals.sub(term)
     }
-  })
+  }
 
   subsets = count_spanning(fleet.zones, 0, size, edit binomials)
   cases = subsets.mul(subsets.pow(scenario.noisy))
@@ -133,17 +134,20 @@ pub fn worst_blast(scenario: Scenario, size: Count) -> Blast {
 
 // The overlaps depend on how a tenant's servers are spread, so this tries each way.
 fn worst_layout(scenario: Scenario, size: Count, edit binomials: Binomials) -> List<Count> {
+  require scenario.allows(size)
+
   fleet = scenario.fleet
   fatal = scenario.fatal_overlap(size)
   var worst = List<Count>(), most = Integer.from_int(0)
-  fleet.each_layout(size, layout => {
-    if layout.sum() < size { return }
+  var layout = fleet.empty_layout()
+  while fleet.advance(edit layout, size) {
+    if layout.sum() < size { continue }
     taken_down = total(count_by_overlap(splits(fleet, layout), size, fatal, edit binomials))
     if taken_down.compare(most) > 0 {
       worst = copy layout
       most = taken_down
     }
-  })
+  }
 
   worst
 }

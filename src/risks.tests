@@ -81,12 +81,13 @@ test "on a large fleet, the overlaps agree with the outage chance" {
   var binomials = Binomials.new(), outages = Integer.from_int(0)
   scenario = scenario_of([700, 3, 700, 90], need, 1)
   fleet = scenario.fleet
-  fleet.each_layout(12, layout => {
-    if layout.sum() < 12 { return }
+  var layout = fleet.empty_layout()
+  while fleet.advance(edit layout, 12) {
+    if layout.sum() < 12 { continue }
     counts = count_by_overlap(splits(fleet, layout), 12, 0, edit binomials)
     expect total(counts) == count_spanning(fleet.zones, 0, 12, edit binomials)
     outages = outages.add(fleet.count_sets(layout, edit binomials).mul(total(counts[13 - need..])))
-  })
+  }
 
   expect outage_chance(scenario, 12).hits == outages
 }

@@ -1,0 +1,72 @@
+// Why `advance` reaches each standard layout once.
+part of fleets
+
+// Every later layout differs from this one in its first `end` zones.
+spec fn is_last_with(zones: [Count], size: Int, layout: [Count], end: Int) -> Bool {
+  0 <= end <= layout.size == zones.size and every other: [Count] {
+    if is_visited(zones, size, other) {
+      precedes(layout, other) == precedes(layout[..end], other[..end])
+    }
+  }
+}
+
+proof fn zeros_come_first(layout: [Count], other: [Count], end: Int) {
+  require 0 <= end <= layout.size == other.size
+  require every later in end..layout.size { layout[later] == 0 }
+  claim (other == layout or precedes(layout, other))
+    == (other[..end] == layout[..end] or precedes(layout[..end], other[..end]))
+  decreases layout.size
+
+  if end < layout.size {
+    zeros_come_first(layout[..layout.size - 1], other[..other.size - 1], end)
+  }
+}
+
+proof fn one_more_zone(a: [Count], b: [Count], at: Int) {
+  require 0 <= at < a.size == b.size
+  claim precedes(a[..at + 1], b[..at + 1])
+    == (precedes(a[..at], b[..at]) or (a[..at] == b[..at] and a[at] < b[at]))
+  claim (a[..at + 1] == b[..at + 1]) == (a[..at] == b[..at] and a[at] == b[at])
+}
+
+proof fn turns_to_the_next(zones: [Count], size: Int, before: [Count], after: [Count], at: Int) {
+  require 0 <= at < after.size == zones.size, is_last_with(zones, size, before, at + 1)
+  require after[..at] == before[..at], after[at] == before[at] + 1
+  require every later in at + 1..after.size { after[later] == 0 }
+  claim every other: [Count] {
+    if is_visited(zones, size, other) {
+      precedes(before, other) == (other == after or precedes(after, other))
+    }
+  } by {
+    zeros_come_first(after, other, at + 1)
+    one_more_zone(before, other, at)
+    one_more_zone(after, other, at)
+  }
+}
+
+proof fn cannot_turn(zones: [Count], size: Int, before: [Count], reset: [Count], at: Int) {
+  require 0 <= at < reset.size == zones.size, is_last_with(zones, size, before, at + 1)
+  require reset[..at + 1] == before[..at + 1]
+  require every later in at + 1..reset.size { reset[later] == 0 }
+  require reset[at] >= zones[at]
+    or (reset[at] > 0 and spanning_size(reset) >= size)
+    or any twin in 0..at { zones[twin] == zones[at] and reset[at] >= reset[twin] }
+  claim is_last_with(zones, size, before, at)
+
+  prove every other: [Count] {
+    if is_visited(zones, size, other) {
+      precedes(before, other) == precedes(before[..at], other[..at])
+    }
+  } by {
+    one_more_zone(before, other, at)
+    if other[..at] == before[..at] and other[at] > reset[at] > 0 {
+      takes_more_room(reset, other, at)
+    }
+  }
+}
+
+proof fn takes_more_room(layout: [Count], other: [Count], at: Int) {
+  require 0 <= at < layout.size == other.size, other[at] > layout[at] > 0
+  require every zone, count in layout { count <= other[zone] }
+  claim spanning_size(other) > spanning_size(layout)
+}
