@@ -53,11 +53,17 @@ pub spec fn sharing(zones: [Count], size: Int, tenant: [Bool], overlap: Int) -> 
   drawable(zones, size).count(set => shared_by(set, tenant) == overlap)
 }
 
-pub spec fn are_overlaps_with(
-  counts: [Integer],
-  zones: [Count],
-  size: Int,
-  tenant: [Bool],
-) -> Bool {
-  every overlap, count in counts { count.value() == sharing(zones, size, tenant, overlap) }
+// How many subsets have fewer than `need` servers that this tenant doesn't hold.
+pub spec fn victims(zones: [Count], size: Int, tenant: [Bool], need: Int) -> Int {
+  drawable(zones, size).count(set => size_of(set) - shared_by(set, tenant) < need)
+}
+
+// A tenant that has the first `layout[i]` servers of each zone.
+pub spec fn tenant_with(zones: [Count], layout: [Count]) -> List<Bool> {
+  claim result.size == zones.sum()
+
+  zone = zones.last() else return []
+  held = layout.get(zones.size - 1) else 0
+  tenant_with(zones[..zones.size - 1], layout[..min(zones.size - 1, layout.size)])
+    + range_list(0, zone).map(server => server < held)
 }

@@ -4,13 +4,16 @@ import big { Integer }
 import ./binomials { Binomials }
 import ./chances { Chance }
 import ./draws {
-  are_overlaps_with, drawable, overlaps_match_the_list, spanning_counts_the_list, spread,
+  can_draw, drawable, overlaps_match_the_list, sharing, spanning_counts_the_list, spread,
+  takes_down_its_twin, tenant_has_its_layout, tenant_is_drawable, tenant_with, victims,
+  victims_by_overlap,
 }
-import ./fleets { Fleet, Positive }
+import ./fleets { Fleet, Positive, is_visited, no_zone_is_missed, precedes }
 import ./subsets {
   Count, Split, are_splits_of, count_by_overlap, count_spanning, overlapping, overlaps_add_up,
   spanning,
 }
+import ./symmetry { standard_layout, standard_tenant_is_as_bad }
 
 // This is an exponent, and `pow` takes a Size.
 pub type Noisy = Int where 1 <= it <= 1 << 56, "has to be from 1 to 2^56"
@@ -97,6 +100,29 @@ pub data Blast {
 // The fewest servers that a neighbor has to share with an overloaded tenant to go down.
 pub fn Scenario.fatal_overlap(self, size: Count) -> Int { size - @need + 1 }
 
+// The blast is that of a tenant that could be drawn, and no such tenant takes down more.
+pub spec fn is_worst(blast: Blast, zones: [Count], size: Int, need: Int) -> Bool {
+  tenant = tenant_with(zones, blast.layout)
+  is_whole(blast.layout, zones, size)
+    and drawable(zones, size).has(tenant)
+    and blast.by_overlap.size == size + 1
+    and (every overlap, count in blast.by_overlap {
+      count.value() == sharing(zones, size, tenant, overlap)
+    })
+    and blast.taken_down.cases.value() == drawable(zones, size).size
+    and blast.taken_down.hits.value() == victims(zones, size, tenant, need)
+    and every other in drawable(zones, size) {
+      victims(zones, size, other, need) <= blast.taken_down.hits.value()
+    }
+}
+
+// A tenant with this layout has `size` servers, and from one to all of each zone's.
+pub spec fn is_whole(layout: [Count], zones: [Count], size: Int) -> Bool {
+  layout.size == zones.size
+    and layout.sum() == size
+    and every at, count in layout { 1 <= count <= zones[at] }
+}
+
 // The overlaps with the tenant whose overload takes down the most subsets.
 pub fn worst_blast(scenario: Scenario, size: Count) -> Blast {
   require scenario.allows(size)
@@ -106,13 +132,7 @@ pub fn worst_blast(scenario: Scenario, size: Count) -> Blast {
     count.value() == overlapping(splits(scenario.fleet, result.layout), 0, 0, true, size, overlap)
   }
 
-  claim result.taken_down.cases.value() == drawable(scenario.fleet.zones, size).size
-  claim every tenant in drawable(scenario.fleet.zones, size) {
-    if spread(scenario.fleet.zones, tenant) == splits(scenario.fleet, result.layout) {
-      are_overlaps_with(result.by_overlap, scenario.fleet.zones, size, tenant)
-    }
-  }
-
+  claim is_worst(result, scenario.fleet.zones, size, scenario.need)
   claim result.by_overlap.sum(count => count.value()) == result.taken_down.cases.value()
   claim result.taken_down.hits.value()
     == result.by_overlap[size - scenario.need + 1..].sum(count => count.value())
@@ -124,7 +144,10 @@ pub fn worst_blast(scenario: Scenario, size: Count) -> Blast {
   by_overlap = count_by_overlap(zones, size, 0, edit binomials)
   proof overlaps_add_up(by_overlap, zones, fleet.zones, size)
   proof spanning_counts_the_list(fleet.zones, size)
-  proof overlaps_match_the_list(by_overlap, zones, fleet.zones, size)
+  spec tenant = tenant_with(fleet.zones, layout)
+  proof tenant_is_drawable(fleet.zones, layout)
+  proof overlaps_match_the_list(by_overlap, fleet.zones, size, tenant)
+  proof victims_by_overlap(by_overlap[size - scenario.need + 1..], fleet.zones, size, tenant)
   hits = total(by_overlap[scenario.fatal_overlap(size)..])
   cases = count_spanning(fleet.zones, 0, size, edit binomials)
 
@@ -135,20 +158,50 @@ pub fn worst_blast(scenario: Scenario, size: Count) -> Blast {
 // The overlaps depend on how a tenant's servers are spread, so this tries each way.
 fn worst_layout(scenario: Scenario, size: Count, edit binomials: Binomials) -> List<Count> {
   require scenario.allows(size)
+  spec zones = scenario.fleet.zones
+  spec need = scenario.need
+  claim is_whole(result, zones, size)
+  claim every other in drawable(zones, size) {
+    victims(zones, size, other, need) <= victims(zones, size, tenant_with(zones, result), need)
+  }
 
   fleet = scenario.fleet
   fatal = scenario.fatal_overlap(size)
   var worst = List<Count>(), most = Integer.from_int(0)
   var layout = fleet.empty_layout()
+  prove every other in drawable(zones, size) {
+    spec standard = standard_layout(zones, other)
+    is_visited(zones, size, standard)
+      and standard.sum() == size
+      and victims(zones, size, other, need)
+        == victims(zones, size, tenant_with(zones, standard), need)
+  } by {
+    standard_tenant_is_as_bad(zones, size, other, need)
+  }
+
   while fleet.advance(edit layout, size) {
+    invariant is_visited(zones, size, layout)
+    invariant most.value() == 0
+      or (is_whole(worst, zones, size)
+        and most.value() == victims(zones, size, tenant_with(zones, worst), need))
+    invariant every other in drawable(zones, size) {
+      precedes(layout, standard_layout(zones, other))
+        or victims(zones, size, other, need) <= most.value()
+    }
+
     if layout.sum() < size { continue }
-    taken_down = total(count_by_overlap(splits(fleet, layout), size, fatal, edit binomials))
+    proof no_zone_is_missed(layout)
+    counts = count_by_overlap(splits(fleet, layout), size, fatal, edit binomials)
+    proof victims_by_overlap(counts, zones, size, tenant_with(zones, layout))
+    taken_down = total(counts)
     if taken_down.compare(most) > 0 {
       worst = copy layout
       most = taken_down
     }
   }
 
+  proof can_draw(zones, size)
+  proof takes_down_its_twin(zones, size, drawable(zones, size)[0], need)
   worst
 }
 
@@ -156,6 +209,9 @@ pub fn splits(fleet: Fleet, layout: [Count]) -> List<Split> {
   require layout.size == fleet.zones.size
   claim are_splits_of(result, fleet.zones)
   claim every at, split in result { split.held == layout[at] }
+  claim result == spread(fleet.zones, tenant_with(fleet.zones, layout)) by {
+    tenant_has_its_layout(fleet.zones, layout)
+  }
 
   List.filled_by(layout.size, at => Split {
     held: layout[at],

@@ -166,23 +166,115 @@ pub proof fn spanning_counts_the_list(zones: [Count], size: Int) {
   nothing_held(zones, spread(zones, nobody), 0, true, size)
 }
 
-pub proof fn overlaps_match_the_list(
-  counts: [Integer],
-  splits: [Split],
-  zones: [Count],
-  size: Int,
-) {
+pub proof fn overlaps_match_the_list(counts: [Integer], zones: [Count], size: Int, tenant: [Bool]) {
+  require tenant.size == zones.sum()
   require every overlap, count in counts {
-    count.value() == overlapping(splits, 0, 0, true, size, overlap)
+    count.value() == overlapping(spread(zones, tenant), 0, 0, true, size, overlap)
   }
 
-  claim every tenant in drawable(zones, size) {
-    if spread(zones, tenant) == splits { are_overlaps_with(counts, zones, size, tenant) }
+  claim every overlap, count in counts {
+    count.value() == sharing(zones, size, tenant, overlap)
   } by {
-    prove every overlap, count in counts {
-      count.value() == sharing(zones, size, tenant, overlap)
-    } by {
-      spread_decides_overlaps(zones, size, tenant, overlap)
-    }
+    spread_decides_overlaps(zones, size, tenant, overlap)
   }
+}
+
+proof fn every_set_is_listed(set: [Bool]) {
+  claim all_sets(set.size).has(set)
+  decreases set.size
+
+  if set.last() is some(last) {
+    rest = set[..set.size - 1]
+    every_set_is_listed(rest)
+    prove rest + [last] == set
+    prove all_sets(rest.size).map(each => each + [last]).has(set)
+  }
+}
+
+proof fn first_servers_count(zone: Int, held: Int) {
+  require zone >= 0, held >= 0
+  claim size_of(range_list(0, zone).map(server => server < held)) == min(zone, held)
+  decreases zone
+
+  if zone > 0 { first_servers_count(zone - 1, held) }
+}
+
+pub proof fn tenant_has_its_layout(zones: [Count], layout: [Count]) {
+  require layout.size == zones.size, every at, count in layout { count <= zones[at] }
+  claim every at, split in spread(zones, tenant_with(zones, layout)) { split.held == layout[at] }
+  claim size_of(tenant_with(zones, layout)) == layout.sum()
+  decreases zones.size
+
+  if zones.last() is some(zone) {
+    last = zones.size - 1
+    tenant_has_its_layout(zones[..last], layout[..last])
+    first_servers_count(zone, layout[last])
+    earlier = tenant_with(zones[..last], layout[..last])
+    prove tenant_with(zones, layout)[..earlier.size] == earlier
+    prove tenant_with(zones, layout)[earlier.size..]
+      == range_list(0, zone).map(server => server < layout[last])
+  }
+}
+
+pub proof fn tenant_is_drawable(zones: [Count], layout: [Count]) {
+  require layout.size == zones.size, every at, count in layout { 1 <= count <= zones[at] }
+  claim drawable(zones, layout.sum()).has(tenant_with(zones, layout))
+
+  tenant_has_its_layout(zones, layout)
+  every_set_is_listed(tenant_with(zones, layout))
+}
+
+// One server in each zone, and the rest in the last zones that have room.
+spec fn some_layout(zones: [Count], size: Int) -> List<Count> {
+  claim result.size == zones.size
+  claim if zones.size <= size <= zones.sum() and every zone in zones { zone >= 1 } {
+    result.sum() == size and every at, count in result { 1 <= count <= zones[at] }
+  }
+
+  zone = zones.last() else return []
+  held = min(zone, max(size - zones.size + 1, 0))
+  some_layout(zones[..zones.size - 1], size - held) + [held]
+}
+
+// Some subset can be drawn.
+pub proof fn can_draw(zones: [Count], size: Int) {
+  require zones.size <= size <= zones.sum(), every zone in zones { zone >= 1 }
+  claim drawable(zones, size).size > 0
+
+  tenant_is_drawable(zones, some_layout(zones, size))
+}
+
+pub proof fn takes_down_its_twin(zones: [Count], size: Int, tenant: [Bool], need: Int) {
+  require drawable(zones, size).has(tenant), need >= 1
+  claim victims(zones, size, tenant, need) >= 1
+
+  prove shared_by(tenant, tenant) == size_of(tenant)
+}
+
+// The victims are the subsets that share more than `size - need` servers.
+pub proof fn victims_by_overlap(counts: [Integer], zones: [Count], size: Int, tenant: [Bool]) {
+  require tenant.size == zones.sum()
+  require every at, count in counts {
+    count.value()
+      == overlapping(spread(zones, tenant), 0, 0, true, size, size + 1 - counts.size + at)
+  }
+
+  claim counts.sum(count => count.value()) == victims(zones, size, tenant, counts.size)
+  decreases counts.size
+
+  if counts.size > 0 {
+    victims_by_overlap(counts[1..], zones, size, tenant)
+    spread_decides_overlaps(zones, size, tenant, size + 1 - counts.size)
+  }
+
+  one_more_overlap(zones, size, tenant, counts.size)
+}
+
+pub proof fn one_more_overlap(zones: [Count], size: Int, tenant: [Bool], need: Int) {
+  claim victims(zones, size, tenant, need)
+    == if need <= 0 {
+      0
+    } else {
+      victims(zones, size, tenant, need - 1) + sharing(zones, size, tenant, size + 1 - need)
+    }
 }

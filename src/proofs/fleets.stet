@@ -70,3 +70,10 @@ proof fn takes_more_room(layout: [Count], other: [Count], at: Int) {
   require every zone, count in layout { count <= other[zone] }
   claim spanning_size(other) > spanning_size(layout)
 }
+
+pub proof fn no_zone_is_missed(layout: [Count]) {
+  claim layout.sum() <= spanning_size(layout)
+  claim if layout.sum() == spanning_size(layout) {
+    every count in layout { count >= 1 }
+  }
+}

@@ -239,3 +239,73 @@ pub proof fn next_other_server(
     next_other_server(zones, held - 1, others, true, size - 1, overlap - 1)
   }
 }
+
+// Inclusion and exclusion can begin with any zone.
+proof fn any_zone_first(zones: [Split], at: Int, held: Int, others: Int, size: Int, overlap: Int) {
+  require 0 <= at < zones.size
+  claim signed_sum(zones, held, others, size, overlap)
+    == signed_sum(
+      zones.without(at),
+      held + zones[at].held,
+      others + zones[at].others,
+      size,
+      overlap,
+    ) - signed_sum(zones.without(at), held, others, size, overlap)
+  decreases zones.size
+
+  rest = zones[..zones.size - 1]
+  last = zones[zones.size - 1]
+  if at < rest.size {
+    any_zone_first(rest, at, held + last.held, others + last.others, size, overlap)
+    any_zone_first(rest, at, held, others, size, overlap)
+    prove zones.without(at) == rest.without(at) + [last]
+  } else {
+    prove zones.without(at) == rest
+  }
+}
+
+// Two lists are rearrangements of each other just if they are once an item is taken from each.
+pub proof fn removed_from_both(rest: [Split], all: [Split], at: Int) {
+  require 0 <= at < all.size
+  claim is_permutation(rest + [all[at]], all) == is_permutation(rest, all.without(at))
+}
+
+proof fn signed_sum_ignores_order(
+  a: [Split],
+  b: [Split],
+  held: Int,
+  others: Int,
+  size: Int,
+  overlap: Int,
+) {
+  require is_permutation(a, b)
+  claim signed_sum(a, held, others, size, overlap) == signed_sum(b, held, others, size, overlap)
+  decreases a.size
+
+  permutation_size(a, b)
+  permutation_has_same_items(a, b)
+  if a.last() is some(last) and b.find(last) is some(at) {
+    rest = a[..a.size - 1]
+    prove rest + [b[at]] == a
+    removed_from_both(rest, b, at)
+    any_zone_first(b, at, held, others, size, overlap)
+    signed_sum_ignores_order(
+      rest,
+      b.without(at),
+      held + last.held,
+      others + last.others,
+      size,
+      overlap,
+    )
+    signed_sum_ignores_order(rest, b.without(at), held, others, size, overlap)
+  }
+}
+
+pub proof fn overlaps_ignore_order(a: [Split], b: [Split], size: Int, overlap: Int) {
+  require is_permutation(a, b)
+  claim overlapping(a, 0, 0, true, size, overlap) == overlapping(b, 0, 0, true, size, overlap)
+
+  inclusion_and_exclusion(a, 0, 0, size, overlap)
+  inclusion_and_exclusion(b, 0, 0, size, overlap)
+  signed_sum_ignores_order(a, b, 0, 0, size, overlap)
+}

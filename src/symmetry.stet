@@ -1,0 +1,165 @@
+// Why a standard layout can stand for every set of servers that's like it. Only proofs use this.
+import ./draws {
+  drawable, one_more_overlap, size_of, spread, spread_adds_up, spread_decides_overlaps,
+  tenant_has_its_layout, tenant_with, victims,
+}
+import ./fleets { is_standard, is_visited, spanning_size }
+import ./subsets { Count, Split, are_splits_of, overlaps_ignore_order }
+
+pub spec fn layout_of(splits: [Split]) -> List<Count> { splits.map(split => split.held) }
+
+spec fn servers_in(split: Split) -> Int { split.held + split.others }
+
+spec fn is_in_order(splits: [Split]) -> Bool {
+  every at, split in splits {
+    every earlier in 0..at {
+      if servers_in(splits[earlier]) == servers_in(split) { splits[earlier].held >= split.held }
+    }
+  }
+}
+
+spec fn are_same_zones(a: [Split], b: [Split]) -> Bool {
+  a.size == b.size and every at, split in a { servers_in(split) == servers_in(b[at]) }
+}
+
+// Of the zones from `start` on that are as large as the last, the one with the fewest held servers.
+spec fn emptiest(splits: [Split], start: Int) -> Int {
+  require 0 <= start < splits.size
+  claim start <= result < splits.size
+    and servers_in(splits[result]) == servers_in(splits[splits.size - 1])
+  claim every at in start..splits.size {
+    if servers_in(splits[at]) == servers_in(splits[result]) {
+      splits[result].held <= splits[at].held
+    }
+  }
+
+  decreases splits.size - start
+
+  if start == splits.size - 1 { return start }
+  later = emptiest(splits, start + 1)
+  if servers_in(splits[start]) == servers_in(splits[later])
+      and splits[start].held < splits[later].held {
+    start
+  } else {
+    later
+  }
+}
+
+// A selection sort, which only swaps equal zones.
+spec fn in_order(splits: [Split]) -> List<Split> {
+  claim result.size == splits.size
+  decreases splits.size
+
+  if splits.is_empty() { return [] }
+  swapped = splits.swapped(emptiest(splits, 0), splits.size - 1)
+  in_order(swapped[..splits.size - 1]) + [swapped[splits.size - 1]]
+}
+
+proof fn sorts(splits: [Split]) {
+  claim is_permutation(in_order(splits), splits)
+  claim are_same_zones(in_order(splits), splits)
+  claim is_in_order(in_order(splits))
+  decreases splits.size
+
+  if splits.size > 0 {
+    last = splits.size - 1
+    swapped = splits.swapped(emptiest(splits, 0), last)
+    sorts(swapped[..last])
+    permutation_swapped(splits, emptiest(splits, 0), last)
+    prove swapped[..last] + [swapped[last]] == swapped
+    prove is_permutation(in_order(splits), swapped)
+    permutation_transitive(in_order(splits), swapped, splits)
+    prove are_same_zones(swapped, splits)
+    permutation_all(
+      in_order(splits),
+      splits,
+      split => servers_in(split) != servers_in(swapped[last]) or split.held >= swapped[last].held,
+    )
+  }
+}
+
+proof fn has_one_order(a: [Split], b: [Split]) {
+  require is_permutation(a, b), are_same_zones(a, b), is_in_order(a), is_in_order(b)
+  claim a == b
+  decreases a.size
+
+  if a.size > 0 {
+    last = a.size - 1
+    permutation_has_same_items(a, b)
+    prove a[last].held >= b[last].held
+    prove b[last].held >= a[last].held
+    prove a[last] == b[last]
+    prove a[..last] + [a[last]] == a and b[..last] + [b[last]] == b
+    has_one_order(a[..last], b[..last])
+  }
+}
+
+pub spec fn standard_layout(zones: [Count], set: [Bool]) -> List<Count> {
+  claim result.size == zones.size
+
+  layout_of(in_order(spread(zones, set)))
+}
+
+pub proof fn has_standard_layout(zones: [Count], set: [Bool]) {
+  require set.size == zones.sum()
+  claim is_standard(zones, standard_layout(zones, set))
+  claim standard_layout(zones, set).sum() == size_of(set)
+  claim spanning_size(standard_layout(zones, set)) == spanning_size(layout_of(spread(zones, set)))
+
+  splits = spread(zones, set)
+  sorts(splits)
+  spread_adds_up(zones, set)
+  permutation_sum(in_order(splits), splits, split => split.held)
+  permutation_sum(in_order(splits), splits, split => max(split.held, 1))
+}
+
+// A set has a standard layout just if swapping equal zones turns its spread into that.
+pub proof fn stands_for(zones: [Count], splits: [Split], set: [Bool]) {
+  require are_splits_of(splits, zones), is_standard(zones, layout_of(splits))
+  claim (standard_layout(zones, set) == layout_of(splits))
+    == is_permutation(spread(zones, set), splits)
+
+  sorted = in_order(spread(zones, set))
+  sorts(spread(zones, set))
+  if is_permutation(spread(zones, set), splits) {
+    permutation_transitive(sorted, spread(zones, set), splits)
+    has_one_order(sorted, splits)
+  } else if layout_of(sorted) == layout_of(splits) {
+    prove every at, split in sorted { split.held == layout_of(splits)[at] }
+    prove sorted == splits
+  }
+}
+
+proof fn alike_have_as_many_victims(zones: [Count], size: Int, a: [Bool], b: [Bool], need: Int) {
+  require a.size == zones.sum(),
+    b.size == zones.sum(),
+    is_permutation(spread(zones, a), spread(zones, b))
+  claim victims(zones, size, a, need) == victims(zones, size, b, need)
+  decreases max(need, 0)
+
+  one_more_overlap(zones, size, a, need)
+  one_more_overlap(zones, size, b, need)
+  if need > 0 {
+    overlap = size + 1 - need
+    alike_have_as_many_victims(zones, size, a, b, need - 1)
+    spread_decides_overlaps(zones, size, a, overlap)
+    spread_decides_overlaps(zones, size, b, overlap)
+    overlaps_ignore_order(spread(zones, a), spread(zones, b), size, overlap)
+  }
+}
+
+pub proof fn standard_tenant_is_as_bad(zones: [Count], size: Int, tenant: [Bool], need: Int) {
+  require drawable(zones, size).has(tenant)
+
+  spec layout = standard_layout(zones, tenant)
+  claim is_visited(zones, size, layout) and layout.sum() == size
+  claim victims(zones, size, tenant, need) == victims(zones, size, tenant_with(zones, layout), need)
+
+  has_standard_layout(zones, tenant)
+  spread_adds_up(zones, tenant)
+  tenant_has_its_layout(zones, layout)
+  standard = tenant_with(zones, layout)
+  prove layout_of(spread(zones, standard)) == layout
+  stands_for(zones, spread(zones, standard), tenant)
+  alike_have_as_many_victims(zones, size, tenant, standard, need)
+}
