@@ -6,7 +6,9 @@ part proofs/fleets
 
 import big { Integer }
 import ./binomials { Binomials }
-import ./subsets { Count }
+import ./draws { spread, tenant_has_its_layout, tenant_with }
+import ./subsets { Count, Split, are_splits_of }
+import ./symmetry { alike, alike_have_its_layout, alike_with_next_zone, layout_of, rank, sets_like }
 
 pub type Positive = Int where it >= 1, "has to be at least 1"
 
@@ -132,13 +134,30 @@ pub fn Fleet.advance(self, edit layout: [Count], size: Count) -> Bool {
 
 // Counts the sets of servers that a layout from `advance` stands for.
 pub fn Fleet.count_sets(self, layout: [Count], edit binomials: Binomials) -> Integer {
-  require layout.size == @zones.size
+  proved require is_standard(@zones, layout)
+  claim result.value() == sets_like(@zones, layout)
+
+  spec splits = spread(@zones, tenant_with(@zones, layout))
+  proof tenant_has_its_layout(@zones, layout)
+  prove layout_of(splits) == layout
+  proof alike_have_its_layout(@zones, splits)
 
   // Equal zones can be ordered in n! ways, less those that only swap equal numbers. A zone's rank
   // among its twins, and its place in a run of equal numbers, are the factors of those factorials.
   var ranks = List.filled(layout.size, 1), runs = List.filled(layout.size, 1)
   var sets = Integer.from_int(1)
   for at, count in layout {
+    invariant sets.value() == alike(@zones[..at], splits[..at])
+    invariant every zone, each in ranks {
+      each == if zone < at { rank(@zones, zone) } else { 1 }
+    }
+
+    invariant every zone, each in runs {
+      each == if zone < at { rank(splits, zone) } else { 1 }
+    }
+
+    proof alike_with_next_zone(@zones, splits, at)
+    proof ranks_follow_twins(@zones, splits, at, @twins[at])
     sets = sets.mul(binomials.choose(@zones[at], count))
     twin = @twins[at] else continue
     ranks[at] = ranks[twin] + 1

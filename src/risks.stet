@@ -44,6 +44,8 @@ pub fn outage_chance(scenario: Scenario, size: Count) -> Chance {
   var survivals = Integer.from_int(0)
   var working = fleet.empty_layout()
   while fleet.advance(edit working, size) {
+    invariant is_visited(fleet.zones, size, working)
+
     count = working.sum()
     if count < scenario.need { continue }
     term = fleet.count_sets(working, edit binomials)

@@ -1,10 +1,13 @@
 // Why a standard layout can stand for every set of servers that's like it. Only proofs use this.
+part proofs/symmetry
+
+import ./binomials { binomial }
 import ./draws {
-  drawable, one_more_overlap, size_of, spread, spread_adds_up, spread_decides_overlaps,
-  tenant_has_its_layout, tenant_with, victims,
+  all_sets, count_by_last_server, drawable, one_more_overlap, size_of, spread, spread_adds_up,
+  spread_decides_overlaps, tenant_has_its_layout, tenant_with, victims,
 }
 import ./fleets { is_standard, is_visited, spanning_size }
-import ./subsets { Count, Split, are_splits_of, overlaps_ignore_order }
+import ./subsets { Count, Split, are_splits_of, overlaps_ignore_order, removed_from_both }
 
 pub spec fn layout_of(splits: [Split]) -> List<Count> { splits.map(split => split.held) }
 
@@ -98,6 +101,11 @@ pub spec fn standard_layout(zones: [Count], set: [Bool]) -> List<Count> {
   claim result.size == zones.size
 
   layout_of(in_order(spread(zones, set)))
+}
+
+// How many sets of servers a standard layout stands for.
+pub spec fn sets_like(zones: [Count], layout: [Count]) -> Int {
+  all_sets(zones.sum()).count(set => standard_layout(zones, set) == layout)
 }
 
 pub proof fn has_standard_layout(zones: [Count], set: [Bool]) {

@@ -1,4 +1,4 @@
-// Why `advance` reaches each standard layout once.
+// Why `advance` reaches each standard layout once, and why `count_sets` can go by twins.
 part of fleets
 
 // Every later layout differs from this one in its first `end` zones.
@@ -76,4 +76,38 @@ pub proof fn no_zone_is_missed(layout: [Count]) {
   claim if layout.sum() == spanning_size(layout) {
     every count in layout { count >= 1 }
   }
+}
+
+proof fn ranks_follow_twins(zones: [Count], splits: [Split], at: Int, twin: Int?) {
+  require are_splits_of(splits, zones),
+    is_standard(zones, layout_of(splits)),
+    is_twin(twin, zones, at)
+  claim rank(zones, at) == if twin is some(nearest) { rank(zones, nearest) + 1 } else { 1 }
+  claim rank(splits, at)
+    == if twin is some(nearest) and splits[nearest].held == splits[at].held {
+      rank(splits, nearest) + 1
+    } else {
+      1
+    }
+
+  if twin is some(nearest) {
+    rank_after(zones, nearest, at)
+    if splits[nearest].held == splits[at].held {
+      rank_after(splits, nearest, at)
+    } else {
+      prove every earlier in 0..at { splits[earlier] != splits[at] } by {
+        prove layout_of(splits)[earlier] == splits[earlier].held
+        prove layout_of(splits)[nearest] > layout_of(splits)[at]
+      }
+    }
+  }
+}
+
+proof fn rank_after<T: Exact>(items: [T], nearest: Int, at: Int) {
+  require 0 <= nearest < at < items.size, identical(items[nearest], items[at])
+  require every between in nearest + 1..at { not identical(items[between], items[at]) }
+  claim rank(items, at) == rank(items, nearest) + 1
+
+  prove items[..at] == items[..nearest + 1] + items[nearest + 1..at]
+  prove items[nearest + 1..at].count_of(items[at]) == 0
 }
