@@ -52,7 +52,7 @@ pub fn Binomials.choose(edit self, n: Int, k: Int) -> Integer {
   ways
 }
 
-proof fn none_beyond_the_row(n: Int, k: Int) {
+pub proof fn none_beyond_the_row(n: Int, k: Int) {
   about binomial(n, k)
   claim if 0 <= n < k { binomial(n, k) == 0 }
 

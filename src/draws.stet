@@ -67,3 +67,28 @@ pub spec fn tenant_with(zones: [Count], layout: [Count]) -> List<Bool> {
   tenant_with(zones[..zones.size - 1], layout[..min(zones.size - 1, layout.size)])
     + range_list(0, zone).map(server => server < held)
 }
+
+// The servers that still work once a tenant has swamped its own. One that was lost stays lost, and
+// so can't be lost twice.
+pub spec fn still_working(working: [Bool], swamped: [Bool]) -> List<Bool> {
+  claim result.size == min(working.size, swamped.size)
+
+  if working.is_empty() or swamped.is_empty() { return [] }
+  still_working(working[..working.size - 1], swamped[..swamped.size - 1])
+    + [working[working.size - 1] and not swamped[swamped.size - 1]]
+}
+
+// Of the ways that `noisy` tenants can each draw one of `subsets`, those that leave fewer than
+// `need` of the `working` servers.
+pub spec fn ways_to_lose(subsets: [List<Bool>], working: [Bool], noisy: Int, need: Int) -> Int {
+  decreases max(noisy, 0)
+
+  if noisy <= 0 { return Int(size_of(working) < need) }
+  subsets.sum(swamped => ways_to_lose(subsets, still_working(working, swamped), noisy - 1, need))
+}
+
+// Of the ways that a bystander and the noisy tenants can all draw, those in which it goes down.
+pub spec fn outages(zones: [Count], size: Int, noisy: Int, need: Int) -> Int {
+  subsets = drawable(zones, size)
+  subsets.sum(bystander => ways_to_lose(subsets, bystander, noisy, need))
+}
