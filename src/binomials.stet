@@ -64,7 +64,7 @@ pub proof fn none_beyond_the_row(n: Int, k: Int) {
   }
 }
 
-proof fn is_symmetric(n: Int, k: Int) {
+pub proof fn is_symmetric(n: Int, k: Int) {
   require n >= 0
   claim binomial(n, k) == binomial(n, n - k)
   decreases n

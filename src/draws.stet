@@ -6,7 +6,7 @@ part proofs/draws
 
 import big { Integer }
 import ./subsets {
-  Count, Split, are_splits_of, next_other_server, nothing_held, overlapping, spanning,
+  Count, Split, are_splits_of, next_other_server, overlapping, sharing_none, spanning,
 }
 
 pub spec fn all_sets(servers: Int) -> List<List<Bool>> {

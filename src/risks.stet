@@ -5,13 +5,13 @@ import ./binomials { Binomials }
 import ./chances { Chance }
 import ./draws {
   can_draw, drawable, overlaps_match_the_list, sharing, spanning_counts_the_list, spread,
-  takes_down_its_twin, tenant_has_its_layout, tenant_is_drawable, tenant_with, victims,
-  victims_by_overlap,
+  spread_adds_up, spread_decides_overlaps, takes_down_its_twin, tenant_has_its_layout,
+  tenant_is_drawable, tenant_with, victims, victims_by_overlap,
 }
-import ./fleets { Fleet, Positive, is_visited, no_zone_is_missed, precedes }
+import ./fleets { Fleet, Positive, is_standard, is_visited, no_zone_is_missed, precedes }
 import ./subsets {
   Count, Split, are_splits_of, count_by_overlap, count_spanning, overlapping, overlaps_add_up,
-  spanning,
+  sharing_all, sharing_none, spanning, spare_in, unreached_in,
 }
 import ./symmetry { standard_layout, standard_tenant_is_as_bad }
 
@@ -73,11 +73,22 @@ fn count_containing(
   size: Count,
   edit binomials: Binomials,
 ) -> Integer {
+  proved require is_standard(fleet.zones, layout)
+  claim result.value() == sharing(fleet.zones, size, tenant_with(fleet.zones, layout), layout.sum())
+
+  spec set = tenant_with(fleet.zones, layout)
+  spec held = spread(fleet.zones, set)
+  proof tenant_has_its_layout(fleet.zones, layout)
   var unreached = List<Count>(), spare = 0
   for at, servers in fleet.zones {
+    invariant unreached == unreached_in(held[..at]) and spare == spare_in(held[..at])
+
     if layout[at] == 0 { unreached.push(servers) } else { spare += servers - layout[at] }
   }
 
+  proof spread_adds_up(fleet.zones, set)
+  proof spread_decides_overlaps(fleet.zones, size, set, layout.sum())
+  proof sharing_all(held, size)
   count_spanning(unreached, spare, size - layout.sum(), edit binomials)
 }
 
@@ -88,7 +99,14 @@ fn count_avoiding(
   size: Count,
   edit binomials: Binomials,
 ) -> Integer {
+  proved require is_standard(fleet.zones, layout)
+  claim result.value() == sharing(fleet.zones, size, tenant_with(fleet.zones, layout), 0)
+
   remaining = List<Count>.filled_by(layout.size, at => fleet.zones[at] - layout[at])
+  spec set = tenant_with(fleet.zones, layout)
+  proof tenant_has_its_layout(fleet.zones, layout)
+  proof spread_decides_overlaps(fleet.zones, size, set, 0)
+  proof sharing_none(remaining, spread(fleet.zones, set), 0, 0, true, size)
   count_spanning(remaining, 0, size, edit binomials)
 }
 

@@ -6,7 +6,7 @@
 part proofs/subsets
 
 import big { Integer }
-import ./binomials { Binomials, binomial }
+import ./binomials { Binomials, binomial, is_symmetric, none_beyond_the_row }
 
 pub type Count = Int where it >= 0
 
@@ -68,7 +68,7 @@ pub fn count_spanning(
   claim result.value() == spanning(zones, spare, true, size)
 
   splits = zones.map(servers => Split { held: 0, others: servers })
-  proof nothing_held(zones, splits, spare, true, size)
+  proof sharing_none(zones, splits, 0, spare, true, size)
   proof inclusion_and_exclusion(splits, 0, spare, size, 0)
   count_in_pools(pools_of(splits, spare), size, 0, edit binomials)
 }

@@ -163,7 +163,7 @@ pub proof fn spanning_counts_the_list(zones: [Count], size: Int) {
   prove size_of(nobody) == 0
   spread_adds_up(zones, nobody)
   spread_decides_overlaps(zones, size, nobody, 0)
-  nothing_held(zones, spread(zones, nobody), 0, true, size)
+  sharing_none(zones, spread(zones, nobody), 0, 0, true, size)
 }
 
 pub proof fn overlaps_match_the_list(counts: [Integer], zones: [Count], size: Int, tenant: [Bool]) {

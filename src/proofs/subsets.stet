@@ -99,20 +99,6 @@ proof fn inclusion_and_exclusion(zones: [Split], held: Int, others: Int, size: I
   }
 }
 
-pub proof fn nothing_held(zones: [Count], splits: [Split], left: Int, is_reached: Bool, size: Int) {
-  require left >= 0, zones.size == splits.size
-  require every at, split in splits { split.held == 0 and split.others == zones[at] }
-  claim overlapping(splits, 0, left, is_reached, size, 0) == spanning(zones, left, is_reached, size)
-  decreases (zones.size, left)
-
-  if left > 0 {
-    nothing_held(zones, splits, left - 1, is_reached, size)
-    nothing_held(zones, splits, left - 1, true, size - 1)
-  } else if zones.last() is some(next) {
-    nothing_held(zones[..zones.size - 1], splits[..splits.size - 1], next, false, size)
-  }
-}
-
 // The subsets whose overlap is below `end`.
 spec fn overlapping_below(
   zones: [Split],
@@ -308,4 +294,136 @@ pub proof fn overlaps_ignore_order(a: [Split], b: [Split], size: Int, overlap: I
   inclusion_and_exclusion(a, 0, 0, size, overlap)
   inclusion_and_exclusion(b, 0, 0, size, overlap)
   signed_sum_ignores_order(a, b, 0, 0, size, overlap)
+}
+
+// The subsets with no held server are the subsets of the other servers.
+pub proof fn sharing_none(
+  zones: [Count],
+  splits: [Split],
+  held: Int,
+  others: Int,
+  is_reached: Bool,
+  size: Int,
+) {
+  require held >= 0, others >= 0, zones.size == splits.size
+  require every at, split in splits { split.others == zones[at] }
+  claim overlapping(splits, held, others, is_reached, size, 0)
+    == spanning(zones, others, is_reached, size)
+  decreases (zones.size, held + others)
+
+  if held > 0 {
+    sharing_none(zones, splits, held - 1, others, is_reached, size)
+    no_negative_overlap(splits, held - 1, others, true, size - 1, -1)
+  } else if others > 0 {
+    sharing_none(zones, splits, held, others - 1, is_reached, size)
+    sharing_none(zones, splits, held, others - 1, true, size - 1)
+  } else if splits.last() is some(next) {
+    sharing_none(
+      zones[..zones.size - 1],
+      splits[..splits.size - 1],
+      next.held,
+      next.others,
+      false,
+      size,
+    )
+  }
+}
+
+pub spec fn held_in(splits: [Split]) -> Int { splits.sum(split => split.held) }
+
+// The sizes of the zones that have no held server.
+pub spec fn unreached_in(splits: [Split]) -> List<Count> {
+  last = splits.last() else return []
+  earlier = unreached_in(splits[..splits.size - 1])
+  if last.held == 0 { earlier + [last.others] } else { earlier }
+}
+
+// The other servers of the zones that have a held one.
+pub spec fn spare_in(splits: [Split]) -> Int {
+  splits.sum(split => if split.held == 0 { 0 } else { split.others })
+}
+
+proof fn no_overlap_beyond(splits: [Split], held: Int, others: Int, size: Int, overlap: Int) {
+  require held >= 0, overlap > held + held_in(splits)
+  claim signed_sum(splits, held, others, size, overlap) == 0
+  decreases splits.size
+
+  if splits.last() is some(last) {
+    no_overlap_beyond(
+      splits[..splits.size - 1],
+      held + last.held,
+      others + last.others,
+      size,
+      overlap,
+    )
+    no_overlap_beyond(splits[..splits.size - 1], held, others, size, overlap)
+  } else {
+    none_beyond_the_row(held, overlap)
+  }
+}
+
+proof fn spans_as_signed_sum(zones: [Count], spare: Int, size: Int) {
+  require spare >= 0
+
+  spec splits = zones.map(servers => Split { held: 0, others: servers })
+  claim spanning(zones, spare, true, size) == signed_sum(splits, 0, spare, size, 0)
+
+  sharing_none(zones, splits, 0, spare, true, size)
+  inclusion_and_exclusion(splits, 0, spare, size, 0)
+}
+
+proof fn spans_one_more_zone(zones: [Count], zone: Count, spare: Int, size: Int) {
+  require spare >= 0
+  claim spanning(zones + [zone], spare, true, size)
+    == spanning(zones, spare + zone, true, size) - spanning(zones, spare, true, size)
+
+  spans_as_signed_sum(zones + [zone], spare, size)
+  spans_as_signed_sum(zones, spare + zone, size)
+  spans_as_signed_sum(zones, spare, size)
+}
+
+proof fn all_held_are_taken(splits: [Split], held: Int, others: Int, size: Int) {
+  require held >= 0, others >= 0
+
+  spec overlap = held + held_in(splits)
+  claim signed_sum(splits, held, others, size, overlap)
+    == spanning(unreached_in(splits), others + spare_in(splits), true, size - overlap)
+
+  decreases splits.size
+
+  if splits.last() is some(last) {
+    rest = splits[..splits.size - 1]
+    all_held_are_taken(rest, held + last.held, others + last.others, size)
+    if last.held == 0 {
+      all_held_are_taken(rest, held, others, size)
+      spans_one_more_zone(unreached_in(rest), last.others, others + spare_in(rest), size - overlap)
+    } else {
+      no_overlap_beyond(rest, held, others, size, overlap)
+    }
+  } else {
+    is_symmetric(held, held)
+    spans_as_signed_sum([], others, size - overlap)
+  }
+}
+
+// A subset with every held server has only to reach the zones that have none.
+pub proof fn sharing_all(splits: [Split], size: Int) {
+  claim overlapping(splits, 0, 0, true, size, held_in(splits))
+    == spanning(unreached_in(splits), spare_in(splits), true, size - held_in(splits))
+
+  inclusion_and_exclusion(splits, 0, 0, size, held_in(splits))
+  all_held_are_taken(splits, 0, 0, size)
+}
+
+pub proof fn too_small_to_span(zones: [Count], left: Int, is_reached: Bool, size: Int) {
+  require left >= 0, size < zones.size + Int(not is_reached)
+  claim spanning(zones, left, is_reached, size) == 0
+  decreases (zones.size, left)
+
+  if left > 0 {
+    too_small_to_span(zones, left - 1, is_reached, size)
+    too_small_to_span(zones, left - 1, true, size - 1)
+  } else if is_reached and zones.last() is some(next) {
+    too_small_to_span(zones[..zones.size - 1], next, false, size)
+  }
 }
