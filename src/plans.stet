@@ -1,7 +1,7 @@
 // Weighs the candidate sizes, and recommends one.
 import ./chances { Chance, is_at_most }
 import ./fleets { Positive }
-import ./risks { Blast, Scenario, is_worst, outage_chance, worst_blast }
+import ./risks { Blast, Scenario, is_outage_chance, is_worst, outage_chance, worst_blast }
 import ./subsets { Count }
 
 // Both ends are included.
@@ -34,7 +34,7 @@ pub fn make_plan(scenario: Scenario, ranges: [SizeRange]) -> Plan? {
 
   claim if result is some(plan) {
     every candidate in plan.candidates {
-      candidate.outage == outage_chance(scenario, candidate.size)
+      is_outage_chance(candidate.outage, scenario, candidate.size)
         and is_worst(candidate.blast, scenario.fleet.zones, candidate.size, scenario.need)
     }
   }

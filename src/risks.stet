@@ -1,10 +1,10 @@
 // What overloaded tenants do to the others, when every tenant's subset is drawn independently from
 // those that span the zones, each as likely as any other.
-import big { Integer }
+import big { Integer, power }
 import ./binomials { Binomials }
 import ./chances { Chance }
 import ./draws {
-  can_draw, drawable, overlaps_match_the_list, sharing, spanning_counts_the_list, spread,
+  can_draw, drawable, outages, overlaps_match_the_list, sharing, spanning_counts_the_list, spread,
   spread_adds_up, spread_decides_overlaps, takes_down_its_twin, tenant_has_its_layout,
   tenant_is_drawable, tenant_with, victims, victims_by_overlap,
 }
@@ -13,7 +13,11 @@ import ./subsets {
   Count, Split, are_splits_of, count_by_overlap, count_spanning, overlapping, overlaps_add_up,
   sharing_all, sharing_none, spanning, spare_in, unreached_in,
 }
-import ./symmetry { standard_layout, standard_tenant_is_as_bad }
+import ./survivals {
+  adds_next_terms, begins_with_no_terms, ends_with_all_terms, term, terms_count_survivals,
+  terms_up_to,
+}
+import ./symmetry { sets_like, standard_layout, standard_tenant_is_as_bad }
 
 // This is an exponent, and `pow` takes a Size.
 pub type Noisy = Int where 1 <= it <= 1 << 56, "has to be from 1 to 2^56"
@@ -29,6 +33,14 @@ pub fn Scenario.smallest_size(self) -> Positive { max(@fleet.zones.size, @need) 
 
 pub fn Scenario.allows(self, size: Int) -> Bool { @smallest_size() <= size <= @fleet.servers }
 
+// Its cases are the ways that a bystander and the noisy tenants can all draw a subset, and its hits
+// are those in which the bystander goes down.
+pub spec fn is_outage_chance(chance: Chance, scenario: Scenario, size: Int) -> Bool {
+  zones = scenario.fleet.zones
+  chance.cases.value() == power(drawable(zones, size).size, scenario.noisy + 1)
+    and chance.hits.value() == outages(zones, size, scenario.noisy, scenario.need)
+}
+
 // The chance that a bystander has fewer than `need` servers that none of the noisy tenants hold.
 //
 // Take any set of servers. It's all working for the bystander if the bystander's subset contains it
@@ -38,32 +50,56 @@ pub fn Scenario.allows(self, size: Int) -> Bool { @smallest_size() <= size <= @f
 // at least r servers work as the sum, for j from r up, of (-1)^(j - r) C(j - 1, r - 1) S(j).
 pub fn outage_chance(scenario: Scenario, size: Count) -> Chance {
   require scenario.allows(size)
+  claim is_outage_chance(result, scenario, size)
 
   fleet = scenario.fleet
   var binomials = Binomials.new()
   var survivals = Integer.from_int(0)
   var working = fleet.empty_layout()
+  spec var previous = working
+  proof begins_with_no_terms(fleet.zones, size, scenario.noisy, scenario.need, working)
   while fleet.advance(edit working, size) {
-    invariant is_visited(fleet.zones, size, working)
+    invariant is_visited(fleet.zones, size, working) and previous == working
+    invariant survivals.value()
+      == terms_up_to(fleet.zones, size, scenario.noisy, scenario.need, working)
 
-    count = working.sum()
-    if count < scenario.need { continue }
-    term = fleet.count_sets(working, edit binomials)
-      .mul(count_containing(fleet, working, size, edit binomials))
-      .mul(binomials.choose(count - 1, scenario.need - 1))
-      .mul(count_avoiding(fleet, working, size, edit binomials).pow(scenario.noisy))
-    survivals = if (count - scenario.need) % 2 == 0 {
-      survivals.add(term)
-    } else {
-      survivals.sub(term)
-    }
+    proof adds_next_terms(fleet.zones, size, scenario.noisy, scenario.need, previous, working)
+    spec previous = working
+    if working.sum() < scenario.need { continue }
+    survivals = survivals.add(survival_terms(scenario, size, working, edit binomials))
   }
 
+  proof ends_with_all_terms(fleet.zones, size, scenario.noisy, scenario.need, previous)
+  proof terms_count_survivals(fleet.zones, size, scenario.noisy, scenario.need)
+  proof spanning_counts_the_list(fleet.zones, size)
   subsets = count_spanning(fleet.zones, 0, size, edit binomials)
   cases = subsets.mul(subsets.pow(scenario.noisy))
 
   // allow(slow-guard): One comparison for each size checks that the signed sum is a probability.
   Chance { hits: cases.sub(survivals), cases }
+}
+
+// What the sets of working servers with this layout add to the signed sum.
+fn survival_terms(
+  scenario: Scenario,
+  size: Count,
+  working: [Count],
+  edit binomials: Binomials,
+) -> Integer {
+  spec zones = scenario.fleet.zones
+  proved require is_standard(zones, working) and working.sum() >= scenario.need
+  claim result.value()
+    == sets_like(zones, working)
+      * term(zones, size, scenario.noisy, scenario.need, tenant_with(zones, working))
+
+  fleet = scenario.fleet
+  count = working.sum()
+  proof tenant_has_its_layout(zones, working)
+  terms = fleet.count_sets(working, edit binomials)
+    .mul(count_containing(fleet, working, size, edit binomials))
+    .mul(binomials.choose(count - 1, scenario.need - 1))
+    .mul(count_avoiding(fleet, working, size, edit binomials).pow(scenario.noisy))
+  if (count - scenario.need) % 2 == 0 { terms } else { terms.neg() }
 }
 
 // Counts the spanning subsets that contain a given set of servers, which has this layout.

@@ -54,6 +54,68 @@ test "the outage chance matches trying every draw of subsets" {
   }
 }
 
+// A second model, for fleets too large to list. It follows how many of the bystander's servers work
+// in each zone, as one noisy tenant after another draws. It has no signed sum and no symmetry.
+fn ways_to_choose(n: Int, k: Int) -> i128 {
+  var ways: i128 = 1
+  for chosen in 0..k { ways = ways * (n - chosen) / (chosen + 1) }
+  ways
+}
+
+// Counts the spanning subsets of `size`, by how many `working` servers they leave in each zone.
+fn draws_by_left(zones: [Int], working: [Int], size: Int) -> Map<List<Int>, i128> {
+  var draws = Map<List<Int>, i128>()
+  zone = zones.first() else {
+    if size == 0 { draws[[]] = 1 }
+    return draws
+  }
+
+  for taken in 1..=min(zone, size) {
+    for rest, ways in draws_by_left(zones[1..], working[1..], size - taken) {
+      for hit in 0..=min(taken, working[0]) {
+        here = ways_to_choose(working[0], hit) * ways_to_choose(zone - working[0], taken - hit)
+        left: List<Int> = [working[0] - hit]
+        draws.get_or_insert(left + rest, 0) += ways * here
+      }
+    }
+  }
+
+  draws
+}
+
+test "on large fleets, the outage chance matches following the working servers" {
+  fleets: List<List<Int>> = [[40], [12, 20, 12], [9, 2, 30], [5, 8, 5, 5]]
+  zones = fleets[each(0..4)]
+  size = 6
+
+  // What a subset leaves of the whole fleet tells how many servers it has in each zone.
+  var bystanders = Map<List<Int>, i128>()
+  for left, ways in draws_by_left(zones, zones, size) {
+    bystanders[List.filled_by(zones.size, at => zones[at] - left[at])] = ways
+  }
+
+  for noisy in 1..=4 {
+    var next = Map<List<Int>, i128>()
+    for working, earlier in bystanders {
+      for left, ways in draws_by_left(zones, working, size) {
+        next.get_or_insert(left, 0) += earlier * ways
+      }
+    }
+
+    bystanders = next
+    for need in 1..=size {
+      var hits: i128 = 0, cases: i128 = 0
+      for working, ways in bystanders {
+        cases += ways
+        if working.sum() < need { hits += ways }
+      }
+
+      chance = outage_chance(scenario_of(zones, need, noisy), size)
+      expect (chance.hits, chance.cases) == (Integer.from_i128(hits), Integer.from_i128(cases))
+    }
+  }
+}
+
 test "no tenant takes down more subsets than the worst one" {
   for zones in small_fleets() {
     for size in zones.size..=zones.sum() {

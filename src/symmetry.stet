@@ -3,8 +3,8 @@ part proofs/symmetry
 
 import ./binomials { binomial }
 import ./draws {
-  all_sets, count_by_last_server, drawable, one_more_overlap, size_of, spread, spread_adds_up,
-  spread_decides_overlaps, tenant_has_its_layout, tenant_with, victims,
+  all_sets, count_by_last_server, drawable, one_more_overlap, sharing, size_of, spread,
+  spread_adds_up, spread_decides_overlaps, tenant_has_its_layout, tenant_with, victims,
 }
 import ./fleets { is_standard, is_visited, spanning_size }
 import ./subsets { Count, Split, are_splits_of, overlaps_ignore_order, removed_from_both }
@@ -138,6 +138,31 @@ pub proof fn stands_for(zones: [Count], splits: [Split], set: [Bool]) {
   }
 }
 
+// A set overlaps the subsets just as one with its standard layout does.
+pub proof fn standard_set_is_alike(zones: [Count], set: [Bool]) {
+  require set.size == zones.sum()
+
+  spec standard = tenant_with(zones, standard_layout(zones, set))
+  claim is_permutation(spread(zones, set), spread(zones, standard))
+    and size_of(standard) == size_of(set)
+
+  has_standard_layout(zones, set)
+  tenant_has_its_layout(zones, standard_layout(zones, set))
+  prove layout_of(spread(zones, standard)) == standard_layout(zones, set)
+  stands_for(zones, spread(zones, standard), set)
+}
+
+pub proof fn alike_share_as_much(zones: [Count], size: Int, a: [Bool], b: [Bool], overlap: Int) {
+  require a.size == zones.sum(),
+    b.size == zones.sum(),
+    is_permutation(spread(zones, a), spread(zones, b))
+  claim sharing(zones, size, a, overlap) == sharing(zones, size, b, overlap)
+
+  spread_decides_overlaps(zones, size, a, overlap)
+  spread_decides_overlaps(zones, size, b, overlap)
+  overlaps_ignore_order(spread(zones, a), spread(zones, b), size, overlap)
+}
+
 proof fn alike_have_as_many_victims(zones: [Count], size: Int, a: [Bool], b: [Bool], need: Int) {
   require a.size == zones.sum(),
     b.size == zones.sum(),
@@ -148,11 +173,8 @@ proof fn alike_have_as_many_victims(zones: [Count], size: Int, a: [Bool], b: [Bo
   one_more_overlap(zones, size, a, need)
   one_more_overlap(zones, size, b, need)
   if need > 0 {
-    overlap = size + 1 - need
     alike_have_as_many_victims(zones, size, a, b, need - 1)
-    spread_decides_overlaps(zones, size, a, overlap)
-    spread_decides_overlaps(zones, size, b, overlap)
-    overlaps_ignore_order(spread(zones, a), spread(zones, b), size, overlap)
+    alike_share_as_much(zones, size, a, b, size + 1 - need)
   }
 }
 
@@ -165,9 +187,6 @@ pub proof fn standard_tenant_is_as_bad(zones: [Count], size: Int, tenant: [Bool]
 
   has_standard_layout(zones, tenant)
   spread_adds_up(zones, tenant)
-  tenant_has_its_layout(zones, layout)
-  standard = tenant_with(zones, layout)
-  prove layout_of(spread(zones, standard)) == layout
-  stands_for(zones, spread(zones, standard), tenant)
-  alike_have_as_many_victims(zones, size, tenant, standard, need)
+  standard_set_is_alike(zones, tenant)
+  alike_have_as_many_victims(zones, size, tenant, tenant_with(zones, layout), need)
 }
