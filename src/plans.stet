@@ -39,6 +39,19 @@ pub fn make_plan(scenario: Scenario, ranges: [SizeRange]) -> Plan? {
     }
   }
 
+  // Each size comes once, in rising order, and a tie goes to the smaller one.
+  claim if result is some(plan) {
+    every at in 1..plan.candidates.size { plan.candidates[at - 1].size < plan.candidates[at].size }
+  }
+
+  claim if result is some(plan) {
+    every candidate in plan.candidates {
+      if candidate.size < plan.recommended.size {
+        not is_at_most(candidate.outage, plan.recommended.outage)
+      }
+    }
+  }
+
   // Nobody is told to hand out subsets that can't span the zones, or that are down from the start.
   claim if result is some(plan) {
     plan.recommended.size >= scenario.need and plan.recommended.size >= scenario.fleet.zones.size
@@ -57,15 +70,22 @@ pub fn make_plan(scenario: Scenario, ranges: [SizeRange]) -> Plan? {
 // Lists each size once, in rising order.
 fn allowed_sizes(scenario: Scenario, ranges: [SizeRange]) -> List<Count> {
   claim every size: Count { result.has(size) == is_eligible(scenario, ranges, size) }
+  claim every at, size in result {
+    every earlier in 0..at { result[earlier] < size }
+  }
 
   var sizes = List<Count>()
   for at, range in ranges {
+    invariant sizes.all_distinct(size => size)
+
     first = max(range.first, scenario.smallest_size())
     last = min(range.last, scenario.fleet.servers)
     for added in first..=last {
       invariant every size: Count {
         sizes.has(size) == (is_eligible(scenario, ranges[..at], size) or first <= size < added)
       }
+
+      invariant sizes.all_distinct(size => size)
 
       sizes.push_unique(added)
     }
@@ -77,9 +97,19 @@ fn allowed_sizes(scenario: Scenario, ranges: [SizeRange]) -> List<Count> {
 
 // A tie goes to the earlier candidate, which is the smaller size.
 fn safest(candidates: [Candidate]) -> Candidate? {
+  proved require every at, candidate in candidates {
+    every earlier in 0..at { candidates[earlier].size < candidate.size }
+  }
+
   claim (result is none) == candidates.is_empty()
   claim if result is some(best) {
     candidates.has(best) and every other in candidates { is_at_most(best.outage, other.outage) }
+  }
+
+  claim if result is some(best) {
+    every other in candidates {
+      if other.size < best.size { not is_at_most(other.outage, best.outage) }
+    }
   }
 
   if candidates.is_empty() { return none }
@@ -87,6 +117,10 @@ fn safest(candidates: [Candidate]) -> Candidate? {
   for at, candidate in candidates {
     invariant every earlier in 0..at {
       is_at_most(candidates[best].outage, candidates[earlier].outage)
+    }
+
+    invariant every earlier in 0..best {
+      not is_at_most(candidates[earlier].outage, candidates[best].outage)
     }
 
     if candidate.outage.is_below(candidates[best].outage) { best = at }

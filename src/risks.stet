@@ -4,9 +4,9 @@ import big { Integer, power }
 import ./binomials { Binomials }
 import ./chances { Chance }
 import ./draws {
-  can_draw, drawable, outages, overlaps_match_the_list, sharing, spanning_counts_the_list, spread,
-  spread_adds_up, spread_decides_overlaps, takes_down_its_twin, tenant_has_its_layout,
-  tenant_is_drawable, tenant_with, victims, victims_by_overlap,
+  can_draw, can_go_down, drawable, outages, overlaps_match_the_list, sharing,
+  spanning_counts_the_list, spread, spread_adds_up, spread_decides_overlaps, takes_down_its_twin,
+  tenant_has_its_layout, tenant_is_drawable, tenant_with, victims, victims_by_overlap,
 }
 import ./fleets { Fleet, Positive, is_standard, is_visited, no_zone_is_missed, precedes }
 import ./subsets {
@@ -51,6 +51,13 @@ pub spec fn is_outage_chance(chance: Chance, scenario: Scenario, size: Int) -> B
 pub fn outage_chance(scenario: Scenario, size: Count) -> Chance {
   require scenario.allows(size)
   claim is_outage_chance(result, scenario, size)
+
+  // Nobody is promised that they're safe, since a noisy tenant may draw the bystander's very
+  // subset.
+  claim result.hits.value() > 0 by {
+    can_draw(scenario.fleet.zones, size)
+    can_go_down(scenario.fleet.zones, size, scenario.noisy, scenario.need)
+  }
 
   fleet = scenario.fleet
   var binomials = Binomials.new()

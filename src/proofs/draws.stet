@@ -278,3 +278,42 @@ pub proof fn one_more_overlap(zones: [Count], size: Int, tenant: [Bool], need: I
       victims(zones, size, tenant, need - 1) + sharing(zones, size, tenant, size + 1 - need)
     }
 }
+
+proof fn swamped_by_its_twin(working: [Bool]) {
+  claim size_of(still_working(working, working)) == 0
+  decreases working.size
+
+  if working.size > 0 { swamped_by_its_twin(working[..working.size - 1]) }
+}
+
+proof fn stays_down(subsets: [List<Bool>], working: [Bool], noisy: Int, need: Int) {
+  claim ways_to_lose(subsets, working, noisy, need)
+    >= Int(subsets.size > 0 and size_of(working) < need)
+  decreases max(noisy, 0)
+
+  if noisy > 0 {
+    prove every swamped in subsets {
+      ways_to_lose(subsets, still_working(working, swamped), noisy - 1, need)
+        >= Int(size_of(working) < need)
+    } by {
+      prove size_of(still_working(working, swamped)) <= size_of(working)
+      stays_down(subsets, still_working(working, swamped), noisy - 1, need)
+    }
+  }
+}
+
+pub proof fn can_go_down(zones: [Count], size: Int, noisy: Int, need: Int) {
+  require drawable(zones, size).size > 0, noisy >= 1, need >= 1
+  claim outages(zones, size, noisy, need) > 0
+
+  subsets = drawable(zones, size)
+  prove every bystander in subsets { ways_to_lose(subsets, bystander, noisy, need) >= 1 } by {
+    swamped_by_its_twin(bystander)
+    prove every swamped in subsets {
+      ways_to_lose(subsets, still_working(bystander, swamped), noisy - 1, need)
+        >= Int(swamped == bystander)
+    } by {
+      stays_down(subsets, still_working(bystander, swamped), noisy - 1, need)
+    }
+  }
+}
