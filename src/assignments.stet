@@ -4,14 +4,67 @@
 import unicode
 
 // Servers are numbered in the order that they first appear, and so are zones.
-pub data Tenant { name: Text, servers: List<Size> }
+pub type Tenant { pub readonly name: Text, pub readonly servers: List<Size> }
+  // A server that was here twice would count as two that work.
+  claim @servers.all_distinct(server => server)
+
+pub fn Tenant.new(name: Str) -> Tenant { Tenant { name, servers: [] } }
+
+// Returns false if the tenant has that server already.
+pub fn Tenant.add_server(edit self, server: Size) -> Bool {
+  claim result == not (old @servers).has(server)
+  claim @name == old @name
+    and @servers == if result { old @servers + [server] } else { old @servers }
+
+  if @servers.has(server) { return false }
+  @servers.push(server)
+  true
+}
 
 pub type Assignment {
   pub readonly tenants: List<Tenant> = [],
   pub readonly zones: List<Text> = [],
+  pub readonly server_names: List<Text> = [],
   pub readonly zone_of_server: List<Size> = [],
   tenant_names: Set<Text> = Set(),
   server_numbers: Map<Text, Size> = Map(),
+}
+  // No name has two numbers, which could hide an overlap.
+  claim @server_names.all_distinct(name => name) and @zones.all_distinct(name => name)
+  claim @tenants.all_distinct(tenant => tenant.name)
+  claim every tenant in @tenants {
+    every server in tenant.servers { server < @server_names.size }
+  }
+
+  // The zones are just those that the servers' names give.
+  claim @zone_of_server.size == @server_names.size and every server, zone in @zone_of_server {
+    zone < @zones.size
+      and is_server_name(@server_names[server])
+      and @zones[zone] == zone_in(@server_names[server])
+  }
+  claim every zone in 0..@zones.size { @zone_of_server.has(zone) }
+
+  claim every server, name in @server_names { @server_numbers.get(name) == server }
+  claim every name, server in @server_numbers {
+    server < @server_names.size and @server_names[server] == name
+  }
+  claim every tenant in @tenants { @tenant_names.has(tenant.name) }
+  claim every name in @tenant_names {
+    any tenant in @tenants { tenant.name == name }
+  }
+
+pub spec fn zone_in(name: [u8]) -> [u8] { name[..name.find('/') else name.size] }
+
+// It's ZONE/NAME, with one slash and something on each side.
+pub spec fn is_server_name(word: [u8]) -> Bool {
+  word.find('/') is some(slash) and 0 < slash < word.size - 1 and not word[slash + 1..].has('/')
+}
+
+// The tenant has the servers that these words name, and no others.
+pub spec fn Assignment.has_servers(self, tenant: Tenant, words: [Str]) -> Bool {
+  tenant.servers.size == words.size and every at, server in tenant.servers {
+    @server_names.get(server) is some(name) and name == words[at]
+  }
 }
 
 pub type BadLine =
@@ -44,34 +97,72 @@ fn is_visible(c: Char) -> Bool {
 pub fn Assignment.new() -> Assignment { Assignment {} }
 
 pub fn Assignment.add_line(edit self, line: [u8]) {
+  words = names_on(line)
+  if words.first() is some(name) { @add_tenant(name, words[1..]) }
+}
+
+// Returns the words before any comment.
+fn names_on(line: [u8]) -> List<Str> {
+  claim if succeeds {
+    every word in result { word.chars.all(is_visible) }
+  }
+
   text = line.utf8() else fail BadLine.not_text
   var words = text.split_in(separators).filter(word => not word.is_empty())
   if words.find_where(word => word.starts_with("#")) is some(comment) { words.truncate(comment) }
   if words.any(word => not word.chars.all(is_visible)) { fail BadLine.not_text }
+  words
+}
 
-  name = words.first() else return
+fn Assignment.add_tenant(edit self, name: Str, words: [Str]) {
+  claim succeeds
+    == (not name.has('/')
+      and not (old @tenants).any(tenant => tenant.name == name)
+      and (every word in words { is_server_name(word) })
+      and words.all_distinct(word => word))
+
+  claim if succeeds {
+    @tenants.last() is some(added)
+      and @tenants == old @tenants + [added]
+      and added.name == name
+      and @has_servers(added, words)
+  }
+
+  // The earlier tenants' numbers go on meaning the same servers.
+  claim (old @server_names).is_prefix_of(@server_names)
+
   if name.has('/') { fail BadLine.no_name(name) }
   if @tenant_names.has(name) { fail BadLine.repeated_tenant(name) }
 
-  var servers = List<Size>()
-  for word in words[1..] {
-    server = @number_server(word)
-    if servers.has(server) { fail BadLine.repeated_server(word) }
-    servers.push(server)
+  var tenant = Tenant.new(name)
+  for at, word in words {
+    invariant tenant.name == name and @has_servers(tenant, words[..at])
+    invariant (old @server_names).is_prefix_of(@server_names)
+    invariant words[..at].all_distinct(each => each)
+
+    if not tenant.add_server(@number_server(word)) { fail BadLine.repeated_server(word) }
   }
 
   @tenant_names.add(name)
-  @tenants.push(Tenant { name, servers })
+  @tenants.push(tenant)
 }
 
 fn Assignment.number_server(edit self, word: Str) -> Size {
+  claim succeeds == is_server_name(word)
+  claim if succeeds {
+    result < @server_names.size and @server_names[result] == word
+  }
+
+  claim (old @server_names).is_prefix_of(@server_names)
+
   if @server_numbers.get(word) is some(server) { return server }
   (zone, some(name)) = word.cut('/') else fail BadLine.bad_server(word)
   if zone.is_empty() or name.is_empty() or name.has('/') { fail BadLine.bad_server(word) }
 
   zone_number = @zones.find_where(known => known == zone) else @zones.size
   if zone_number == @zones.size { @zones.push(zone) }
-  server = @zone_of_server.size
+  server = @server_names.size
+  @server_names.push(word)
   @zone_of_server.push(zone_number)
   @server_numbers[word] = server
   server

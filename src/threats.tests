@@ -6,7 +6,9 @@ fn tenant_with(holding: Holding) -> Tenant {
   // Some of these share a bit in a sketch.
   servers: List<Size> = [64, 0, 63, 1, 129]
   held = List.filled_by(5, bit => bit).filter(bit => ((holding >> bit) & 1) == 1)
-  Tenant { name: "", servers: held.map(bit => servers[bit]) }
+  var tenant = Tenant.new("")
+  for bit in held { _ = tenant.add_server(servers[bit]) }
+  tenant
 }
 
 fn threats(holdings: [Holding], need: Need) -> Text {
