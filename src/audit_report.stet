@@ -2,46 +2,74 @@
 // passed on as it's found.
 import unicode
 import ./assignments { Assignment, Tenant }
+import ./audits {
+  Findings, Totals, are_findings, are_totals, clean_means_safe, findings_of, is_safe,
+}
 import ./fleets { Positive }
-import ./threats { Index, servers_left }
+import ./threats { Index }
 
 // Returns true if there was nothing wrong.
 pub fn write_audit<E>(assignment: Assignment, need: Positive, add: fn([u8]) fails E) -> Bool {
-  add(overview(assignment, need))
+  claim if succeeds { result == is_safe(assignment, need) }
 
-  tenants = assignment.tenants
-  index = Index.of(tenants)
-  var victim_counts = List.filled(tenants.size, 0), off_rule = 0, too_small = 0
-  for position, tenant in tenants {
-    name = tenant.name
-    missed = zones_missed(assignment, tenant)
-    if not missed.is_empty() {
-      off_rule += 1
-      add("zone rule: {name} has no server in {missed.join(", ")}\n")
-    }
-
-    held = tenant.servers.size
-    if held < need {
-      too_small += 1
-      add("too few servers: {name} has {held}, so it's down already\n")
-    }
-
-    for threat in index.threats_to(position, need) {
-      victim_counts[threat] += 1
-      noisy = tenants[threat]
-      left = servers_left(tenant, noisy)
-      add("dangerous pair: {noisy.name} takes down {name}, leaving it {left} of {held} servers\n")
-    }
+  // Each tenant's findings are written once and in order, and then the totals.
+  claim before write_findings(tenants, position, findings, _) {
+    tenants == assignment.tenants
+      and position == write_findings.calls.size
+      and are_findings(findings, assignment, position, need)
   }
 
-  pairs = victim_counts.sum()
-  is_clean = pairs == 0 and off_rule == 0 and too_small == 0
-  if not is_clean { add("\n") }
-  if pairs > 0 { add(ranking(tenants, victim_counts) + "\n") }
+  claim before write_totals(tenants, totals, _) {
+    tenants == assignment.tenants
+      and write_findings.calls.size == tenants.size
+      and are_totals(totals, assignment, tenants.size, need)
+  }
+
+  claim if succeeds { write_totals.calls.size == 1 }
+
+  add(overview(assignment, need))
+
+  index = Index.of(assignment.tenants)
+  var totals = Totals.new(assignment.tenants.size)
+  for position in 0..assignment.tenants.size {
+    invariant write_findings.calls.size == position
+    invariant are_totals(totals, assignment, position, need)
+
+    findings = findings_of(assignment, index, position, need)
+    totals.add(findings)
+    write_findings(assignment.tenants, position, findings, add)
+  }
+
+  write_totals(assignment.tenants, totals, add)
+  proof clean_means_safe(totals, assignment, need)
+  totals.is_clean()
+}
+
+fn write_findings<E>(tenants: [Tenant], position: Size, findings: Findings, add: fn([u8]) fails E) {
+  name = tenants[position].name
+  held = tenants[position].servers.size
+  if not findings.zones_missed.is_empty() {
+    add("zone rule: {name} has no server in {findings.zones_missed.join(", ")}\n")
+  }
+
+  if findings.is_too_small {
+    add("too few servers: {name} has {held}, so it's down already\n")
+  }
+
+  for threat in findings.threats {
+    noisy = tenants[threat.position].name
+    left = threat.servers_left
+    add("dangerous pair: {noisy} takes down {name}, leaving it {left} of {held} servers\n")
+  }
+}
+
+fn write_totals<E>(tenants: [Tenant], totals: Totals, add: fn([u8]) fails E) {
+  pairs = totals.pairs()
+  if not totals.is_clean() { add("\n") }
+  if pairs > 0 { add(ranking(tenants, totals.victim_counts) + "\n") }
   add("Dangerous pairs: {pairs.with_commas()}\n")
-  add("Tenants that miss a zone: {off_rule.with_commas()}\n")
-  add("Tenants with too few servers: {too_small.with_commas()}\n")
-  is_clean
+  add("Tenants that miss a zone: {totals.off_rule.with_commas()}\n")
+  add("Tenants with too few servers: {totals.too_small.with_commas()}\n")
 }
 
 // The fleet is whatever the file names, so it's shown for the reader to check.
@@ -55,17 +83,6 @@ fn overview(assignment: Assignment, need: Positive) -> Text {
   zones = assignment.zones.size.with_noun("zone", "zones")
   "Assignment: {tenants} on {servers} in {zones} ({listed.join(", ")}).\n"
     + "A tenant needs {need.with_noun("working server", "working servers")}.\n\n"
-}
-
-fn zones_missed(assignment: Assignment, tenant: Tenant) -> List<Text> {
-  var missed = List<Text>()
-  for zone, name in assignment.zones {
-    if not tenant.servers.any(server => assignment.zone_of_server[server] == zone) {
-      missed.push(name)
-    }
-  }
-
-  missed
 }
 
 // Lists the tenants that take anyone down, the worst first.

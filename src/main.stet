@@ -5,6 +5,7 @@ import system
 import ./arguments
 import ./assignments { Assignment, BadLine }
 import ./audit_report
+import ./audits { is_safe }
 import ./fleets { Positive }
 import ./plan_report
 import ./plans
@@ -84,6 +85,12 @@ fn read_assignment(path: Path?) -> Assignment {
 }
 
 fn run_audit(path: Path?, need: Positive) -> u8 {
+  claim if succeeds {
+    any read_assignment(_) returned assignment {
+      result == if is_safe(assignment, need) { 0 } else { 1 }
+    }
+  }
+
   assignment = read_assignment(path)
   var is_clean = false
   io.with_stdout(add => { is_clean = audit_report.write_audit(assignment, need, add) })

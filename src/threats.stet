@@ -101,6 +101,8 @@ pub fn Index.threats_to(self, victim: Size, need: Positive) -> List<Size> {
     result.has(noisy) == takes_down(@tenants, noisy, victim, need)
   }
 
+  claim result.all_distinct(noisy => noisy)
+
   servers = @tenants[victim].servers
   if servers.size < need { return [] }
 
