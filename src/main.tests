@@ -1,5 +1,6 @@
 // These tests run the real main on a simulated machine.
 import server/scenarios { CommandResult, run_command, write_file }
+import ./audit_model { Line, Server, expected_audit }
 
 fn with_tool(scene: fn()) { scenarios.run(main, autostart: false, scene) }
 
@@ -183,5 +184,79 @@ test "a character that doesn't show can't hide a dangerous pair" with scenarios 
       expect run_command("audit - --need 1", input: "a e/1{hidden}\nb e/1\n")
         == refusal("line 1: it isn't printable UTF-8 text")
     }
+  })
+}
+
+// None of these ways to write a line changes what it says.
+table Style | start: Str        | gap: Str | end: Str {
+  plain     | ""                | " "      | "\n"
+  commas    | ""                | ","      | ",\r\n"
+  indented  | "\n \t"           | "\t"     | " \n"
+  commented | "# gone east/1\n" | " ,  "   | " #west/9 north/1\n"
+}
+
+data Written { servers: List<Server>, style: Style }
+type AuditFile = List<Written> where it.size <= 12
+type Need = Int where 1 <= it <= 4
+
+fn expect_audit(file: [Written], need: Need) {
+  var lines = List<Line>(), input = ""
+  for at, written in file {
+    line = Line { name: "t{at}", servers: Set.of(written.servers).keys() }
+    style = written.style
+    input += "{style.start}{line.name}"
+    for server in line.servers { input += "{style.gap}{server.word}" }
+    input += style.end
+    lines.push(line)
+  }
+
+  expect run_command("audit - --need {need}", input: input) == expected_audit(lines, need)
+}
+
+test "an audit prints what a plain model does" (file: AuditFile, need: Need) with scenarios {
+  with_tool(() => expect_audit(file, need))
+}
+
+// A generated file seldom passes its audit, and some of these do.
+test "an audit of any two tenants on four servers matches the model" with scenarios {
+  with_tool(() => {
+    var choices: List<List<Server>> = [[]]
+    for server in [Server.west_a, :east_1, :west_capital, :east_10] {
+      choices += choices.map(servers => servers + [server])
+    }
+
+    for first in choices {
+      for second in choices {
+        file = [
+          Written { servers: first, style: :commas },
+          Written { servers: second, style: :commented },
+        ]
+        for need in 1..=2 { expect_audit(file, need) }
+      }
+    }
+  })
+}
+
+test "an audit says which line it refuses, and why" with scenarios {
+  with_tool(() => {
+    expect run_command("audit - --need 1", input: "x a/1\n# x a/2\nx a/3\n")
+      == refusal("line 3: the tenant x already has a line")
+    expect run_command("audit - --need 2", input: "x a/1 b/1,a/1\n")
+      == refusal("line 1: the server a/1 is listed twice")
+    expect run_command("audit - --need 1", input: "x a/1\na/1 b/1\n")
+      == refusal("line 2: expected a tenant's name, with no slash, but found a/1")
+
+    // The first is Latin-1, and the second ends its lines with a CR alone.
+    write_file("latin", concat(["x a/1\ny a/", [u8(0xe9)]]))
+    expect run_command("audit latin --need 1") == refusal("line 2: it isn't printable UTF-8 text")
+    expect run_command("audit - --need 1", input: "x a/1\ry a/1\r")
+      == refusal("line 1: it isn't printable UTF-8 text")
+  })
+}
+
+test "a byte-order mark isn't part of the first name" with scenarios {
+  with_tool(() => {
+    expect run_command("audit - --need 1", input: "\u{feff}x a/1\nx a/2\n")
+      == refusal("line 2: the tenant x already has a line")
   })
 }
