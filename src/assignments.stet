@@ -108,6 +108,13 @@ fn names_on(line: [u8]) -> List<Str> {
   }
 
   text = line.utf8() else fail BadLine.not_text
+
+  // An editor may show what follows one of these as a line, which a comment would then swallow.
+  if text.has('\r')
+      or (not text.is_ascii() and text.chars.any(c => c is '\u{85}' | '\u{2028}' | '\u{2029}')) {
+    fail BadLine.not_text
+  }
+
   var words = text.split_in(separators).filter(word => not word.is_empty())
   if words.find_where(word => word.starts_with("#")) is some(comment) { words.truncate(comment) }
   if words.any(word => not word.chars.all(is_visible)) { fail BadLine.not_text }

@@ -45,6 +45,11 @@ test "a name can't hide a character that doesn't show" {
   expect parse("a e/1 # {hidden}").tenants.size == 1
 }
 
+// A comment mustn't swallow a tenant that looks as if it's on the next line.
+expect parse(
+  "a e/1 # first" + each("\r", "\u{85}", "\u{2028}", "\u{2029}") + "b e/1"
+) fails :not_text
+
 test "what's visible is safe to print" {
   for code in 0..=0x10ffff {
     if Char.of(u32(code)) is some(c) and c.is_unsafe_to_print() { expect not is_visible(c) }
