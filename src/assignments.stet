@@ -174,3 +174,14 @@ fn Assignment.number_server(edit self, word: Str) -> Size {
   @server_numbers[word] = server
   server
 }
+
+// Returns a server whose name is also written with other characters that show the same, as an é is
+// with one character or with two.
+pub fn Assignment.ambiguous_server(self) -> Text? {
+  var seen = Set<Text>()
+  for name in @server_names {
+    if not seen.add(unicode.nfc(name)) { return name }
+  }
+
+  none
+}

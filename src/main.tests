@@ -187,6 +187,20 @@ test "a character that doesn't show can't hide a dangerous pair" with scenarios 
   })
 }
 
+test "two ways to write an accent can't hide a dangerous pair" with scenarios {
+  with_tool(() => {
+    (joined, apart) = ("caf\u{e9}/1", "cafe\u{301}/1")
+    expect run_command("audit - --need 1", input: "a {joined}\nb {apart}\n")
+      == refusal("the server {apart} is written in two ways that look the same")
+
+    // Either way will do if the file keeps to it.
+    for name in [joined, apart] {
+      expect run_command("audit - --need 1", input: "a {name}\nb {name}\n").stdout
+        .contains("Dangerous pairs: 2\n")
+    }
+  })
+}
+
 // None of these ways to write a line changes what it says.
 table Style | start: Str        | gap: Str | end: Str {
   plain     | ""                | " "      | "\n"
