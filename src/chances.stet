@@ -25,12 +25,19 @@ pub fn Chance.fraction(self) -> Text {
 
 // Such as "3.571%". Only an impossible event gets 0%, and only a certain one gets 100%.
 pub fn Chance.percent(self) -> Text {
+  claim if result == "100%" { @hits.value() == @cases.value() }
+
   number = rounded(@hits.mul_int(100), @cases)
   if number == "100" and not @is_certain() { ">99.99%" } else { "{number}%" }
 }
 
 // Such as "1 in 28".
 pub fn Chance.odds(self) -> Text {
+  claim (result == "never") == (@hits.value() == 0)
+  claim (result == "always") == (@hits.value() == @cases.value()) by {
+    @hits.equals_by_value(@cases)
+  }
+
   if @hits.is_zero() { return "never" }
   if @is_certain() { return "always" }
   number = rounded(@cases, @hits)

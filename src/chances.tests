@@ -47,3 +47,43 @@ test "a percentage is right to four digits, and never claims too much" (hits: u6
   exact = 100.0 * F64(hits) / (F64(hits) + F64(misses))
   expect (shown - exact).abs() <= exact * 0.0005
 }
+
+fn number_in(text: Str) -> F64 { text.replace(",", "").to_float() else panic("it's a number") }
+
+// The misses are scaled up, so that every size of odds is tried.
+test "odds and averages are right to four digits" (
+  hits: u32,
+  misses: u32,
+  scale: u16,
+  trials: u32,
+) {
+  cases = Int(hits) + Int(misses) * scale
+  if hits == 0 or hits == cases { return }
+  odds = chance(hits, cases).odds()
+  shown = if odds == "almost always" { 1.0 } else { number_in(odds.trim_prefix("1 in ")) }
+  exact = F64(cases) / F64(hits)
+  expect odds != "1 in 1" and (shown - exact).abs() <= exact * 0.0005
+
+  average = F64(trials) / exact
+  expect (number_in(chance(hits, cases).expected_in(trials)) - average).abs() <= average * 0.0005
+}
+
+test "no risk is too small or too large to show" {
+  for digits in 1..60 {
+    cases = Integer.from_int(10).pow(digits)
+    expect number_in(Chance { hits: Integer.from_int(1), cases }.percent().trim_suffix("%"))
+      == number_in("1e{2 - digits}")
+    if digits > 4 {
+      expect Chance { hits: cases.sub_int(1), cases }.percent() == ">99.99%"
+    }
+  }
+}
+
+test "a fraction is exact, and in lowest terms" (hits: u16, misses: u16, factor: u64) {
+  cases = Int(hits) + misses
+  if cases == 0 { return }
+  scale = Integer.from_i128(i128(factor) + 1).pow(3)
+  common = cases.gcd(hits)
+  expect Chance { hits: scale.mul_int(hits), cases: scale.mul_int(cases) }.fraction()
+    == "{hits / common}/{cases / common}"
+}
