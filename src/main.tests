@@ -1,6 +1,9 @@
 // These tests run the real main on a simulated machine.
+import big { Integer }
 import server/scenarios { CommandResult, run_command, write_file }
 import ./audit_model { Line, Server, expected_audit }
+import ./chances { Chance }
+import ./plan_model { expected_for, without_padding }
 
 fn with_tool(scene: fn()) { scenarios.run(main, autostart: false, scene) }
 
@@ -101,6 +104,71 @@ test "a plan refuses input that makes no sense" with scenarios {
       == refusal("--noisy: has to be from 1 to 2^56 (see --help)")
     expect run_command("plan --zones 4 --sizes 3 --need 1 --noisy {Int.max_value()}").exit_code == 2
     expect run_command("plan --zones 4,4 --sizes 3 --sizes 4 --need 1 --noisy 1").exit_code == 2
+  })
+}
+
+type Few = Int where 1 <= it <= 3
+type Zones = List<Few> where 1 <= it.size <= 3
+type Wanted = Int where 1 <= it <= 7
+type Sizes = List<(Wanted, Few)> where 1 <= it.size <= 3
+type OneOrTwo = Int where 1 <= it <= 2
+
+// The rounding has its own tests, and here it only has to be given the right numbers.
+fn chance(hits: Int, cases: Int) -> Chance {
+  Chance { hits: Integer.from_int(hits), cases: Integer.from_int(cases) }
+}
+
+test "a plan prints a plain model's numbers" (
+  zones: Zones,
+  sizes: Sizes,
+  need: Few,
+  noisy: OneOrTwo,
+) with scenarios {
+  with_tool(() => {
+    servers = zones.map(count => Int(count))
+    asked = sizes.flat_map(((first, count)) => List.filled_by(count, step => first + step))
+    ranges = sizes.map(((first, count)) => if count == 1 {
+      "{first}"
+    } else {
+      "{first}-{first + count - 1}"
+    })
+
+    run = run_command(
+      "plan --zones {servers.map(count => "{count}").join(",")} --sizes {ranges.join(",")} "
+        + "--need {need} --noisy {noisy} --tenants 50"
+    )
+
+    fitting = asked.filter(size => max(zones.size, need) <= size <= servers.sum())
+    candidates =
+      Set.of(fitting).keys().sorted().map(size => expected_for(servers, size, need, noisy))
+    var best = candidates.first() else {
+      expect (run.exit_code, run.stdout) == (2, "")
+      return
+    }
+
+    report = without_padding(run.stdout)
+    expect (run.exit_code, run.stderr) == (0, "")
+    expect report.contains("Some candidates were left out.") == (fitting != asked)
+    expect report.count("\nSize ") == candidates.size
+
+    var comparison = "size subsets outage chance odds\n", averages = "size neighbors down\n"
+    for candidate in candidates {
+      common = candidate.hits.gcd(candidate.cases)
+      heading = "Size {candidate.size}\nA bystander's outage chance is exactly {candidate.hits / common}/{candidate.cases / common}.\n"
+      expect candidate.tables.any(overlaps => report.contains(heading + overlaps))
+
+      outage = chance(candidate.hits, candidate.cases)
+      comparison += "{candidate.size} {candidate.subsets} {outage.percent()} {outage.odds()}\n"
+      averages += "{candidate.size} {chance(candidate.worst, candidate.subsets).expected_in(49)}\n"
+      if candidate.hits * best.cases < best.hits * candidate.cases { best = candidate }
+    }
+
+    percent = chance(best.hits, best.cases).percent()
+    expect report.contains(comparison + "\n") and report.contains(averages + "\n")
+    expect report.contains(
+      "\nRecommended size: {best.size}, with a bystander's outage chance of {percent}.\n"
+    )
+    expect report.contains("No candidate protects") == (best.hits == best.cases)
   })
 }
 

@@ -52,3 +52,18 @@ echo 'twin c/9 b/8 a/7' >> tenants
 expect_exit 1 audit - --need 1 < tenants
 expect_text out 'twin takes down t7-8-9,'
 expect_text out 'Dangerous pairs: 2'
+
+# A report that couldn't be written mustn't look like a result.
+expect_lost_output() {
+  code=0
+  "$PROGRAM" "$@" > /dev/full 2> err || code=$?
+  [ "$code" = 3 ] || { echo "$*: expected exit code 3, but got $code: $(cat err)"; exit 1; }
+  expect_text err 'the output is incomplete'
+}
+
+if [ -w /dev/full ]; then
+  echo 'alone a/1' > clean
+  expect_lost_output audit clean --need 1
+  expect_lost_output audit tenants --need 2
+  expect_lost_output plan --zones 4,4,4 --sizes 3-6 --need 1 --noisy 2
+fi
