@@ -16,6 +16,8 @@
 5. A size that leaves a tenant too few servers, or can't span the zones, is never recommended.
 6. The audit reports every dangerous pair, and no pair that's safe.
 7. A risk is never rounded to "never" or to "always".
+8. The tenant that's shown as the worst is one that could be drawn, and none takes down more.
+9. An audit exits with 0 only if no tenant misses a zone, has too few servers or can be taken down.
 
 ## Other rules
 - A tie for the lowest risk goes to the smaller size. Risks are compared exactly, not as printed.

@@ -87,20 +87,46 @@ longer with each noisy tenant, which is no trouble for a thousand of them.
 
 ## What's proved, and what's tested
 
-Proved, for every input on which the calculation finishes:
-- The number of subsets, and each count by overlap, is what you'd get by listing every subset and
-  keeping those with a server in every zone.
-- The counts by overlap add up to the number of subsets. Those that the tenant shown takes down are
-  the ones that it leaves with too few servers.
-- Every candidate that spans the zones, meets the need and fits the fleet is weighed, and no other.
-  None has a lower computed outage chance than the one that's recommended.
-- The audit's search finds every tenant whose overload would take a given tenant down, and no other.
+Proved of a plan, for every input on which the calculation finishes. src/draws.stet says what the
+numbers mean, by listing every subset that has a server in every zone.
+- The number of subsets, and each count by overlap, is what that list gives, and the counts add up
+  to the number of subsets.
+- The outage chance is exact, for any fleet and any number of noisy tenants. Of all the ways that a
+  bystander and the noisy tenants can draw, it's the share that leave the bystander too few servers.
+  A server that's swamped twice is lost once. The chance is never zero.
+- The tenant that's shown as the worst has the candidate's size and a server in every zone, and no
+  tenant takes down more subsets.
+- Every candidate that spans the zones, meets the need and fits the fleet is weighed once, and no
+  other. None has a lower outage chance than the one that's recommended, and a tie goes to the
+  smaller size.
+- The odds are written as "never" or "always" just when that's so, and only a certain outage is
+  written as 100%.
+
+Proved of an audit, from where a line has been split into names:
+- A name with a character that isn't printable or doesn't show is refused. Which characters those
+  are is only tested.
+- Otherwise a tenant is refused just if its name has a slash or is taken, or a server isn't
+  `ZONE/NAME` or is there twice. If not, it has just the servers that were named. Servers are the same
+  just if their names are, and a server's zone is what comes before the slash.
+- Each tenant's findings are passed on for writing once, and they're exact: the zones that it misses,
+  whether it has too few servers, every tenant that takes it down, and how many servers each leaves
+  it. So are the totals, and how many neighbors each tenant takes down.
+- An audit that reads its file and writes its report gives the exit code 0 just if every tenant has a
+  server in every zone, and enough servers that work even while any one other tenant overloads.
+  Otherwise it gives 1.
 
 Only tested:
-- The outage chance itself, including that a server swamped twice is lost once, and that the tenant
-  shown is the worst. Both are compared with trying every draw on 45 small fleets, with up to four
-  noisy tenants. Each run also checks that the chance is from 0 to 1.
-- Reading the options and the assignment, the audit's check of the zone rule, its totals, the rounding
-  and all that's printed.
+- Reading the options, splitting the file into lines and names, and refusing a file that has no
+  servers, a stray line break or a server's name in two encodings.
+- Turning the results into text, including the audit's first two lines and the order of its ranking.
+  The whole of an audit's output and a plan's results are compared with plain models, on small
+  generated inputs.
+- Rounding, including that a small chance isn't written as 0%, reducing the fraction, and the average
+  number of neighbors down.
+- The exit codes for bad input and lost output, and that the command finishes without a panic.
+
+As a check on what the claims mean, the outage chance is also compared with trying every draw on 45
+small fleets, and with a second method on fleets of up to 44 servers. Each run checks that a chance
+is from 0 to 1.
 
 NOTES.md has the open questions and the smaller rules.
