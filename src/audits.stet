@@ -56,8 +56,6 @@ fn zones_missed(assignment: Assignment, tenant: Tenant) -> List<Text> {
 
   var missed = List<Text>()
   for zone, name in assignment.zones {
-    invariant missed == assignment.zones[..zone].filter(each => misses(assignment, tenant, each))
-
     if not tenant.servers.any(server => assignment.zone_of_server[server] == zone) {
       missed.push(name)
     }
@@ -101,15 +99,7 @@ pub fn Totals.add(edit self, findings: Findings) {
 
   if not findings.zones_missed.is_empty() { @off_rule += 1 }
   if findings.is_too_small { @too_small += 1 }
-  for at, threat in findings.threats {
-    invariant every noisy, count in @victim_counts {
-      count
-        == (old @victim_counts)[noisy]
-          + Int(findings.threats[..at].any(each => each.position == noisy))
-    }
-
-    @victim_counts[threat.position] += 1
-  }
+  for threat in findings.threats { @victim_counts[threat.position] += 1 }
 }
 
 pub fn Totals.pairs(self) -> Int { @victim_counts.sum() }
@@ -138,11 +128,6 @@ proof fn numbers_stand_for_names(assignment: Assignment, tenant: Tenant, noisy: 
   require assignment.tenants.has(tenant), assignment.tenants.has(noisy)
   claim names_of(assignment, tenant).count(name => not names_of(assignment, noisy).has(name))
     == working(tenant.servers, noisy.servers)
-
-  prove every server in tenant.servers {
-    noisy.servers.has(server)
-      == names_of(assignment, noisy).has(assignment.server_names.get(server) else "")
-  }
 }
 
 pub proof fn clean_means_safe(totals: Totals, assignment: Assignment, need: Int) {

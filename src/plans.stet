@@ -85,8 +85,6 @@ fn allowed_sizes(scenario: Scenario, ranges: [SizeRange]) -> List<Count> {
         sizes.has(size) == (is_eligible(scenario, ranges[..at], size) or first <= size < added)
       }
 
-      invariant sizes.all_distinct(size => size)
-
       sizes.push_unique(added)
     }
   }

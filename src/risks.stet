@@ -4,9 +4,9 @@ import big { Integer, power }
 import ./binomials { Binomials }
 import ./chances { Chance }
 import ./draws {
-  can_draw, can_go_down, drawable, outages, overlaps_match_the_list, sharing,
-  spanning_counts_the_list, spread, spread_adds_up, spread_decides_overlaps, takes_down_its_twin,
-  tenant_has_its_layout, tenant_is_drawable, tenant_with, victims, victims_by_overlap,
+  can_draw, can_go_down, drawable, outages, sharing, spanning_counts_the_list, spread,
+  spread_adds_up, spread_decides_overlaps, takes_down_its_twin, tenant_has_its_layout,
+  tenant_is_drawable, tenant_with, victims, victims_by_overlap,
 }
 import ./fleets { Fleet, Positive, is_standard, is_visited, no_zone_is_missed, precedes }
 import ./subsets {
@@ -209,7 +209,6 @@ pub fn worst_blast(scenario: Scenario, size: Count) -> Blast {
   proof spanning_counts_the_list(fleet.zones, size)
   spec tenant = tenant_with(fleet.zones, layout)
   proof tenant_is_drawable(fleet.zones, layout)
-  proof overlaps_match_the_list(by_overlap, fleet.zones, size, tenant)
   proof victims_by_overlap(by_overlap[size - scenario.need + 1..], fleet.zones, size, tenant)
   hits = total(by_overlap[scenario.fatal_overlap(size)..])
   cases = count_spanning(fleet.zones, 0, size, edit binomials)

@@ -87,6 +87,7 @@ spec fn weight_within(working: [Bool], need: Int, set: [Bool]) -> Int {
   if contains(working, set) { weight(size_of(set), need) } else { 0 }
 }
 
+// This is why the weights are what they are: one more working server lowers the need by one.
 proof fn weights_follow_pascal(count: Int, need: Int) {
   require count >= 0
   claim weight(count, need) + weight(count + 1, need) == weight(count, need - 1)
@@ -102,15 +103,13 @@ proof fn weights_add_up(working: [Bool], need: Int) {
 
   last = working.last() else return
   rest = working[..working.size - 1]
-  prove rest + [last] == working
   weights_add_up(rest, need - Int(last))
   prove every set in all_sets(rest.size) {
     weight_within(working, need, set + [false]) + weight_within(working, need, set + [true])
       == weight_within(rest, need - Int(last), set)
   } by {
+    // If the last server works, each set comes once without it and once with it.
     weights_follow_pascal(size_of(set), need)
-    prove shared_by(working, set + [false]) == shared_by(rest, set)
-    prove shared_by(working, set + [true]) == shared_by(rest, set) + Int(last)
   }
 
   prove all_sets(working.size).sum(set => weight_within(working, need, set))
@@ -133,8 +132,6 @@ proof fn works_if_avoided(working: [Bool], swamped: [Bool], set: [Bool]) {
   if set.size > 0 {
     last = set.size - 1
     works_if_avoided(working[..last], swamped[..last], set[..last])
-    prove still_working(working, swamped)[..last] == still_working(working[..last], swamped[..last])
-    prove size_of(set) == size_of(set[..last]) + Int(set[last])
   }
 }
 
@@ -166,7 +163,6 @@ proof fn one_more_tenant(
     swamped => Int(shared_by(swamped, set) == 0),
     swamped => part_of(subsets, still_working(working, swamped), noisy - 1, need, set),
   )
-  prove subsets.sum(swamped => Int(shared_by(swamped, set) == 0)) == avoiding(subsets, set)
 }
 
 proof fn one_bystander(subsets: [List<Bool>], working: [Bool], noisy: Int, need: Int) {

@@ -69,10 +69,6 @@ proof fn sorts(splits: [Split]) {
     swapped = splits.swapped(emptiest(splits, 0), last)
     sorts(swapped[..last])
     permutation_swapped(splits, emptiest(splits, 0), last)
-    prove swapped[..last] + [swapped[last]] == swapped
-    prove is_permutation(in_order(splits), swapped)
-    permutation_transitive(in_order(splits), swapped, splits)
-    prove are_same_zones(swapped, splits)
     permutation_all(
       in_order(splits),
       splits,
@@ -88,11 +84,7 @@ proof fn has_one_order(a: [Split], b: [Split]) {
 
   if a.size > 0 {
     last = a.size - 1
-    permutation_has_same_items(a, b)
     prove a[last].held >= b[last].held
-    prove b[last].held >= a[last].held
-    prove a[last] == b[last]
-    prove a[..last] + [a[last]] == a and b[..last] + [b[last]] == b
     has_one_order(a[..last], b[..last])
   }
 }
@@ -130,10 +122,8 @@ pub proof fn stands_for(zones: [Count], splits: [Split], set: [Bool]) {
   sorted = in_order(spread(zones, set))
   sorts(spread(zones, set))
   if is_permutation(spread(zones, set), splits) {
-    permutation_transitive(sorted, spread(zones, set), splits)
     has_one_order(sorted, splits)
   } else if layout_of(sorted) == layout_of(splits) {
-    prove every at, split in sorted { split.held == layout_of(splits)[at] }
     prove sorted == splits
   }
 }
@@ -148,7 +138,6 @@ pub proof fn standard_set_is_alike(zones: [Count], set: [Bool]) {
 
   has_standard_layout(zones, set)
   tenant_has_its_layout(zones, standard_layout(zones, set))
-  prove layout_of(spread(zones, standard)) == standard_layout(zones, set)
   stands_for(zones, spread(zones, standard), set)
 }
 
@@ -158,6 +147,7 @@ pub proof fn alike_share_as_much(zones: [Count], size: Int, a: [Bool], b: [Bool]
     is_permutation(spread(zones, a), spread(zones, b))
   claim sharing(zones, size, a, overlap) == sharing(zones, size, b, overlap)
 
+  // Each count depends only on the set's spread.
   spread_decides_overlaps(zones, size, a, overlap)
   spread_decides_overlaps(zones, size, b, overlap)
   overlaps_ignore_order(spread(zones, a), spread(zones, b), size, overlap)
@@ -170,6 +160,7 @@ proof fn alike_have_as_many_victims(zones: [Count], size: Int, a: [Bool], b: [Bo
   claim victims(zones, size, a, need) == victims(zones, size, b, need)
   decreases max(need, 0)
 
+  // Each tenant's victims are added up one overlap at a time.
   one_more_overlap(zones, size, a, need)
   one_more_overlap(zones, size, b, need)
   if need > 0 {

@@ -78,18 +78,7 @@ proof fn counts_next_zone(zones: [Count], size: Int, tenant: [Bool], overlap: In
   prove every set in all_sets(tenant.size) {
     is_counted(set, zones, 0, true, size, tenant, overlap)
       == is_counted(set, rest, zone, false, size, tenant, overlap)
-  } by {
-    spans_last_zone(zones, set)
-    prove set[..set.size] == set
   }
-}
-
-proof fn spans_last_zone(zones: [Count], set: [Bool]) {
-  require zones.size > 0, zones[zones.size - 1] <= set.size
-
-  spec start = set.size - zones[zones.size - 1]
-  claim spans(zones, set)
-    == (spans(zones[..zones.size - 1], set[..start]) and size_of(set[start..]) > 0)
 }
 
 proof fn counts_as_overlapping(
@@ -112,12 +101,9 @@ proof fn counts_as_overlapping(
   if left > 0 {
     rest = tenant[..tenant.size - 1]
     is_held = tenant[tenant.size - 1]
-    prove rest + [is_held] == tenant
     counts_next_server(zones, left, is_reached, size, rest, is_held, overlap)
     counts_as_overlapping(zones, left - 1, is_reached, size, rest, overlap)
     counts_as_overlapping(zones, left - 1, true, size - 1, rest, overlap - Int(is_held))
-    prove rest[..start] == tenant[..start]
-    prove size_of(rest[start..]) == held - Int(is_held)
     if not is_held {
       next_other_server(
         spread(zones, tenant[..start]),
@@ -128,9 +114,7 @@ proof fn counts_as_overlapping(
         overlap,
       )
     }
-  } else if not is_reached {
-    prove counted(zones, left, is_reached, size, tenant, overlap) == 0
-  } else if zones.last() is some(zone) {
+  } else if is_reached and zones.last() is some(zone) {
     counts_next_zone(zones, size, tenant, overlap)
     counts_as_overlapping(zones[..zones.size - 1], zone, false, size, tenant, overlap)
   }
@@ -166,19 +150,6 @@ pub proof fn spanning_counts_the_list(zones: [Count], size: Int) {
   sharing_none(zones, spread(zones, nobody), 0, 0, true, size)
 }
 
-pub proof fn overlaps_match_the_list(counts: [Integer], zones: [Count], size: Int, tenant: [Bool]) {
-  require tenant.size == zones.sum()
-  require every overlap, count in counts {
-    count.value() == overlapping(spread(zones, tenant), 0, 0, true, size, overlap)
-  }
-
-  claim every overlap, count in counts {
-    count.value() == sharing(zones, size, tenant, overlap)
-  } by {
-    spread_decides_overlaps(zones, size, tenant, overlap)
-  }
-}
-
 proof fn every_set_is_listed(set: [Bool]) {
   claim all_sets(set.size).has(set)
   decreases set.size
@@ -186,8 +157,6 @@ proof fn every_set_is_listed(set: [Bool]) {
   if set.last() is some(last) {
     rest = set[..set.size - 1]
     every_set_is_listed(rest)
-    prove rest + [last] == set
-    prove all_sets(rest.size).map(each => each + [last]).has(set)
   }
 }
 
@@ -209,10 +178,6 @@ pub proof fn tenant_has_its_layout(zones: [Count], layout: [Count]) {
     last = zones.size - 1
     tenant_has_its_layout(zones[..last], layout[..last])
     first_servers_count(zone, layout[last])
-    earlier = tenant_with(zones[..last], layout[..last])
-    prove tenant_with(zones, layout)[..earlier.size] == earlier
-    prove tenant_with(zones, layout)[earlier.size..]
-      == range_list(0, zone).map(server => server < layout[last])
   }
 }
 

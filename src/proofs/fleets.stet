@@ -22,13 +22,6 @@ proof fn zeros_come_first(layout: [Count], other: [Count], end: Int) {
   }
 }
 
-proof fn one_more_zone(a: [Count], b: [Count], at: Int) {
-  require 0 <= at < a.size == b.size
-  claim precedes(a[..at + 1], b[..at + 1])
-    == (precedes(a[..at], b[..at]) or (a[..at] == b[..at] and a[at] < b[at]))
-  claim (a[..at + 1] == b[..at + 1]) == (a[..at] == b[..at] and a[at] == b[at])
-}
-
 proof fn turns_to_the_next(zones: [Count], size: Int, before: [Count], after: [Count], at: Int) {
   require 0 <= at < after.size == zones.size, is_last_with(zones, size, before, at + 1)
   require after[..at] == before[..at], after[at] == before[at] + 1
@@ -39,8 +32,6 @@ proof fn turns_to_the_next(zones: [Count], size: Int, before: [Count], after: [C
     }
   } by {
     zeros_come_first(after, other, at + 1)
-    one_more_zone(before, other, at)
-    one_more_zone(after, other, at)
   }
 }
 
@@ -52,23 +43,6 @@ proof fn cannot_turn(zones: [Count], size: Int, before: [Count], reset: [Count],
     or (reset[at] > 0 and spanning_size(reset) >= size)
     or any twin in 0..at { zones[twin] == zones[at] and reset[at] >= reset[twin] }
   claim is_last_with(zones, size, before, at)
-
-  prove every other: [Count] {
-    if is_visited(zones, size, other) {
-      precedes(before, other) == precedes(before[..at], other[..at])
-    }
-  } by {
-    one_more_zone(before, other, at)
-    if other[..at] == before[..at] and other[at] > reset[at] > 0 {
-      takes_more_room(reset, other, at)
-    }
-  }
-}
-
-proof fn takes_more_room(layout: [Count], other: [Count], at: Int) {
-  require 0 <= at < layout.size == other.size, other[at] > layout[at] > 0
-  require every zone, count in layout { count <= other[zone] }
-  claim spanning_size(other) > spanning_size(layout)
 }
 
 pub proof fn no_zone_is_missed(layout: [Count]) {
@@ -92,14 +66,7 @@ proof fn ranks_follow_twins(zones: [Count], splits: [Split], at: Int, twin: Int?
 
   if twin is some(nearest) {
     rank_after(zones, nearest, at)
-    if splits[nearest].held == splits[at].held {
-      rank_after(splits, nearest, at)
-    } else {
-      prove every earlier in 0..at { splits[earlier] != splits[at] } by {
-        prove layout_of(splits)[earlier] == splits[earlier].held
-        prove layout_of(splits)[nearest] > layout_of(splits)[at]
-      }
-    }
+    if splits[nearest].held == splits[at].held { rank_after(splits, nearest, at) }
   }
 }
 
@@ -109,5 +76,4 @@ proof fn rank_after<T: Exact>(items: [T], nearest: Int, at: Int) {
   claim rank(items, at) == rank(items, nearest) + 1
 
   prove items[..at] == items[..nearest + 1] + items[nearest + 1..at]
-  prove items[nearest + 1..at].count_of(items[at]) == 0
 }

@@ -244,9 +244,6 @@ proof fn any_zone_first(zones: [Split], at: Int, held: Int, others: Int, size: I
   if at < rest.size {
     any_zone_first(rest, at, held + last.held, others + last.others, size, overlap)
     any_zone_first(rest, at, held, others, size, overlap)
-    prove zones.without(at) == rest.without(at) + [last]
-  } else {
-    prove zones.without(at) == rest
   }
 }
 
@@ -268,12 +265,8 @@ proof fn signed_sum_ignores_order(
   claim signed_sum(a, held, others, size, overlap) == signed_sum(b, held, others, size, overlap)
   decreases a.size
 
-  permutation_size(a, b)
-  permutation_has_same_items(a, b)
   if a.last() is some(last) and b.find(last) is some(at) {
     rest = a[..a.size - 1]
-    prove rest + [b[at]] == a
-    removed_from_both(rest, b, at)
     any_zone_first(b, at, held, others, size, overlap)
     signed_sum_ignores_order(
       rest,
@@ -291,6 +284,7 @@ pub proof fn overlaps_ignore_order(a: [Split], b: [Split], size: Int, overlap: I
   require is_permutation(a, b)
   claim overlapping(a, 0, 0, true, size, overlap) == overlapping(b, 0, 0, true, size, overlap)
 
+  // Both counts are signed sums.
   inclusion_and_exclusion(a, 0, 0, size, overlap)
   inclusion_and_exclusion(b, 0, 0, size, overlap)
   signed_sum_ignores_order(a, b, 0, 0, size, overlap)
@@ -357,8 +351,6 @@ proof fn no_overlap_beyond(splits: [Split], held: Int, others: Int, size: Int, o
       overlap,
     )
     no_overlap_beyond(splits[..splits.size - 1], held, others, size, overlap)
-  } else {
-    none_beyond_the_row(held, overlap)
   }
 }
 
@@ -376,10 +368,6 @@ proof fn spans_one_more_zone(zones: [Count], zone: Count, spare: Int, size: Int)
   require spare >= 0
   claim spanning(zones + [zone], spare, true, size)
     == spanning(zones, spare + zone, true, size) - spanning(zones, spare, true, size)
-
-  spans_as_signed_sum(zones + [zone], spare, size)
-  spans_as_signed_sum(zones, spare + zone, size)
-  spans_as_signed_sum(zones, spare, size)
 }
 
 proof fn all_held_are_taken(splits: [Split], held: Int, others: Int, size: Int) {

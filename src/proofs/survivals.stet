@@ -39,6 +39,8 @@ proof fn term_by_layout(zones: [Count], size: Int, noisy: Int, need: Int, set: [
 
   has_standard_layout(zones, set)
   standard_set_is_alike(zones, set)
+
+  // As many subsets avoid the two sets, and as many contain them.
   alike_share_as_much(zones, size, set, tenant_with(zones, layout), 0)
   alike_share_as_much(zones, size, set, tenant_with(zones, layout), size_of(set))
   if spanning_size(layout) > size {
@@ -110,7 +112,6 @@ pub proof fn adds_next_terms(
     set => term_if_passed(zones, size, noisy, need, next, set)
       - term_if_passed(zones, size, noisy, need, previous, set),
   )
-  prove sets.sum(set => Int(standard_layout(zones, set) == next)) == sets_like(zones, next)
 }
 
 pub proof fn ends_with_all_terms(zones: [Count], size: Int, noisy: Int, need: Int, last: [Count]) {

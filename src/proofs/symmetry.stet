@@ -33,19 +33,10 @@ proof fn any_factor_first(splits: [Split], at: Int) {
 
   rest = splits[..splits.size - 1]
   last = splits[splits.size - 1]
-  prove splits == rest + [last]
   if at < rest.size {
     any_factor_first(rest, at)
     prove splits.without(at) == rest.without(at) + [last]
     prove swaps(splits.without(at)) == swaps(rest.without(at)) * splits.without(at).count_of(last)
-    if splits[at] == last {
-      prove splits.without(at).count_of(last) == rest.count_of(rest[at])
-    } else {
-      prove splits.without(at).count_of(last) == splits.count_of(last)
-      prove splits.count_of(splits[at]) == rest.count_of(rest[at])
-    }
-  } else {
-    prove splits.without(at) == rest
   }
 }
 
@@ -197,23 +188,7 @@ proof fn counts_alike(zones: [Count], splits: [Split]) {
   require are_splits_of(splits, zones)
   claim alike(zones, splits) * swaps(splits) == choices(splits) * swaps(zones)
 
-  prove every zone in zones {
-    splits.count(split => servers_in(split) == zone) == zones.count_of(zone)
-  } by {
-    same_zones(zones, splits, zone)
-  }
-
   counts_alike_in_any_order(zones, splits)
-}
-
-proof fn same_zones(zones: [Count], splits: [Split], zone: Count) {
-  require are_splits_of(splits, zones)
-  claim splits.count(split => servers_in(split) == zone) == zones.count_of(zone)
-  decreases zones.size
-
-  if zones.size > 0 {
-    same_zones(zones[..zones.size - 1], splits[..zones.size - 1], zone)
-  }
 }
 
 // How many of the items up to this one are equal to it.
