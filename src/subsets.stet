@@ -6,7 +6,7 @@
 part proofs/subsets
 
 import big { Integer }
-import ./binomials { Binomials, binomial, is_symmetric, none_beyond_the_row }
+import ./binomials { Binomials, binomial, is_symmetric }
 
 pub type Count = Int where it >= 0
 
