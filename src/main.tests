@@ -269,6 +269,22 @@ test "two ways to write an accent can't hide a dangerous pair" with scenarios {
   })
 }
 
+test "two ways to write an accent can't split a tenant in two" with scenarios {
+  with_tool(() => {
+    // With all four of its servers, the café would take b down.
+    input = "caf\u{e9} e/1 e/2\ncafe\u{301} e/3 e/4\nb e/2 e/3\n"
+    expect run_command("audit - --need 1", input: input)
+      == refusal("the tenant cafe\u{301} is written in two ways that look the same")
+  })
+}
+
+test "two ways to write an accent can't split a zone in two" with scenarios {
+  with_tool(() => {
+    expect run_command("audit - --need 1", input: "a caf\u{e9}/1\nb cafe\u{301}/2\n")
+      == refusal("the zone cafe\u{301} is written in two ways that look the same")
+  })
+}
+
 // None of these ways to write a line changes what it says.
 table Style | start: Str        | gap: Str | end: Str {
   plain     | ""                | " "      | "\n"
