@@ -1,5 +1,6 @@
 // These tests run the real main on a simulated machine.
 import big { Integer }
+import unicode
 import server/scenarios { CommandResult, run_command, write_file }
 import ./audit_model { Line, Server, expected_audit }
 import ./chances { Chance }
@@ -282,6 +283,27 @@ test "two ways to write an accent can't split a zone in two" with scenarios {
   with_tool(() => {
     expect run_command("audit - --need 1", input: "a caf\u{e9}/1\nb cafe\u{301}/2\n")
       == refusal("the zone cafe\u{301} is written in two ways that look the same")
+  })
+}
+
+// Each of a tenant, a zone and a server is the first line's, in either encoding, or another one.
+test "how a name is encoded never changes an audit's answer" with scenarios {
+  with_tool(() => {
+    names: List<Text> = ["caf\u{e9}", "cafe\u{301}", "other"]
+    for first in names {
+      for tenant in names {
+        for server in names.flat_map(zone => names.map(name => "{zone}/{name}")) {
+          input = "{first} {first}/{first}\n{tenant} {server}\n"
+          expected = run_command("audit - --need 1", input: unicode.nfc(input))
+          run = run_command("audit - --need 1", input: input)
+
+          // Only a file that mixes the two encodings may be refused for it.
+          is_mixed = input.contains(names[0]) and input.contains(names[1])
+          if is_mixed and (run.exit_code, run.stdout) == (2, "") { continue }
+          expect (run.exit_code, unicode.nfc(run.stdout)) == (expected.exit_code, expected.stdout)
+        }
+      }
+    }
   })
 }
 
