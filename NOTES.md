@@ -40,6 +40,6 @@
   selector, or one that's private or unassigned. A comment may have them.
 - A line ends with LF or CR LF. Any other line break (a CR alone, U+0085, U+2028 or U+2029) is refused,
   even in a comment.
-- A file is refused if two servers' names differ only in how Unicode encodes the same letters, as é
-  can be one character or two. Letters that merely look alike, such as a Latin and a Cyrillic e, are
-  different.
+- A file is refused if the names of two servers, two zones or two tenants differ only in how Unicode
+  encodes the same letters, as é can be one character or two. Letters that merely look alike, such as
+  a Latin and a Cyrillic e, are different.

@@ -1,6 +1,6 @@
 // Reads an existing assignment, which has a line such as `acme east/1 west/3` for each tenant.
 //
-// A server that's spelled in two ways would hide a dangerous pair, so anything odd is refused.
+// A name that's spelled in two ways could hide a dangerous pair, so anything odd is refused.
 import unicode
 
 // Servers are numbered in the order that they first appear, and so are zones.
@@ -174,11 +174,20 @@ fn Assignment.number_server(edit self, word: Str) -> Size {
   server
 }
 
-// Returns a server whose name is also written with other characters that show the same, as an é is
-// with one character or with two.
-pub fn Assignment.ambiguous_server(self) -> Text? {
+// Returns a server, a zone or a tenant whose name is also written in another way, as in "zone
+// café".
+pub fn Assignment.ambiguous_name(self) -> Text? {
+  if second_spelling(@server_names) is some(name) { return "server {name}" }
+  if second_spelling(@zones) is some(name) { return "zone {name}" }
+  if second_spelling(@tenants.map(tenant => tenant.name)) is some(name) { return "tenant {name}" }
+  none
+}
+
+// Returns a name that shows the same as an earlier one, as an é does with one character or with
+// two.
+fn second_spelling(names: [Text]) -> Text? {
   var seen = Set<Text>()
-  for name in @server_names {
+  for name in names {
     if not seen.add(unicode.nfc(name)) { return name }
   }
 

@@ -81,8 +81,8 @@ fn read_assignment(path: Path?) -> Assignment {
     fail BadInput { message: "the assignment has no servers in it" }
   }
 
-  if assignment.ambiguous_server() is some(name) {
-    fail BadInput { message: "the server {name} is written in two ways that look the same" }
+  if assignment.ambiguous_name() is some(name) {
+    fail BadInput { message: "the {name} is written in two ways that look the same" }
   }
 
   assignment
