@@ -307,6 +307,15 @@ test "how a name is encoded never changes an audit's answer" with scenarios {
   })
 }
 
+test "a spreadsheet's quotes can't hide a dangerous pair" with scenarios {
+  with_tool(() => {
+    // The two tenants have the same three servers.
+    input = "acme,\"e/1,w/1,w/2\"\nbirch,\"e/1,w/2,w/1\"\n"
+    expect run_command("audit - --need 1", input: input)
+      == refusal("the server w/2 is also written as w/2\"")
+  })
+}
+
 // None of these ways to write a line changes what it says.
 table Style | start: Str        | gap: Str | end: Str {
   plain     | ""                | " "      | "\n"
