@@ -316,6 +316,43 @@ test "a spreadsheet's quotes can't hide a dangerous pair" with scenarios {
   })
 }
 
+// The ways that other programs write a list.
+table Export | start: Str | gap: Str | end: Str {
+  csv        | ",\""      | ","      | "\""
+  json       | ": [\""    | "\", \"" | "\"],"
+  python     | " ('"      | "', '"   | "')"
+  postgres   | "\t\{"     | ","      | "}"
+  semicolons | " "        | "; "     | ""
+  prose      | " “"       | ", "     | "”."
+}
+
+test "a list's punctuation never changes an audit's answer" with scenarios {
+  export = each(Export.all)
+  with_tool(() => {
+    servers: List<Text> = ["e/1", "e/2", "w/1"]
+    var lists = List<List<Text>>()
+    for first in servers {
+      for second in servers.filter(server => server != first) {
+        lists.push([first, second])
+        lists.push([first, second] + servers.filter(server => server != first and server != second))
+      }
+    }
+
+    for a in lists {
+      for b in lists {
+        expected = run_command("audit - --need 1", input: "a {a.join(" ")}\nb {b.join(" ")}\n")
+        listed = [a, b].map(list => "{export.start}{list.join(export.gap)}{export.end}")
+        run = run_command("audit - --need 1", input: "a{listed[0]}\nb{listed[1]}\n")
+
+        // Where the two lines write each name alike, there's no reason to refuse them.
+        if a != b and (run.exit_code, run.stdout) == (2, "") { continue }
+        expect (run.exit_code, run.stdout.lines().last_items(3))
+          == (expected.exit_code, expected.stdout.lines().last_items(3))
+      }
+    }
+  })
+}
+
 // None of these ways to write a line changes what it says.
 table Style | start: Str        | gap: Str | end: Str {
   plain     | ""                | " "      | "\n"
