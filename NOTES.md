@@ -43,3 +43,5 @@
 - A file is refused if the names of two servers, two zones or two tenants differ only in how Unicode
   encodes the same letters, as é can be one character or two. Letters that merely look alike, such as
   a Latin and a Cyrillic e, are different.
+- It's also refused if two such names differ only in the quotes, brackets, backslashes or `.:;|` at
+  their ends, as happens in a quoted CSV field. A name that's always written with them keeps them.

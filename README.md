@@ -117,7 +117,7 @@ Proved of an audit, from where a line has been split into names:
 
 Only tested:
 - Reading the options, splitting the file into lines and names, and refusing a file that has no
-  servers, a stray line break or a name in two encodings.
+  servers, a stray line break or a name that's written in two ways.
 - Turning the results into text, including the audit's first two lines and the order of its ranking.
   The whole of an audit's output and a plan's results are compared with plain models, on small
   generated inputs.

@@ -174,22 +174,41 @@ fn Assignment.number_server(edit self, word: Str) -> Size {
   server
 }
 
-// Returns a server, a zone or a tenant whose name is also written in another way, as in "zone
-// café".
-pub fn Assignment.ambiguous_name(self) -> Text? {
-  if second_spelling(@server_names) is some(name) { return "server {name}" }
-  if second_spelling(@zones) is some(name) { return "zone {name}" }
-  if second_spelling(@tenants.map(tenant => tenant.name)) is some(name) { return "tenant {name}" }
-  none
+// Two names that probably mean one server, zone or tenant.
+pub data Ambiguity { kind: Text, first: Text, second: Text }
+
+pub fn Ambiguity.message(self) -> Text {
+  if unicode.nfc(@first) == unicode.nfc(@second) {
+    return "the {@kind} {@second} is written in two ways that look the same"
+  }
+
+  "the {@kind} {@second} is also written as {@first}"
 }
 
-// Returns a name that shows the same as an earlier one, as an é does with one character or with
-// two.
-fn second_spelling(names: [Text]) -> Text? {
-  var seen = Set<Text>()
+pub fn Assignment.ambiguity(self) -> Ambiguity? {
+  ambiguity_among("server", @server_names)
+    else ambiguity_among("zone", @zones)
+    else ambiguity_among("tenant", @tenants.map(tenant => tenant.name))
+}
+
+fn ambiguity_among(kind: Str, names: [Text]) -> Ambiguity? {
+  var seen = Map<Text, Text>()
   for name in names {
-    if not seen.add(unicode.nfc(name)) { return name }
+    bare = bare_name(name)
+    if seen.get(bare) is some(first) { return Ambiguity { kind, first, second: name } }
+    seen[bare] = name
   }
 
   none
+}
+
+// What's left of a name without the choice of encoding, as an é is one character or two, and
+// without the punctuation that sticks to an item of a list.
+fn bare_name(name: Str) -> Text { unicode.trim_where(unicode.nfc(name), is_list_punctuation) }
+
+fn is_list_punctuation(c: Char) -> Bool {
+  match unicode.category(c) {
+    :open_punctuation | :close_punctuation | :initial_punctuation | :final_punctuation => true
+    else => c is '"' | '\'' | '`' | '\\' | '<' | '>' | '.' | ':' | ';' | '|'
+  }
 }

@@ -81,9 +81,7 @@ fn read_assignment(path: Path?) -> Assignment {
     fail BadInput { message: "the assignment has no servers in it" }
   }
 
-  if assignment.ambiguous_name() is some(name) {
-    fail BadInput { message: "the {name} is written in two ways that look the same" }
-  }
+  if assignment.ambiguity() is some(ambiguity) { fail BadInput { message: ambiguity.message() } }
 
   assignment
 }

@@ -344,8 +344,9 @@ test "a list's punctuation never changes an audit's answer" with scenarios {
         listed = [a, b].map(list => "{export.start}{list.join(export.gap)}{export.end}")
         run = run_command("audit - --need 1", input: "a{listed[0]}\nb{listed[1]}\n")
 
-        // Where the two lines write each name alike, there's no reason to refuse them.
-        if a != b and (run.exit_code, run.stdout) == (2, "") { continue }
+        // Equal lists that name each zone once write every name in one way, and aren't refused.
+        is_consistent = a == b and a.count(server => server.starts_with("e/")) == 1
+        if not is_consistent and (run.exit_code, run.stdout) == (2, "") { continue }
         expect (run.exit_code, run.stdout.lines().last_items(3))
           == (expected.exit_code, expected.stdout.lines().last_items(3))
       }
