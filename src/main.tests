@@ -256,6 +256,15 @@ test "a character that doesn't show can't hide a dangerous pair" with scenarios 
   })
 }
 
+test "a form feed or a vertical tab can't hide a tenant in a comment" with scenarios {
+  with_tool(() => {
+    for line_break in ["\u{b}", "\u{c}"] {
+      expect run_command("audit - --need 1", input: "a e/1 # first{line_break}b e/1\n")
+        == refusal("line 1: it isn't printable UTF-8 text")
+    }
+  })
+}
+
 test "two ways to write an accent can't hide a dangerous pair" with scenarios {
   with_tool(() => {
     (joined, apart) = ("caf\u{e9}/1", "cafe\u{301}/1")
