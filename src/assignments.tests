@@ -50,6 +50,19 @@ expect parse(
   "a e/1 # first" + each("\r", "\u{85}", "\u{2028}", "\u{2029}") + "b e/1"
 ) fails :not_text
 
+// A control character can also begin a terminal's command to move to the next line.
+test "a comment may have any character but a control or a line break" {
+  for code in 0..=0x10ffff {
+    c = Char.of(u32(code)) else continue
+    line = "a # {c}"
+    if c != '\t' and unicode.category(c) is :control | :line_separator | :paragraph_separator {
+      expect names_on(line) fails :not_text
+    } else {
+      expect names_on(line).join(" ") == "a"
+    }
+  }
+}
+
 test "what's visible is safe to print" {
   for code in 0..=0x10ffff {
     if Char.of(u32(code)) is some(c) and c.is_unsafe_to_print() { expect not is_visible(c) }
