@@ -38,8 +38,8 @@
   server that isn't `ZONE/NAME`, a tenant's name with a slash, or a name that isn't printable UTF-8.
 - A character that doesn't show isn't printable: a no-break or zero-width space, a joiner, a variation
   selector, or one that's private or unassigned. A comment may have them.
-- A line ends with LF or CR LF. Any other line break (a CR alone, U+0085, U+2028 or U+2029) is refused,
-  even in a comment.
+- A line ends with LF or CR LF. Any other line break, and any control character but a tab, is
+  refused, even in a comment.
 - A file is refused if the names of two servers, two zones or two tenants differ only in how Unicode
   encodes the same letters, as é can be one character or two. Letters that merely look alike, such as
   a Latin and a Cyrillic e, are different.

@@ -94,6 +94,11 @@ fn is_visible(c: Char) -> Bool {
   unicode.is_printable(c) and not unicode.is_default_ignorable(c) and c != blank_braille
 }
 
+// An editor or a terminal may show what follows as a new line, which a comment would then swallow.
+fn may_break_line(c: Char) -> Bool {
+  c != '\t' and c is '\u{0}'..='\u{1f}' | '\u{7f}'..='\u{9f}' | '\u{2028}' | '\u{2029}'
+}
+
 pub fn Assignment.new() -> Assignment { Assignment {} }
 
 pub fn Assignment.add_line(edit self, line: [u8]) {
@@ -108,12 +113,7 @@ fn names_on(line: [u8]) -> List<Str> {
   }
 
   text = line.utf8() else fail BadLine.not_text
-
-  // An editor may show what follows one of these as a line, which a comment would then swallow.
-  if text.has('\r')
-      or (not text.is_ascii() and text.chars.any(c => c is '\u{85}' | '\u{2028}' | '\u{2029}')) {
-    fail BadLine.not_text
-  }
+  if text.chars.any(may_break_line) { fail BadLine.not_text }
 
   var words = text.split_in(separators).filter(word => not word.is_empty())
   if words.find_where(word => word.starts_with("#")) is some(comment) { words.truncate(comment) }
