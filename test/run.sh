@@ -66,4 +66,7 @@ if [ -w /dev/full ]; then
   expect_lost_output audit clean --need 1
   expect_lost_output audit tenants --need 2
   expect_lost_output plan --zones 4,4,4 --sizes 3-6 --need 1 --noisy 2
+  expect_lost_output --help
+  expect_lost_output plan --help
+  expect_lost_output audit --help
 fi
