@@ -99,12 +99,22 @@ fn run_audit(path: Path?, need: Positive) -> u8 {
   if is_clean { 0 } else { exit_findings }
 }
 
-fn main() -> u8 {
-  command = cli.read<Command>("overlap", reject_repeats: true) catch e { return cli.report(e) }
+fn run() -> u8 {
+  // The help is written here, so that losing it is reported like losing any other output.
+  command = cli.read<Command>("overlap", reject_repeats: true, prints_help: false) catch e {
+    if e.reason is not :help { return cli.report(e) }
+    io.write_stdout(e.help.map(line => "{line}\n").join(""))
+    return 0
+  }
+
   match command {
     :plan(options) => run_plan(options)
     :audit(file, options) => run_audit(file.path(), options.need)
-  } catch failure {
+  }
+}
+
+fn main() -> u8 {
+  run() catch failure {
     match failure {
       BadInput(bad) => io.report(exit_bad_input, "overlap: {system.unquoted_line(bad.message)}")
       io.Error(e) => io.report(exit_lost_output, "overlap: the output is incomplete: {e}")
