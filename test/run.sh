@@ -53,6 +53,31 @@ expect_exit 1 audit - --need 1 < tenants
 expect_text out 'twin takes down t7-8-9,'
 expect_text out 'Dangerous pairs: 2'
 
+# Draws $1 tenants, each with $2 servers of a fleet ten times that, and adds a twin of the first.
+draw_tenants() {
+  awk -v tenants="$1" -v size="$2" 'BEGIN {
+    srand(1)
+    for (t = 0; t < tenants; t++) {
+      line = ""
+      for (s = 0; s < size; s++) line = line " a/" (s * 10 + int(rand() * 10))
+      print "t" t line
+      if (t == 0) print "twin" line
+    }
+  }' > drawn
+}
+
+# Only the twins share half of their servers. The limit is ten times what this should take, or more.
+expect_quick_audit() {
+  draw_tenants "$1" "$2"
+  code=0
+  timeout 20 "$PROGRAM" audit drawn --need "$3" > out || code=$?
+  [ "$code" = 1 ] || { echo "$1 tenants of $2 servers, need $3: exit code $code"; exit 1; }
+  expect_text out 'twin takes down t0,'
+  grep -qx 'Dangerous pairs: 2' out || { echo "expected 2 pairs: $(tail -n 3 out)"; exit 1; }
+}
+
+expect_quick_audit 3000 100 50
+
 # A report that couldn't be written mustn't look like a result.
 expect_lost_output() {
   code=0
