@@ -66,7 +66,7 @@ draw_tenants() {
   }' > drawn
 }
 
-# Only the twins share half of their servers. The limit is ten times what this should take, or more.
+# Only the twins share enough to be dangerous. The limit is ten times what this should take, or more.
 expect_quick_audit() {
   draw_tenants "$1" "$2"
   code=0
@@ -76,7 +76,12 @@ expect_quick_audit() {
   grep -qx 'Dangerous pairs: 2' out || { echo "expected 2 pairs: $(tail -n 3 out)"; exit 1; }
 }
 
+# A tenant's number of servers mustn't make an audit slow, whether it needs few of them or many.
+expect_quick_audit 3000 300 2
+expect_quick_audit 10000 30 10
+expect_quick_audit 6000 50 25
 expect_quick_audit 3000 100 50
+expect_quick_audit 500 1000 500
 
 # A report that couldn't be written mustn't look like a result.
 expect_lost_output() {
