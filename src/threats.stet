@@ -38,12 +38,38 @@ fn sketch_of(servers: [Size]) -> u64 {
   sketch
 }
 
+// Many servers would set nearly all of 64 bits, so a wide sketch deals them out to several words.
+type Width = Size where it >= 1
+
+fn word_of(server: Size, width: Width) -> Size { server / 64 % width }
+
+fn wide_sketch_of(servers: [Size], width: Width) -> List<u64> {
+  claim is_wide_sketch(result, servers, width)
+
+  var words = List<u64>.filled(width, 0)
+  for at, server in servers {
+    invariant is_wide_sketch(words, servers[..at], width)
+
+    words[word_of(server, width)] |= bit_of(server)
+  }
+
+  words
+}
+
 // With its sketch here, most tenants can be ruled out without fetching their servers from memory.
 data Holder { position: Size, sketch: u64 }
 
-// The tenants, and for each server those that hold it.
-pub type Index { pub readonly tenants: List<Tenant>, holders: Map<Size, List<Holder>> }
+// The tenants with their wide sketches, and for each server those that hold it.
+pub type Index {
+  pub readonly tenants: List<Tenant>,
+  holders: Map<Size, List<Holder>>,
+  width: Width,
+  wide_sketches: List<List<u64>>,
+}
   claim lists_holders(@holders, @tenants)
+  claim @wide_sketches.size == @tenants.size and every position, words in @wide_sketches {
+    is_wide_sketch(words, @tenants[position].servers, @width)
+  }
 
 spec fn is_listed(
   holders: Map<Size, List<Holder>>,
@@ -79,7 +105,10 @@ pub fn Index.of(take tenants: List<Tenant>) -> Index {
     }
   }
 
-  Index { tenants, holders }
+  // With about eight bits for each server of an average tenant, most bits stay clear.
+  width = Width(1 + tenants.sum(tenant => tenant.servers.size) / max(tenants.size, 1) / 8)
+  wide_sketches = tenants.map(tenant => wide_sketch_of(tenant.servers, width))
+  Index { tenants, holders, width, wide_sketches }
 }
 
 fn add_holder(edit holders: Map<Size, List<Holder>>, server: Size, holder: Holder) {
@@ -137,6 +166,7 @@ pub fn Index.threats_to(self, victim: Size, need: Positive) -> List<Size> {
 
       surely_left = (sketch & ~noisy.sketch).count_ones()
       if surely_left >= need or noisy.position == victim { continue }
+      if @left_at_least(victim, noisy.position) >= need { continue }
       if servers_left(@tenants[victim], @tenants[noisy.position]) < need {
         threats.add(noisy.position)
       }
@@ -150,6 +180,24 @@ pub fn Index.threats_to(self, victim: Size, need: Positive) -> List<Size> {
   }
 
   threats.keys().sorted()
+}
+
+// Counts the victim's servers that the wide sketches show to be working.
+fn Index.left_at_least(self, victim: Size, noisy: Size) -> Int {
+  require victim < @tenants.size, noisy < @tenants.size
+  claim result <= working(@tenants[victim].servers, @tenants[noisy].servers)
+
+  spec servers = @tenants[victim].servers
+  spec swamped = @tenants[noisy].servers
+  var left = 0
+  for word, bits in @wide_sketches[victim] {
+    invariant left <= working_before(servers, swamped, word, @width)
+
+    proof words_undercount(servers, swamped, word, @width)
+    left += (bits & ~@wide_sketches[noisy][word]).count_ones()
+  }
+
+  left
 }
 
 fn Index.holders_of(self, server: Size) -> [Holder] {

@@ -38,3 +38,28 @@ test "the threats match trying every pair" (holdings: List<Holding>, need: Need)
     expect index.threats_to(victim, need) == expected
   }
 }
+
+// Each bit of a holding is now 40 servers, so a wide sketch has several words, with shared bits.
+test "the threats to large tenants match trying every pair" (holdings: List<Holding>, need: Need) {
+  index = Index.of(holdings.map(holding => {
+    var tenant = Tenant.new("")
+    for server in 0..200 {
+      if ((holding >> (server % 5)) & 1) == 1 { _ = tenant.add_server(server * 37) }
+    }
+
+    tenant
+  }))
+
+  for victim, held in holdings {
+    expected = List<Size>
+      .filled_by(holdings.size, noisy => noisy)
+      .filter(
+        noisy => noisy != victim
+          and (held & ~holdings[noisy]).count_ones() < need <= held.count_ones()
+      )
+
+    // One server fewer or more makes the difference at these two needs.
+    expect index.threats_to(victim, need * 40 - 39) == expected
+    expect index.threats_to(victim, need * 40) == expected
+  }
+}

@@ -1,4 +1,4 @@
-// Why the two shortcuts in `threats_to` never skip a threat.
+// Why the shortcuts in `threats_to` never skip a threat.
 part of threats
 
 spec fn sketched(servers: [Size]) -> u64 {
@@ -21,6 +21,28 @@ proof fn sketches_undercount(servers: [Size], swamped: [Size]) {
     sketches_undercount(servers[..servers.size - 1], swamped)
     held_bit_is_set(swamped, last)
   }
+}
+
+spec fn dealt_to(servers: [Size], word: Int, width: Width) -> List<Size> {
+  servers.filter(server => word_of(server, width) == word)
+}
+
+spec fn is_wide_sketch(words: [u64], servers: [Size], width: Width) -> Bool {
+  words.size == width
+    and every word, bits in words { bits == sketched(dealt_to(servers, word, width)) }
+}
+
+// The working servers that are dealt to the words before `end`.
+spec fn working_before(servers: [Size], swamped: [Size], end: Int, width: Width) -> Int {
+  servers.count(server => word_of(server, width) < end and not swamped.has(server))
+}
+
+proof fn words_undercount(servers: [Size], swamped: [Size], word: Int, width: Width) {
+  spec left = sketched(dealt_to(servers, word, width)) & ~sketched(dealt_to(swamped, word, width))
+  claim working_before(servers, swamped, word, width) + left.count_ones()
+    <= working_before(servers, swamped, word + 1, width)
+
+  sketches_undercount(dealt_to(servers, word, width), dealt_to(swamped, word, width))
 }
 
 proof fn a_threat_holds_one(servers: [Size], reordered: [Size], swamped: [Size], need: Int) {
