@@ -102,6 +102,23 @@ fn may_break_line(c: Char) -> Bool {
 pub fn Assignment.new() -> Assignment { Assignment {} }
 
 pub fn Assignment.add_line(edit self, line: [u8]) {
+  // A line's first name is its tenant, and all the others are that tenant's servers.
+  claim if succeeds {
+    any names_on(read_from) returned words {
+      read_from == line
+        and if words.is_empty() {
+          @tenants == old @tenants
+        } else {
+          @tenants.last() is some(added)
+            and @tenants == old @tenants + [added]
+            and added.name == words[0]
+            and @has_servers(added, words[1..])
+        }
+    }
+  }
+
+  claim (old @server_names).is_prefix_of(@server_names)
+
   words = names_on(line)
   if words.first() is some(name) { @add_tenant(name, words[1..]) }
 }
@@ -138,6 +155,11 @@ fn Assignment.add_tenant(edit self, name: Str, words: [Str]) {
   // The earlier tenants' numbers go on meaning the same servers.
   claim (old @server_names).is_prefix_of(@server_names)
 
+  // A server that nobody named could add a zone, which every tenant would then miss.
+  claim every known in @server_names[(old @server_names).size..] {
+    words.any(word => word == known)
+  }
+
   if name.has('/') { fail BadLine.no_name(name) }
   if @tenant_names.has(name) { fail BadLine.repeated_tenant(name) }
 
@@ -160,6 +182,7 @@ fn Assignment.number_server(edit self, word: Str) -> Size {
   }
 
   claim (old @server_names).is_prefix_of(@server_names)
+  claim every known in @server_names[(old @server_names).size..] { known == word }
 
   if @server_numbers.get(word) is some(server) { return server }
   (zone, some(name)) = word.cut('/') else fail BadLine.bad_server(word)
@@ -185,15 +208,29 @@ pub fn Ambiguity.message(self) -> Text {
   "the {@kind} {@second} is also written as {@first}"
 }
 
+pub spec fn Assignment.is_unambiguous(self) -> Bool {
+  @server_names.all_distinct(name => bare_name(name))
+    and @zones.all_distinct(name => bare_name(name))
+    and @tenants.all_distinct(tenant => bare_name(tenant.name))
+}
+
 pub fn Assignment.ambiguity(self) -> Ambiguity? {
+  claim (result is none) == @is_unambiguous()
+
   ambiguity_among("server", @server_names)
     else ambiguity_among("zone", @zones)
     else ambiguity_among("tenant", @tenants.map(tenant => tenant.name))
 }
 
 fn ambiguity_among(kind: Str, names: [Text]) -> Ambiguity? {
+  claim (result is none) == names.all_distinct(name => bare_name(name))
+
   var seen = Map<Text, Text>()
-  for name in names {
+  for at, name in names {
+    invariant every key, _ in seen {
+      any earlier in 0..at { bare_name(names[earlier]) == key }
+    }
+
     bare = bare_name(name)
     if seen.get(bare) is some(first) { return Ambiguity { kind, first, second: name } }
     seen[bare] = name

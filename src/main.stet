@@ -63,6 +63,10 @@ fn run_plan(options: PlanOptions) -> u8 {
 
 // Reads standard input if there's no path.
 fn read_assignment(path: Path?) -> Assignment {
+  claim if succeeds {
+    not result.server_names.is_empty() and result.is_unambiguous()
+  }
+
   var assignment = Assignment.new(), line_number = 0
   io.reader_or_stdin(path).each_line(line => {
     line_number += 1
@@ -114,6 +118,10 @@ fn run() -> u8 {
 }
 
 fn main() -> u8 {
+  // An audit's verdict is the exit code, and one that fails never looks like a verdict.
+  claim every run_audit(_, _) returned code { result == code }
+  claim if run_audit called and result <= 1 { run_audit returned _ }
+
   run() catch failure {
     match failure {
       BadInput(bad) => io.report(exit_bad_input, "overlap: {system.unquoted_line(bad.message)}")
