@@ -73,17 +73,23 @@ It prints:
     Tenants that miss a zone: 1
     Tenants with too few servers: 0
 
-It looks at one overload at a time, and not at tenants that are only dangerous together.
+It looks at one overload at a time, and not at tenants that are only dangerous together. It knows
+only the servers that the file names, so check the counts in the first line against your fleet: a
+misspelled server counts as another one, and can hide a dangerous pair.
 
 The exit code is 0 if all is well, 1 if an audit found something, 2 for bad input and 3 if output was
 lost.
 
 ## How long it takes
 
-Six unequal zones with sizes 6 to 16 take about a second, and so does an audit of 100,000 tenants on
-99 servers. Nothing is approximated, so a plan's time grows steeply with the number of *unequal*
-zones: eight take about 9 s for size 16. Equal zones are much cheaper. The exact fraction also gets
-longer with each noisy tenant, which is no trouble for a thousand of them.
+Nothing is approximated, so a plan's time grows steeply with the number of *unequal* zones. With one
+noisy tenant, six of them take 1.5 s for sizes 6 to 16, eight take 10 s for size 16, and each one
+more costs several times as much. Equal zones are much cheaper. The exact fraction also gets longer with each noisy
+tenant: those six zones take about 2.5 s with a hundred, and 27 s with a thousand.
+
+An audit's time grows with the square of the number of tenants that share servers, and with the need.
+100,000 tenants on 99 servers take about a second if each has 6 and needs 1, and 7 s if each has 12
+and needs 4.
 
 ## What's proved, and what's tested
 
@@ -103,24 +109,28 @@ numbers mean, by listing every subset that has a server in every zone.
   written as 100%.
 
 Proved of an audit, from where a line has been split into names:
-- A name with a character that isn't printable or doesn't show is refused. Which characters those
-  are is only tested.
-- Otherwise a tenant is refused just if its name has a slash or is taken, or a server isn't
-  `ZONE/NAME` or is there twice. If not, it has just the servers that were named. Servers are the same
-  just if their names are, and a server's zone is what comes before the slash.
+- No name that's accepted has a character that isn't printable or doesn't show. Which characters
+  those are is only tested.
+- A line's first name is its tenant, which has just the servers that the other names give. Servers
+  are the same just if their names are, and a server's zone is what comes before the slash.
+- Adding that tenant is refused just if its name has a slash or is taken, or a server isn't
+  `ZONE/NAME` or is there twice.
+- An assignment that's accepted has a server, and no name that's written in two ways. Which spellings
+  count as one name is only tested.
 - Each tenant's findings are passed on for writing once, and they're exact: the zones that it misses,
   whether it has too few servers, every tenant that takes it down, and how many servers each leaves
-  it. So are the totals, and how many neighbors each tenant takes down.
+  it. So are the numbers of tenants that miss a zone or have too few servers, and how many neighbors
+  each tenant takes down.
 - An audit that reads its file and writes its report gives the exit code 0 just if every tenant has a
   server in every zone, and enough servers that work even while any one other tenant overloads.
-  Otherwise it gives 1.
+  Otherwise it gives 1. One that can't read its file or write its report gives neither.
 
 Only tested:
-- Reading the options, splitting the file into lines and names, and refusing a file that has no
-  servers, a stray line break or a name that's written in two ways.
-- Turning the results into text, including the audit's first two lines and the order of its ranking.
-  The whole of an audit's output and a plan's results are compared with plain models, on small
-  generated inputs.
+- Reading the options and passing them on, splitting the file into lines and names, reading every
+  line, and refusing a stray line break or a control character in a comment.
+- Turning the results into text, including the audit's first two lines, its total of pairs and the
+  order of its ranking. The whole of an audit's output and a plan's results are compared with plain
+  models, on small generated inputs.
 - Rounding, including that a small chance isn't written as 0%, reducing the fraction, and the average
   number of neighbors down.
 - The exit codes for bad input and lost output, and that the command finishes without a panic.
