@@ -166,7 +166,6 @@ fn Assignment.add_tenant(edit self, name: Str, words: [Str]) {
   var tenant = Tenant.new(name)
   for at, word in words {
     invariant tenant.name == name and @has_servers(tenant, words[..at])
-    invariant words[..at].all_distinct(each => each)
 
     if not tenant.add_server(@number_server(word)) { fail BadLine.repeated_server(word) }
   }

@@ -40,7 +40,6 @@ pub fn Fleet.of(zones: [Positive]) -> Fleet? {
   if zones.is_empty() { return none }
   var servers = 0, twins = List<Int?>(), latest = Map<Int, Int>()
   for at, zone in zones {
-    invariant every earlier, twin in twins { is_twin(twin, zones, earlier) }
     invariant every earlier in 0..at {
       latest.get(zones[earlier]) is some(last) and earlier <= last
     }

@@ -91,8 +91,6 @@ spec fn weight_within(working: [Bool], need: Int, set: [Bool]) -> Int {
 proof fn weights_follow_pascal(count: Int, need: Int) {
   require count >= 0
   claim weight(count, need) + weight(count + 1, need) == weight(count, need - 1)
-
-  if count > 0 and need > 1 { none_beyond_the_row(count - 1, need - 1) }
 }
 
 // The weights of all the sets of working servers add up to 1 if there are enough, and else to 0.

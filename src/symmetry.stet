@@ -69,11 +69,6 @@ proof fn sorts(splits: [Split]) {
     swapped = splits.swapped(emptiest(splits, 0), last)
     sorts(swapped[..last])
     permutation_swapped(splits, emptiest(splits, 0), last)
-    permutation_all(
-      in_order(splits),
-      splits,
-      split => servers_in(split) != servers_in(swapped[last]) or split.held >= swapped[last].held,
-    )
   }
 }
 

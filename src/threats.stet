@@ -47,11 +47,7 @@ fn wide_sketch_of(servers: [Size], width: Width) -> List<u64> {
   claim is_wide_sketch(result, servers, width)
 
   var words = List<u64>.filled(width, 0)
-  for at, server in servers {
-    invariant is_wide_sketch(words, servers[..at], width)
-
-    words[word_of(server, width)] |= bit_of(server)
-  }
+  for server in servers { words[word_of(server, width)] |= bit_of(server) }
 
   words
 }
