@@ -84,8 +84,8 @@ lost.
 
 Nothing is approximated, so a plan's time grows steeply with the number of *unequal* zones. With one
 noisy tenant, six of them take 1.5 s for sizes 6 to 16, eight take 10 s for size 16, and each one
-more costs several times as much. Equal zones are much cheaper. The exact fraction also gets longer with each noisy
-tenant: those six zones take about 2.5 s with a hundred, and 27 s with a thousand.
+more costs several times as much. Equal zones are much cheaper. The exact fraction also gets longer
+with each noisy tenant: those six zones take about 2.5 s with a hundred, and 27 s with a thousand.
 
 An audit's time grows with the square of the number of tenants that share servers, and with the need.
 100,000 tenants on 99 servers take about a second if each has 6 and needs 1, and 7 s if each has 12
