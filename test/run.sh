@@ -83,6 +83,16 @@ expect_quick_audit 6000 50 25
 expect_quick_audit 3000 100 50
 expect_quick_audit 500 1000 500
 
+# Nor must pairs that share a great many servers.
+awk 'BEGIN {
+  for (s = 0; s < 1000; s++) line = line " a/" s
+  for (t = 0; t < 60; t++) print "t" t line
+}' > twins
+code=0
+timeout 20 "$PROGRAM" audit twins --need 900 > out || code=$?
+[ "$code" = 1 ] || { echo "60 twins of 1,000 servers: exit code $code"; exit 1; }
+expect_text out 'Dangerous pairs: 3,540'
+
 # A report that couldn't be written mustn't look like a result.
 expect_lost_output() {
   code=0
