@@ -162,7 +162,7 @@ pub fn Index.threats_to(self, victim: Size, need: Positive) -> List<Size> {
 
       surely_left = (sketch & ~noisy.sketch).count_ones()
       if surely_left >= need or noisy.position == victim { continue }
-      if @left_at_least(victim, noisy.position) >= need { continue }
+      if @left_at_least(victim, noisy.position) >= need or threats.has(noisy.position) { continue }
       if servers_left(@tenants[victim], @tenants[noisy.position]) < need {
         threats.add(noisy.position)
       }
