@@ -38,7 +38,8 @@
 - Two tenants may draw the same subset, so the worst tenant's own subset is among those it takes down.
 - `--need` and `--noisy` have no defaults, since a default could understate the risk. Both are at
   least 1, `--tenants` has to be above `--noisy`, and no option may be given twice.
-- Rounded numbers have four significant digits. A chance just short of certain is `>99.99%`.
+- Rounded numbers have four significant digits, but those from 1,000 to a trillion are whole numbers.
+  A chance just short of certain is `>99.99%`.
 - A dangerous pair has a direction, so two tenants that take each other down count as two pairs.
 - A tenant with fewer servers than it needs is reported as down already, and as nobody's victim. It
   can still take others down.
