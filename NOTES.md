@@ -1,24 +1,12 @@
 # Notes
 
 ## Open questions about the spec
-- **What does "subsets span zones" mean?** It's read as "at least one server in every zone". It
-  could also mean "at least two zones" or "spread evenly", and those would give other numbers. With
-  zones of 4,4,4, for one, 2 is no candidate at all, and a tenant with 4 + 1 + 1 obeys the rule.
-- **What is it that "may misbehave at once"?** It's read as tenants, since the spec goes on to a
-  server that two tenants swamp. Servers that fail by themselves aren't counted, so the chance is too
-  low if they were meant.
-- **Should the audit look beyond pairs?** The spec says "dangerous pairs", so it doesn't look for
-  two or more tenants that take down a third only together. Tenants on servers {1, 2}, {2, 3} and
-  {1, 3} pass with a need of 1, though any two take down the third. It could take `--noisy`, as a plan
-  does.
 - **Should the audit be told the fleet?** It knows only what its file names. So it passes two tenants
   on one server if that's written as `web1` and `Web1`, `01` and `1`, `e/1` and `e/1#note`, with a
   Cyrillic e, a wide digit or another dash, or with a typo. It also passes if no tenant uses some zone.
   Given a list of the real servers it could catch all of those, but it would need a second input.
 - **Can a tenant's name begin with `#`?** It's assumed not: the line `#42 east/1` is a comment, like a
   tenant that's been commented out, and so it isn't audited. Comments could need a space after the `#`.
-- **Should a plan refuse work that it can't finish?** The spec gives no limits, so there are none. A
-  `--noisy` in the billions, or a size in the millions, runs until it's stopped or memory runs out.
 
 ## Rules that must always hold
 1. Only subsets with a server in every zone are counted, and each of them once.
@@ -32,6 +20,11 @@
 9. An audit exits with 0 only if no tenant misses a zone, has too few servers or can be taken down.
 
 ## Other rules
+- To span the zones is to have at least one server in every zone, however unevenly they're spread.
+- What misbehaves is tenants. Servers that fail by themselves aren't counted.
+- The audit looks at one overload at a time. Tenants on servers {1, 2}, {2, 3} and {1, 3} pass with a
+  need of 1, though any two take down the third.
+- A plan has no limit on its work, and README.md says what makes one slow.
 - A tie for the lowest risk goes to the smaller size. Risks are compared exactly, not as printed.
 - Candidates that can't span the zones, are below the need or are above the fleet are left out, and
   the report says so. If none is left, that's an error.

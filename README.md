@@ -86,6 +86,8 @@ Nothing is approximated, so a plan's time grows steeply with the number of *uneq
 noisy tenant, six of them take 1.5 s for sizes 6 to 16, eight take 10 s for size 16, and each one
 more costs several times as much. Equal zones are much cheaper. The exact fraction also gets longer
 with each noisy tenant: those six zones take about 2.5 s with a hundred, and 27 s with a thousand.
+Large sizes are slow too, and each candidate adds its own time. A plan has no limit on its work, so a
+`--noisy` in the billions, or a size in the millions, runs until it's stopped or memory runs out.
 
 An audit's time grows with the square of the number of tenants that share servers, and with the need.
 100,000 tenants on 99 servers take about a second if each has 6 and needs 1, and 7 s if each has 12
