@@ -265,6 +265,39 @@ test "a form feed or a vertical tab can't hide a tenant in a comment" with scena
   })
 }
 
+test "a tenant whose name begins with # can't pass as a comment" with scenarios {
+  with_tool(() => {
+    expect run_command("audit - --need 1", input: "acme east/1 west/1\n#42 east/1 west/1\n")
+      == refusal(
+        "line 2: #42 looks like a tenant, but a name can't begin with #. "
+          + "A space after the # makes it a comment"
+      )
+  })
+}
+
+test "comments that don't look like tenants are skipped" with scenarios {
+  with_tool(() => {
+    input = """
+      #tenants and their servers
+      #####
+      # 42 east/1 west/1
+      #see ops/wiki/shards
+      acme east/1 west/1 #was east/2
+
+      """
+    expected = """
+      Assignment: 1 tenant on 2 servers in 2 zones (east: 1, west: 1).
+      A tenant needs 1 working server.
+
+      Dangerous pairs: 0
+      Tenants that miss a zone: 0
+      Tenants with too few servers: 0
+
+      """
+    expect run_command("audit - --need 1", input: input) == CommandResult { stdout: expected }
+  })
+}
+
 test "two ways to write an accent can't hide a dangerous pair" with scenarios {
   with_tool(() => {
     (joined, apart) = ("caf\u{e9}/1", "cafe\u{301}/1")
