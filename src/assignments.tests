@@ -63,6 +63,37 @@ test "a comment may have any character but a control or a line break" {
   }
 }
 
+fn is_skipped(line: Str) -> Bool {
+  var assignment = Assignment.new()
+  assignment.add_line(line) catch _ { return false }
+  assignment.tenants.is_empty()
+}
+
+test "a name and a server are read or refused, and never skipped, whatever the name" {
+  (start, end) = each(("", ""), ("", "42"), ("#", ""))
+  for code in 0..=0x10ffff {
+    c = Char.of(u32(code)) else continue
+    name = "{start}{c}{end}"
+
+    // Only a # that stands alone says that this is a comment.
+    expect is_skipped("{name} e/1") == (name.trim_chars(separators) == "#")
+  }
+}
+
+test "a line that begins with # is skipped just if it doesn't go on like a tenant's" {
+  (indent, gap) = each(("", " "), (" \t", "\t"), (",", ", "))
+  for first in ["#42", "##", "#e/1", "#caf\u{e9}"] {
+    for server in ["e/1", "e/1{gap}and more", "\"e/1\"", "e/1\u{200b}", "#e/1"] {
+      expect not is_skipped("{indent}{first}{gap}{server}")
+      expect is_skipped("{indent}#{gap}{first}{gap}{server}")
+    }
+
+    for remark in ["", "e", "e/", "/1", "e/1/2", "e//1", "was{gap}e/1", "#{gap}e/1"] {
+      expect is_skipped("{indent}{first}{gap}{remark}")
+    }
+  }
+}
+
 test "what's visible is safe to print" {
   for code in 0..=0x10ffff {
     if Char.of(u32(code)) is some(c) and c.is_unsafe_to_print() { expect not is_visible(c) }
