@@ -5,8 +5,6 @@
   on one server if that's written as `web1` and `Web1`, `01` and `1`, `e/1` and `e/1#note`, with a
   Cyrillic e, a wide digit or another dash, or with a typo. It also passes if no tenant uses some zone.
   Given a list of the real servers it could catch all of those, but it would need a second input.
-- **Can a tenant's name begin with `#`?** It's assumed not: the line `#42 east/1` is a comment, like a
-  tenant that's been commented out, and so it isn't audited. Comments could need a space after the `#`.
 
 ## Rules that must always hold
 1. Only subsets with a server in every zone are counted, and each of them once.
@@ -40,6 +38,8 @@
   a misspelled server or a zone that nobody uses can be noticed.
 - In an assignment, spaces, tabs and commas separate names, and a word that begins with `#` starts a
   comment. Names are compared exactly, and `east/1` and `west/1` are different servers.
+- An assignment's line is refused if its first word is `#` with anything joined to it, and its second
+  has the form `ZONE/NAME`, as in `#42 east/1`. Every other comment is skipped, such as `# 42 east/1`.
 - The audit refuses a file with no servers, a repeated tenant, a server that's twice on one line, a
   server that isn't `ZONE/NAME`, a tenant's name with a slash, or a name that isn't printable UTF-8.
 - A character that doesn't show isn't printable: a no-break or zero-width space, a joiner, a variation

@@ -50,7 +50,8 @@ Taking one server from each zone and then filling up at random doesn't.
 ## Auditing an assignment
 
 Give each tenant a line, with its name and then its servers as `ZONE/NAME`. Use `-` for standard
-input.
+input. A word that begins with `#` starts a comment. To comment a tenant out, put a space after the
+`#`: a line like `#42 east/1` could be a tenant, and is refused.
 
     out/overlap audit - --need 2 <<END
     acme   east/1 west/1 west/2
@@ -129,7 +130,8 @@ Proved of an audit, from where a line has been split into names:
 
 Only tested:
 - Reading the options and passing them on, splitting the file into lines and names, reading every
-  line, and refusing a stray line break or a control character in a comment.
+  line, and refusing a stray line break, a control character in a comment, or a comment that looks
+  like a tenant.
 - Turning the results into text, including the audit's first two lines, its total of pairs and the
   order of its ranking. The whole of an audit's output and a plan's results are compared with plain
   models, on small generated inputs.

@@ -60,6 +60,13 @@ pub spec fn is_server_name(word: [u8]) -> Bool {
   word.find('/') is some(slash) and 0 < slash < word.size - 1 and not word[slash + 1..].has('/')
 }
 
+// Returns none if the word isn't ZONE/NAME.
+fn zone_of(word: Str) -> Str? {
+  (zone, some(name)) = word.cut('/') else return none
+  if zone.is_empty() or name.is_empty() or name.has('/') { return none }
+  zone
+}
+
 // The tenant has the servers that these words name, and no others.
 pub spec fn Assignment.has_servers(self, tenant: Tenant, words: [Str]) -> Bool {
   tenant.servers.size == words.size and every at, server in tenant.servers {
@@ -73,6 +80,7 @@ pub type BadLine =
   | bad_server(Text)
   | repeated_server(Text)
   | repeated_tenant(Text)
+  | tenant_or_comment(Text)
 
 pub fn BadLine.message(self) -> Text {
   match self {
@@ -81,6 +89,8 @@ pub fn BadLine.message(self) -> Text {
     :bad_server(word) => "expected a server as ZONE/NAME, but found {word}"
     :repeated_server(word) => "the server {word} is listed twice"
     :repeated_tenant(word) => "the tenant {word} already has a line"
+    :tenant_or_comment(word) => "{word} looks like a tenant, but a name can't begin with #. "
+      + "A space after the # makes it a comment"
   }
 }
 
@@ -120,7 +130,19 @@ pub fn Assignment.add_line(edit self, line: [u8]) {
   claim (old @server_names).is_prefix_of(@server_names)
 
   words = names_on(line)
-  if words.first() is some(name) { @add_tenant(name, words[1..]) }
+  if words.first() is some(name) { @add_tenant(name, words[1..]) } else { check_comment(line) }
+}
+
+// Skipping `#42 east/1` would leave a tenant out of the audit, if that's what it is.
+fn check_comment(line: [u8]) {
+  [first, second, ..] = words_on(line) else return
+  if first != "#" and zone_of(second) is not none { fail BadLine.tenant_or_comment(first) }
+}
+
+fn words_on(line: [u8]) -> List<Str> {
+  text = line.utf8() else fail BadLine.not_text
+  if text.chars.any(may_break_line) { fail BadLine.not_text }
+  text.split_in(separators).filter(word => not word.is_empty())
 }
 
 // Returns the words before any comment.
@@ -129,10 +151,7 @@ fn names_on(line: [u8]) -> List<Str> {
     every word in result { word.chars.all(is_visible) }
   }
 
-  text = line.utf8() else fail BadLine.not_text
-  if text.chars.any(may_break_line) { fail BadLine.not_text }
-
-  var words = text.split_in(separators).filter(word => not word.is_empty())
+  var words = words_on(line)
   if words.find_where(word => word.starts_with("#")) is some(comment) { words.truncate(comment) }
   if words.any(word => not word.chars.all(is_visible)) { fail BadLine.not_text }
   words
@@ -184,8 +203,7 @@ fn Assignment.number_server(edit self, word: Str) -> Size {
   claim every known in @server_names[(old @server_names).size..] { known == word }
 
   if @server_numbers.get(word) is some(server) { return server }
-  (zone, some(name)) = word.cut('/') else fail BadLine.bad_server(word)
-  if zone.is_empty() or name.is_empty() or name.has('/') { fail BadLine.bad_server(word) }
+  zone = zone_of(word) else fail BadLine.bad_server(word)
 
   zone_number = @zones.find_where(known => known == zone) else @zones.size
   if zone_number == @zones.size { @zones.push(zone) }
