@@ -21,20 +21,15 @@ pub fn Tenant.add_server(edit self, server: Size) -> Bool {
   true
 }
 
-pub type Assignment {
-  pub readonly tenants: List<Tenant> = [],
+// The servers that are known, and their zones.
+pub type Inventory {
   pub readonly zones: List<Text> = [],
   pub readonly server_names: List<Text> = [],
   pub readonly zone_of_server: List<Size> = [],
-  tenant_names: Set<Text> = Set(),
   server_numbers: Map<Text, Size> = Map(),
 }
   // No name has two numbers, which could hide an overlap.
   claim @server_names.all_distinct(name => name) and @zones.all_distinct(name => name)
-  claim @tenants.all_distinct(tenant => tenant.name)
-  claim every tenant in @tenants {
-    every server in tenant.servers { server < @server_names.size }
-  }
 
   // The zones are just those that the servers' names give.
   claim @zone_of_server.size == @server_names.size and every server, zone in @zone_of_server {
@@ -48,6 +43,17 @@ pub type Assignment {
   claim every name, server in @server_numbers {
     server < @server_names.size and @server_names[server] == name
   }
+
+pub type Assignment {
+  pub readonly tenants: List<Tenant> = [],
+  pub readonly inventory: Inventory = Inventory {},
+  tenant_names: Set<Text> = Set(),
+}
+  claim @tenants.all_distinct(tenant => tenant.name)
+  claim every tenant in @tenants {
+    every server in tenant.servers { server < @inventory.server_names.size }
+  }
+
   claim every tenant in @tenants { @tenant_names.has(tenant.name) }
   claim every name in @tenant_names {
     any tenant in @tenants { tenant.name == name }
@@ -70,7 +76,7 @@ fn zone_of(word: Str) -> Str? {
 // The tenant has the servers that these words name, and no others.
 pub spec fn Assignment.has_servers(self, tenant: Tenant, words: [Str]) -> Bool {
   tenant.servers.size == words.size and every at, server in tenant.servers {
-    @server_names.get(server) is some(name) and name == words[at]
+    @inventory.server_names.get(server) is some(name) and name == words[at]
   }
 }
 
@@ -127,7 +133,7 @@ pub fn Assignment.add_line(edit self, line: [u8]) {
     }
   }
 
-  claim (old @server_names).is_prefix_of(@server_names)
+  claim (old @inventory.server_names).is_prefix_of(@inventory.server_names)
 
   words = names_on(line)
   if words.first() is some(name) { @add_tenant(name, words[1..]) } else { check_comment(line) }
@@ -172,10 +178,10 @@ fn Assignment.add_tenant(edit self, name: Str, words: [Str]) {
   }
 
   // The earlier tenants' numbers go on meaning the same servers.
-  claim (old @server_names).is_prefix_of(@server_names)
+  claim (old @inventory.server_names).is_prefix_of(@inventory.server_names)
 
   // A server that nobody named could add a zone, which every tenant would then miss.
-  claim every known in @server_names[(old @server_names).size..] {
+  claim every known in @inventory.server_names[(old @inventory.server_names).size..] {
     words.any(word => word == known)
   }
 
@@ -186,14 +192,14 @@ fn Assignment.add_tenant(edit self, name: Str, words: [Str]) {
   for at, word in words {
     invariant tenant.name == name and @has_servers(tenant, words[..at])
 
-    if not tenant.add_server(@number_server(word)) { fail BadLine.repeated_server(word) }
+    if not tenant.add_server(@inventory.number_server(word)) { fail BadLine.repeated_server(word) }
   }
 
   @tenant_names.add(name)
   @tenants.push(tenant)
 }
 
-fn Assignment.number_server(edit self, word: Str) -> Size {
+fn Inventory.number_server(edit self, word: Str) -> Size {
   claim succeeds == is_server_name(word)
   claim if succeeds {
     result < @server_names.size and @server_names[result] == word
@@ -225,18 +231,25 @@ pub fn Ambiguity.message(self) -> Text {
   "the {@kind} {@second} is also written as {@first}"
 }
 
-pub spec fn Assignment.is_unambiguous(self) -> Bool {
+pub spec fn Inventory.is_unambiguous(self) -> Bool {
   @server_names.all_distinct(name => bare_name(name))
     and @zones.all_distinct(name => bare_name(name))
-    and @tenants.all_distinct(tenant => bare_name(tenant.name))
+}
+
+pub spec fn Assignment.is_unambiguous(self) -> Bool {
+  @inventory.is_unambiguous() and @tenants.all_distinct(tenant => bare_name(tenant.name))
+}
+
+pub fn Inventory.ambiguity(self) -> Ambiguity? {
+  claim (result is none) == @is_unambiguous()
+
+  ambiguity_among("server", @server_names) else ambiguity_among("zone", @zones)
 }
 
 pub fn Assignment.ambiguity(self) -> Ambiguity? {
   claim (result is none) == @is_unambiguous()
 
-  ambiguity_among("server", @server_names)
-    else ambiguity_among("zone", @zones)
-    else ambiguity_among("tenant", @tenants.map(tenant => tenant.name))
+  @inventory.ambiguity() else ambiguity_among("tenant", @tenants.map(tenant => tenant.name))
 }
 
 fn ambiguity_among(kind: Str, names: [Text]) -> Ambiguity? {

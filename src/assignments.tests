@@ -11,8 +11,8 @@ test "servers are told apart by zone and name" {
     Tenant { name: "café", servers: [1, 2] },
     Tenant { name: "idle", servers: [] },
   ]
-  expect assignment.zones == ["a", "b"]
-  expect assignment.zone_of_server == [0, 1, 0]
+  expect assignment.inventory.zones == ["a", "b"]
+  expect assignment.inventory.zone_of_server == [0, 1, 0]
 }
 
 expect parse("acme a/web#1 a/web#2").tenants[0].servers == [0, 1]
@@ -100,7 +100,7 @@ test "what's visible is safe to print" {
   }
 }
 
-expect parse("株式会社 東京/一 zürich/№1 दिल्ली/१").zones == ["東京", "zürich", "दिल्ली"]
+expect parse("株式会社 東京/一 zürich/№1 दिल्ली/१").inventory.zones == ["東京", "zürich", "दिल्ली"]
 
 expect parse("a e/1\nb e/1" + each("\"", "'", "`", "\\\"", ">", ".", ":", ";", "|", ")", "»"))
     .ambiguity()?.kind

@@ -74,13 +74,14 @@ fn write_totals<E>(tenants: [Tenant], totals: Totals, add: fn([u8]) fails E) {
 
 // The fleet is whatever the file names, so it's shown for the reader to check.
 fn overview(assignment: Assignment, need: Positive) -> Text {
-  var per_zone = List.filled(assignment.zones.size, 0)
-  for zone in assignment.zone_of_server { per_zone[zone] += 1 }
-  listed = List.filled_by(per_zone.size, zone => "{assignment.zones[zone]}: {per_zone[zone]}")
+  inventory = assignment.inventory
+  var per_zone = List.filled(inventory.zones.size, 0)
+  for zone in inventory.zone_of_server { per_zone[zone] += 1 }
+  listed = List.filled_by(per_zone.size, zone => "{inventory.zones[zone]}: {per_zone[zone]}")
 
   tenants = assignment.tenants.size.with_noun("tenant", "tenants")
-  servers = assignment.zone_of_server.size.with_noun("server", "servers")
-  zones = assignment.zones.size.with_noun("zone", "zones")
+  servers = inventory.zone_of_server.size.with_noun("server", "servers")
+  zones = inventory.zones.size.with_noun("zone", "zones")
   "Assignment: {tenants} on {servers} in {zones} ({listed.join(", ")}).\n"
     + "A tenant needs {need.with_noun("working server", "working servers")}.\n\n"
 }

@@ -10,7 +10,7 @@ pub data Findings { zones_missed: List<Text>, is_too_small: Bool, threats: List<
 
 pub spec fn misses(assignment: Assignment, tenant: Tenant, zone: Text) -> Bool {
   not tenant.servers.any(
-    server => assignment.server_names.get(server) is some(name) and zone_in(name) == zone
+    server => assignment.inventory.server_names.get(server) is some(name) and zone_in(name) == zone
   )
 }
 
@@ -23,7 +23,8 @@ pub spec fn are_findings(
 ) -> Bool {
   tenants = assignment.tenants
   tenant = tenants.get(victim) else return false
-  findings.zones_missed == assignment.zones.filter(zone => misses(assignment, tenant, zone))
+  findings.zones_missed
+      == assignment.inventory.zones.filter(zone => misses(assignment, tenant, zone))
     and findings.is_too_small == (tenant.servers.size < need)
     and findings.threats.all_distinct(threat => threat.position)
     and (every noisy in 0..tenants.size {
@@ -52,11 +53,11 @@ pub fn findings_of(assignment: Assignment, index: Index, victim: Size, need: Pos
 }
 
 fn zones_missed(assignment: Assignment, tenant: Tenant) -> List<Text> {
-  claim result == assignment.zones.filter(zone => misses(assignment, tenant, zone))
+  claim result == assignment.inventory.zones.filter(zone => misses(assignment, tenant, zone))
 
   var missed = List<Text>()
-  for zone, name in assignment.zones {
-    if not tenant.servers.any(server => assignment.zone_of_server[server] == zone) {
+  for zone, name in assignment.inventory.zones {
+    if not tenant.servers.any(server => assignment.inventory.zone_of_server[server] == zone) {
       missed.push(name)
     }
   }
@@ -75,7 +76,7 @@ pub spec fn are_totals(totals: Totals, assignment: Assignment, end: Int, need: I
   tenants = assignment.tenants
   0 <= end <= tenants.size
     and totals.off_rule == tenants[..end].count(
-      tenant => assignment.zones.any(zone => misses(assignment, tenant, zone))
+      tenant => assignment.inventory.zones.any(zone => misses(assignment, tenant, zone))
     )
     and totals.too_small == tenants[..end].count(tenant => tenant.servers.size < need)
     and totals.victim_counts.size == tenants.size
@@ -107,7 +108,7 @@ pub fn Totals.pairs(self) -> Int { @victim_counts.sum() }
 pub fn Totals.is_clean(self) -> Bool { @pairs() == 0 and @off_rule == 0 and @too_small == 0 }
 
 pub spec fn names_of(assignment: Assignment, tenant: Tenant) -> List<Text> {
-  tenant.servers.map(server => assignment.server_names.get(server) else "")
+  tenant.servers.map(server => assignment.inventory.server_names.get(server) else "")
 }
 
 // What a passed audit promises, by the names in the file. Every tenant has a server in every zone,
@@ -115,7 +116,7 @@ pub spec fn names_of(assignment: Assignment, tenant: Tenant) -> List<Text> {
 pub spec fn is_safe(assignment: Assignment, need: Int) -> Bool {
   every position, tenant in assignment.tenants {
     tenant.servers.size >= need
-      and (every zone in assignment.zones { not misses(assignment, tenant, zone) })
+      and (every zone in assignment.inventory.zones { not misses(assignment, tenant, zone) })
       and every other, noisy in assignment.tenants {
         other == position
           or names_of(assignment, tenant).count(name => not names_of(assignment, noisy).has(name))

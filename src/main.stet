@@ -64,7 +64,7 @@ fn run_plan(options: PlanOptions) -> u8 {
 // Reads standard input if there's no path.
 fn read_assignment(path: Path?) -> Assignment {
   claim if succeeds {
-    not result.server_names.is_empty() and result.is_unambiguous()
+    not result.inventory.server_names.is_empty() and result.is_unambiguous()
   }
 
   var assignment = Assignment.new(), line_number = 0
@@ -81,7 +81,7 @@ fn read_assignment(path: Path?) -> Assignment {
   }
 
   // An export that failed shouldn't pass its audit.
-  if assignment.zones.is_empty() {
+  if assignment.inventory.zones.is_empty() {
     fail BadInput { message: "the assignment has no servers in it" }
   }
 
