@@ -51,3 +51,8 @@
   a Latin and a Cyrillic e, are different.
 - It's also refused if two such names differ only in the quotes, brackets, backslashes or `.:;|` at
   their ends, as happens in a quoted CSV field. A name that's always written with them keeps them.
+- A fleet's file has servers as `ZONE/NAME`, any number to a line. Its separators, comments, line ends,
+  refused characters and names written in two ways are as in an assignment, but `#42 east/1` is a
+  comment there.
+- A fleet with no server, a server twice, or a word that isn't `ZONE/NAME` is refused. Every error about
+  that file says that it's the fleet's, and names the word where one is at fault.

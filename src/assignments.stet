@@ -1,4 +1,5 @@
-// Reads an existing assignment, which has a line such as `acme east/1 west/3` for each tenant.
+// Reads an existing assignment, which has a line such as `acme east/1 west/3` for each tenant, and
+// a fleet's file, which lists the real servers.
 //
 // A name that's spelled in two ways could hide a dangerous pair, so anything odd is refused.
 import unicode
@@ -197,6 +198,23 @@ fn Assignment.add_tenant(edit self, name: Str, words: [Str]) {
 
   @tenant_names.add(name)
   @tenants.push(tenant)
+}
+
+pub fn Inventory.new() -> Inventory { Inventory {} }
+
+// Adds a line of a fleet's file.
+pub fn Inventory.add_line(edit self, line: [u8]) {
+  claim if succeeds {
+    any names_on(read_from) returned words {
+      read_from == line and @server_names == old @server_names + words.map(word => "{word}")
+    }
+  }
+
+  words = names_on(line)
+  for word in words {
+    if @server_numbers.has(word) { fail BadLine.repeated_server(word) }
+    _ = @number_server(word)
+  }
 }
 
 fn Inventory.number_server(edit self, word: Str) -> Size {

@@ -3,7 +3,7 @@ import cli
 import io
 import system
 import ./arguments
-import ./assignments { Assignment, BadLine }
+import ./assignments { Assignment, BadLine, Inventory }
 import ./audit_report
 import ./audits { is_safe }
 import ./fleets { Positive }
@@ -26,7 +26,8 @@ data PlanOptions {
 }
 
 data AuditOptions {
-  need: Positive,  // working servers that a tenant needs
+  need: Positive,          // working servers that a tenant needs
+  fleet: cli.FileOrDash?,  // a file that lists the real servers, like: east/1 east/2 west/1
 }
 
 Command is cli.Cli
@@ -62,15 +63,11 @@ fn run_plan(options: PlanOptions) -> u8 {
 }
 
 // Reads standard input if there's no path.
-fn read_assignment(path: Path?) -> Assignment {
-  claim if succeeds {
-    not result.inventory.server_names.is_empty() and result.is_unambiguous()
-  }
-
-  var assignment = Assignment.new(), line_number = 0
+fn read_lines(path: Path?, add_line: fn([u8]) fails BadLine) {
+  var line_number = 0
   io.reader_or_stdin(path).each_line(line => {
     line_number += 1
-    assignment.add_line(line)
+    add_line(line)
   }) catch failure {
     message = match failure {
       BadLine(bad) => "line {line_number}: {bad.message()}"
@@ -79,6 +76,29 @@ fn read_assignment(path: Path?) -> Assignment {
 
     fail BadInput { message }
   }
+}
+
+fn read_fleet(path: Path?) -> Inventory {
+  claim if succeeds {
+    not result.server_names.is_empty() and result.is_unambiguous()
+  }
+
+  var fleet = Inventory.new()
+  read_lines(path, line => fleet.add_line(line)) catch bad { fail bad_fleet(bad.message) }
+  if fleet.server_names.is_empty() { fail bad_fleet("it has no servers in it") }
+  if fleet.ambiguity() is some(ambiguity) { fail bad_fleet(ambiguity.message()) }
+  fleet
+}
+
+fn bad_fleet(message: Str) -> BadInput { BadInput { message: "the fleet's file: {message}" } }
+
+fn read_assignment(path: Path?) -> Assignment {
+  claim if succeeds {
+    not result.inventory.server_names.is_empty() and result.is_unambiguous()
+  }
+
+  var assignment = Assignment.new()
+  read_lines(path, line => assignment.add_line(line))
 
   // An export that failed shouldn't pass its audit.
   if assignment.inventory.zones.is_empty() {
@@ -90,16 +110,27 @@ fn read_assignment(path: Path?) -> Assignment {
   assignment
 }
 
-fn run_audit(path: Path?, need: Positive) -> u8 {
+fn run_audit(path: Path?, options: AuditOptions) -> u8 {
   claim if succeeds {
     any read_assignment(_) returned assignment {
-      result == if is_safe(assignment, need) { 0 } else { 1 }
+      result == if is_safe(assignment, options.need) { 0 } else { 1 }
     }
+  }
+
+  if options.fleet is some(file) {
+    if path is none and file.path() is none {
+      fail BadInput { message: "the assignment and the fleet can't both be standard input" }
+    }
+
+    _ = read_fleet(file.path())
   }
 
   assignment = read_assignment(path)
   var is_clean = false
-  io.with_stdout(add => { is_clean = audit_report.write_audit(assignment, need, add) })
+  io.with_stdout(add => {
+    is_clean = audit_report.write_audit(assignment, options.need, add)
+  })
+
   if is_clean { 0 } else { exit_findings }
 }
 
@@ -113,7 +144,7 @@ fn run() -> u8 {
 
   match command {
     :plan(options) => run_plan(options)
-    :audit(file, options) => run_audit(file.path(), options.need)
+    :audit(file, options) => run_audit(file.path(), options)
   }
 }
 

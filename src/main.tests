@@ -469,3 +469,42 @@ test "a byte-order mark isn't part of the first name" with scenarios {
       == refusal("line 2: the tenant x already has a line")
   })
 }
+
+fn audit_with(fleet: [u8], input: Str, need: Int = 1) -> CommandResult {
+  write_file("fleet", fleet)
+  run_command("audit - --need {need} --fleet fleet", input: input)
+}
+
+fn fleet_refusal(message: Str) -> CommandResult { refusal("the fleet's file: {message}") }
+
+test "an audit refuses a fleet that it can't trust, and says that it's the fleet" with scenarios {
+  with_tool(() => {
+    input = "acme east/1 west/1\n"
+    expect run_command("audit - --need 1 --fleet gone", input: input)
+      == fleet_refusal("\"gone\": no such file or folder")
+    for empty in ["", "\n, \n#east/1 west/1\n"] {
+      expect audit_with(empty, input) == fleet_refusal("it has no servers in it")
+    }
+
+    expect audit_with("east/1 west/1\neast/2 west/1\n", input)
+      == fleet_refusal("line 2: the server west/1 is listed twice")
+    expect audit_with("east/1 west/1,east/1\n", input)
+      == fleet_refusal("line 1: the server east/1 is listed twice")
+    for word in ["east", "east/", "/1", "east/1/2"] {
+      expect audit_with("east/1 west/1\n\n{word} east/2\n", input)
+        == fleet_refusal("line 3: expected a server as ZONE/NAME, but found {word}")
+    }
+
+    expect audit_with("east/1 west/1\neast/1;\n", input)
+      == fleet_refusal("the server east/1; is also written as east/1")
+    expect audit_with("east/1 west/1 east/\u{e9} east/e\u{301}\n", input)
+      == fleet_refusal("the server east/e\u{301} is written in two ways that look the same")
+  })
+}
+
+test "a fleet and an assignment can't both be standard input" with scenarios {
+  with_tool(() => {
+    expect run_command("audit - --need 1 --fleet -", input: "east/1 west/1\n")
+      == refusal("the assignment and the fleet can't both be standard input")
+  })
+}
