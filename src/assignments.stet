@@ -82,7 +82,7 @@ pub spec fn Assignment.has_servers(self, tenant: Tenant, words: [Str]) -> Bool {
 }
 
 pub type BadLine =
-  | not_text
+  | not_text(Text)
   | no_name(Text)
   | bad_server(Text)
   | repeated_server(Text)
@@ -91,7 +91,7 @@ pub type BadLine =
 
 pub fn BadLine.message(self) -> Text {
   match self {
-    :not_text => "it isn't printable UTF-8 text"
+    :not_text(_) => "it isn't printable UTF-8 text"
     :no_name(word) => "expected a tenant's name, with no slash, but found {word}"
     :bad_server(word) => "expected a server as ZONE/NAME, but found {word}"
     :repeated_server(word) => "the server {word} is listed twice"
@@ -99,6 +99,11 @@ pub fn BadLine.message(self) -> Text {
     :tenant_or_comment(word) => "{word} looks like a tenant, but a name can't begin with #. "
       + "A space after the # makes it a comment"
   }
+}
+
+// An error in a fleet's file always names the word that's at fault.
+pub fn BadLine.fleet_message(self) -> Text {
+  if self is :not_text(word) { "the word {word} isn't printable UTF-8 text" } else { @message() }
 }
 
 const separators = ascii_set(" \t,")
@@ -147,9 +152,14 @@ fn check_comment(line: [u8]) {
 }
 
 fn words_on(line: [u8]) -> List<Str> {
-  text = line.utf8() else fail BadLine.not_text
-  if text.chars.any(may_break_line) { fail BadLine.not_text }
-  text.split_in(separators).filter(word => not word.is_empty())
+  var words = List<Str>()
+  for bytes in line.split_in(separators) {
+    word = bytes.utf8() else fail BadLine.not_text(bytes.utf8_lossy())
+    if word.chars.any(may_break_line) { fail BadLine.not_text(word) }
+    if not word.is_empty() { words.push(word) }
+  }
+
+  words
 }
 
 // Returns the words before any comment.
@@ -160,7 +170,10 @@ fn names_on(line: [u8]) -> List<Str> {
 
   var words = words_on(line)
   if words.find_where(word => word.starts_with("#")) is some(comment) { words.truncate(comment) }
-  if words.any(word => not word.chars.all(is_visible)) { fail BadLine.not_text }
+  for word in words {
+    if not word.chars.all(is_visible) { fail BadLine.not_text(word) }
+  }
+
   words
 }
 
@@ -247,6 +260,14 @@ pub fn Ambiguity.message(self) -> Text {
   }
 
   "the {@kind} {@second} is also written as {@first}"
+}
+
+// A zone is only part of a word, so this also names the first word that has it.
+pub fn Ambiguity.fleet_message(self, fleet: Inventory) -> Text {
+  match fleet.server_names.first_where(name => name.starts_with("{@second}/")) {
+    some(word) => "at {word}, {@message()}"
+    none => @message()
+  }
 }
 
 pub spec fn Inventory.is_unambiguous(self) -> Bool {

@@ -63,14 +63,14 @@ fn run_plan(options: PlanOptions) -> u8 {
 }
 
 // Reads standard input if there's no path.
-fn read_lines(path: Path?, add_line: fn([u8]) fails BadLine) {
+fn read_lines(path: Path?, describe: fn(BadLine) -> Text, add_line: fn([u8]) fails BadLine) {
   var line_number = 0
   io.reader_or_stdin(path).each_line(line => {
     line_number += 1
     add_line(line)
   }) catch failure {
     message = match failure {
-      BadLine(bad) => "line {line_number}: {bad.message()}"
+      BadLine(bad) => "line {line_number}: {describe(bad)}"
       io.Error(e) => "{e}"
     }
 
@@ -84,9 +84,12 @@ fn read_fleet(path: Path?) -> Inventory {
   }
 
   var fleet = Inventory.new()
-  read_lines(path, line => fleet.add_line(line)) catch bad { fail bad_fleet(bad.message) }
+  read_lines(path, BadLine.fleet_message, line => fleet.add_line(line)) catch bad {
+    fail bad_fleet(bad.message)
+  }
+
   if fleet.server_names.is_empty() { fail bad_fleet("it has no servers in it") }
-  if fleet.ambiguity() is some(ambiguity) { fail bad_fleet(ambiguity.message()) }
+  if fleet.ambiguity() is some(ambiguity) { fail bad_fleet(ambiguity.fleet_message(fleet)) }
   fleet
 }
 
@@ -98,7 +101,7 @@ fn read_assignment(path: Path?) -> Assignment {
   }
 
   var assignment = Assignment.new()
-  read_lines(path, line => assignment.add_line(line))
+  read_lines(path, BadLine.message, line => assignment.add_line(line))
 
   // An export that failed shouldn't pass its audit.
   if assignment.inventory.zones.is_empty() {

@@ -502,6 +502,20 @@ test "an audit refuses a fleet that it can't trust, and says that it's the fleet
   })
 }
 
+test "an error in a fleet names the word with an odd character or zone" with scenarios {
+  with_tool(() => {
+    input = "acme e/1\n"
+    expect audit_with("e/1\ne/2 e/3\u{200b} e/4\u{a0}\n", input)
+      == fleet_refusal("line 2: the word e/3\u{200b} isn't printable UTF-8 text")
+    expect audit_with(concat(["e/1 e/", [u8(0xe9)], " e/3"]), input)
+      == fleet_refusal("line 1: the word e/\u{fffd} isn't printable UTF-8 text")
+    expect audit_with("e/1 # first\rw/1\n", input)
+      == fleet_refusal("line 1: the word first\\x0dw/1 isn't printable UTF-8 text")
+    expect audit_with("e/1 [e/2 e/3]\n", input)
+      == fleet_refusal("at [e/2, the zone [e is also written as e")
+  })
+}
+
 test "a fleet and an assignment can't both be standard input" with scenarios {
   with_tool(() => {
     expect run_command("audit - --need 1 --fleet -", input: "east/1 west/1\n")
