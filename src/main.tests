@@ -522,3 +522,31 @@ test "a fleet and an assignment can't both be standard input" with scenarios {
       == refusal("the assignment and the fleet can't both be standard input")
   })
 }
+
+test "with a fleet, a misspelled server can't hide a dangerous pair" with scenarios {
+  with_tool(() => {
+    fleet = "east/web1 east/web2\nwest/web1 west/web2\n"
+    expect audit_with(fleet, "acme east/web1 west/web1\nbirch east/Web1 west/web1\n")
+      == refusal("line 2: the server east/Web1 isn't in the fleet")
+  })
+}
+
+test "with a fleet, a zone that nobody uses is missed by everybody" with scenarios {
+  with_tool(() => {
+    fleet = "east/1\neast/2\nwest/1\nwest/2\nnorth/1\n"
+    expected = """
+      Assignment: 2 tenants on 5 servers in 3 zones (east: 2, west: 2, north: 1).
+      A tenant needs 1 working server.
+
+      zone rule: acme has no server in north
+      zone rule: birch has no server in north
+
+      Dangerous pairs: 0
+      Tenants that miss a zone: 2
+      Tenants with too few servers: 0
+
+      """
+    expect audit_with(fleet, "acme east/1 west/1\nbirch east/2 west/2\n")
+      == CommandResult { exit_code: 1, stdout: expected }
+  })
+}
