@@ -13,7 +13,7 @@ pub table Server | word: Str | zone: Str {
   other_east     | "east2/1" | "east2"
 }
 
-pub data Line { name: Text, servers: List<Server> }
+pub data Line { number: Int, name: Text, servers: List<Server> }
 
 fn counted(count: Int, noun: Str) -> Text {
   if count == 1 { "1 {noun}" } else { "{count} {noun}s" }
@@ -40,11 +40,21 @@ fn ranking(lines: [Line], need: Int) -> Text {
   text
 }
 
-pub fn expected_audit(lines: [Line], need: Int) -> CommandResult {
-  servers = Set.of(lines.flat_map(line => line.servers)).keys()
+fn refusal(message: Str) -> CommandResult {
+  CommandResult { exit_code: 2, stderr: "overlap: {message}\n" }
+}
+
+pub fn expected_audit(lines: [Line], need: Int, fleet: List<Server>?) -> CommandResult {
+  used = Set.of(lines.flat_map(line => line.servers)).keys()
+  if fleet?.size == 0 { return refusal("the fleet's file: it has no servers in it") }
+  if used.is_empty() { return refusal("the assignment has no servers in it") }
+
+  servers = fleet else used
   zones = Set.of(servers.map(server => "{server.zone}")).keys()
-  if servers.is_empty() {
-    return CommandResult { exit_code: 2, stderr: "overlap: the assignment has no servers in it\n" }
+  for line in lines {
+    if line.servers.first_where(server => not servers.has(server)) is some(unknown) {
+      return refusal("line {line.number}: the server {unknown.word} isn't in the fleet")
+    }
   }
 
   var findings = "", pairs = 0, off_rule = 0, too_small = 0

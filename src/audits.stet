@@ -1,5 +1,5 @@
 // What an audit finds about each tenant, and its totals.
-import ./assignments { Assignment, Tenant, zone_in }
+import ./assignments { Assignment, Inventory, Tenant, zone_in }
 import ./fleets { Positive }
 import ./threats { Index, servers_left, takes_down, working }
 
@@ -121,6 +121,17 @@ pub spec fn is_safe(assignment: Assignment, need: Int) -> Bool {
         other == position
           or names_of(assignment, tenant).count(name => not names_of(assignment, noisy).has(name))
             >= need
+      }
+  }
+}
+
+// What a passed audit also promises if it's given a fleet. Every tenant's servers are real, and it
+// has one in the zone of each real server.
+pub spec fn fits_fleet(assignment: Assignment, fleet: Inventory) -> Bool {
+  every tenant in assignment.tenants {
+    names_of(assignment, tenant).all(name => fleet.server_names.has(name))
+      and every real in fleet.server_names {
+        names_of(assignment, tenant).any(name => zone_in(name) == zone_in(real))
       }
   }
 }

@@ -5,7 +5,7 @@ import system
 import ./arguments
 import ./assignments { Assignment, BadLine, Inventory }
 import ./audit_report
-import ./audits { is_safe }
+import ./audits { fits_fleet, is_safe }
 import ./fleets { Positive }
 import ./plan_report
 import ./plans
@@ -117,6 +117,12 @@ fn run_audit(path: Path?, options: AuditOptions) -> u8 {
   claim if succeeds {
     any read_assignment(_) returned assignment {
       result == if is_safe(assignment, options.need) { 0 } else { 1 }
+    }
+  }
+
+  claim if succeeds and result == 0 and options.fleet is not none {
+    any read_fleet(_) returned fleet {
+      any read_assignment(_) returned assignment { fits_fleet(assignment, fleet) }
     }
   }
 

@@ -408,18 +408,37 @@ data Written { servers: List<Server>, style: Style }
 type AuditFile = List<Written> where it.size <= 12
 type Need = Int where 1 <= it <= 4
 
-fn expect_audit(file: [Written], need: Need) {
+fn expect_audit(file: [Written], need: Need, fleet: Written? = none) {
   var lines = List<Line>(), input = ""
   for at, written in file {
-    line = Line { name: "t{at}", servers: Set.of(written.servers).keys() }
     style = written.style
-    input += "{style.start}{line.name}"
+    input += "{style.start}t{at}"
+    line = Line { number: input.count("\n") + 1, name: "t{at}", servers: distinct(written.servers) }
     for server in line.servers { input += "{style.gap}{server.word}" }
     input += style.end
     lines.push(line)
   }
 
-  expect run_command("audit - --need {need}", input: input) == expected_audit(lines, need)
+  run = match fleet {
+    some(listed) => audit_with(fleet_file(listed), input, need)
+    none => run_command("audit - --need {need}", input: input)
+  }
+
+  expect run == expected_audit(lines, need, fleet.map(listed => distinct(listed.servers)))
+}
+
+fn distinct(servers: [Server]) -> List<Server> { Set.of(servers).keys() }
+
+fn fleet_file(fleet: Written) -> Text {
+  style = fleet.style
+  lines = distinct(fleet.servers).chunks(3).map(servers => servers.map(server => "{server.word}"))
+  lines.map(words => "{style.start}{words.join(style.gap)}{style.end}").join("")
+}
+
+fn subsets_of(servers: [Server]) -> List<List<Server>> {
+  var subsets: List<List<Server>> = [[]]
+  for server in servers { subsets += subsets.map(subset => subset + [server]) }
+  subsets
 }
 
 test "an audit prints what a plain model does" (file: AuditFile, need: Need) with scenarios {
@@ -429,11 +448,7 @@ test "an audit prints what a plain model does" (file: AuditFile, need: Need) wit
 // A generated file seldom passes its audit, and some of these do.
 test "an audit of any two tenants on four servers matches the model" with scenarios {
   with_tool(() => {
-    var choices: List<List<Server>> = [[]]
-    for server in [Server.west_a, :east_1, :west_capital, :east_10] {
-      choices += choices.map(servers => servers + [server])
-    }
-
+    choices = subsets_of([:west_a, :east_1, :west_capital, :east_10])
     for first in choices {
       for second in choices {
         file = [
@@ -441,6 +456,36 @@ test "an audit of any two tenants on four servers matches the model" with scenar
           Written { servers: second, style: :commented },
         ]
         for need in 1..=2 { expect_audit(file, need) }
+      }
+    }
+  })
+}
+
+test "an audit with a fleet prints what a plain model does" (
+  file: AuditFile,
+  need: Need,
+  fleet: Written,
+) with scenarios {
+  with_tool(() => {
+    expect_audit(file, need, fleet)
+
+    // A generated fleet seldom lists all of a file's servers, and this one does.
+    servers = fleet.servers + file.flat_map(written => written.servers)
+    expect_audit(file, need, Written { ..fleet, servers })
+  })
+}
+
+test "an audit of any two tenants in any small fleet matches the model" with scenarios {
+  servers = each(subsets_of([:east_1, :other_east, :west_capital, :west_a]))
+  with_tool(() => {
+    choices = subsets_of([:west_a, :east_1, :west_capital])
+    for first in choices {
+      for second in choices {
+        file = [
+          Written { servers: first, style: :plain },
+          Written { servers: second, style: :plain },
+        ]
+        expect_audit(file, 1, Written { servers, style: :commented })
       }
     }
   })
