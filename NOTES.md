@@ -1,10 +1,7 @@
 # Notes
 
 ## Open questions about the spec
-- **Should the audit be told the fleet?** It knows only what its file names. So it passes two tenants
-  on one server if that's written as `web1` and `Web1`, `01` and `1`, `e/1` and `e/1#note`, with a
-  Cyrillic e, a wide digit or another dash, or with a typo. It also passes if no tenant uses some zone.
-  Given a list of the real servers it could catch all of those, but it would need a second input.
+None.
 
 ## Rules that must always hold
 1. Only subsets with a server in every zone are counted, and each of them once.
@@ -16,6 +13,9 @@
 7. A risk is never rounded to "never" or to "always".
 8. The tenant that's shown as the worst is one that could be drawn, and none takes down more.
 9. An audit exits with 0 only if no tenant misses a zone, has too few servers or can be taken down.
+10. An audit with a fleet exits with 0 only if every server in the assignment is in the fleet, and every
+    tenant has a server in every zone of the fleet.
+11. Giving a fleet that lists an assignment's servers never changes its dangerous pairs.
 
 ## Other rules
 - To span the zones is to have at least one server in every zone, however unevenly they're spread.
@@ -34,8 +34,10 @@
 - A dangerous pair has a direction, so two tenants that take each other down count as two pairs.
 - A tenant with fewer servers than it needs is reported as down already, and as nobody's victim. It
   can still take others down.
-- The audit knows only the zones and servers that its file names. It prints how many it saw, so that
-  a misspelled server or a zone that nobody uses can be noticed.
+- The report's first line counts the fleet's servers and zones, used or not. Zones are listed, there and
+  in a `zone rule:` line, in the order that the fleet first names them. Without a fleet, the servers
+  and zones are those that the assignment names, in its order.
+- A server that nobody uses isn't a finding.
 - In an assignment, spaces, tabs and commas separate names, and a word that begins with `#` starts a
   comment. Names are compared exactly, and `east/1` and `west/1` are different servers.
 - An assignment's line is refused if its first word is `#` with anything joined to it, and its second
@@ -56,3 +58,5 @@
   comment there.
 - A fleet with no server, a server twice, or a word that isn't `ZONE/NAME` is refused. Every error about
   that file says that it's the fleet's, and names the word where one is at fault.
+- The fleet's file is checked before the assignment is read. For a server that the fleet doesn't list,
+  the error gives the first one and its line.

@@ -49,11 +49,19 @@ Taking one server from each zone and then filling up at random doesn't.
 
 ## Auditing an assignment
 
-Give each tenant a line, with its name and then its servers as `ZONE/NAME`. Use `-` for standard
-input. A word that begins with `#` starts a comment. To comment a tenant out, put a space after the
-`#`: a line like `#42 east/1` could be a tenant, and is refused.
+Give each tenant a line, with its name and then its servers as `ZONE/NAME`. A word that begins
+with `#` starts a comment. To comment a tenant out, put a space after the `#`: a line like
+`#42 east/1` could be a tenant, and is refused.
 
-    out/overlap audit - --need 2 <<END
+List the real servers in another file, any number to a line, and give that as `--fleet`. Either file
+may be `-` for standard input, but not both.
+
+    cat > fleet.txt <<END
+    east/1 east/2 east/3 east/4 east/5
+    west/1 west/2 west/3
+    END
+
+    out/overlap audit - --need 2 --fleet fleet.txt <<END
     acme   east/1 west/1 west/2
     birch  east/1 east/2 west/1 west/3
     cedar  east/3 east/4
@@ -61,7 +69,7 @@ input. A word that begins with `#` starts a comment. To comment a tenant out, pu
 
 It prints:
 
-    Assignment: 3 tenants on 7 servers in 2 zones (east: 4, west: 3).
+    Assignment: 3 tenants on 8 servers in 2 zones (east: 5, west: 3).
     A tenant needs 2 working servers.
 
     dangerous pair: birch takes down acme, leaving it 1 of 3 servers
@@ -74,9 +82,14 @@ It prints:
     Tenants that miss a zone: 1
     Tenants with too few servers: 0
 
-It looks at one overload at a time, and not at tenants that are only dangerous together. It knows
-only the servers that the file names, so check the counts in the first line against your fleet: a
-misspelled server counts as another one, and can hide a dangerous pair.
+An assignment with a server that the fleet doesn't list is refused, and names are compared exactly. A
+tenant has to have a server in every zone of the fleet, even a zone that nobody else uses.
+
+`--fleet` is optional, but without it the audit knows only the servers that the assignment names, and
+**can exit with 0 for an assignment that's dangerous**. A misspelled server then counts as another one,
+which can hide a dangerous pair, and a zone that every tenant misses goes unnoticed.
+
+The audit looks at one overload at a time, and not at tenants that are only dangerous together.
 
 The exit code is 0 if all is well, 1 if an audit found something, 2 for bad input and 3 if output was
 lost.
@@ -117,9 +130,11 @@ Proved of an audit, from where a line has been split into names:
 - A line's first name is its tenant, which has just the servers that the other names give. Servers
   are the same just if their names are, and a server's zone is what comes before the slash.
 - Adding that tenant is refused just if its name has a slash or is taken, or a server isn't
-  `ZONE/NAME` or is there twice.
-- An assignment that's accepted has a server, and no name that's written in two ways. Which spellings
-  count as one name is only tested.
+  `ZONE/NAME`, is there twice, or is missing from a fleet that's given.
+- A line of a fleet's file that's accepted adds just the servers that it names, in order. No server is
+  in a fleet twice, and each is `ZONE/NAME`. That a good line is accepted is only tested.
+- An assignment or a fleet that's accepted has a server, and no name that's written in two ways. Which
+  spellings count as one name is only tested.
 - Each tenant's findings are passed on for writing once, and they're exact: the zones that it misses,
   whether it has too few servers, every tenant that takes it down, and how many servers each leaves
   it. So are the numbers of tenants that miss a zone or have too few servers, and how many neighbors
@@ -127,9 +142,11 @@ Proved of an audit, from where a line has been split into names:
 - An audit that reads its file and writes its report gives the exit code 0 just if every tenant has a
   server in every zone, and enough servers that work even while any one other tenant overloads.
   Otherwise it gives 1. One that can't read its file or write its report gives neither.
+- With a fleet, it gives 0 only if every tenant's servers are in the fleet, and every tenant has a
+  server in every zone of the fleet.
 
 Only tested:
-- Reading the options and passing them on, splitting the file into lines and names, reading every
+- Reading the options and passing them on, splitting the files into lines and names, reading every
   line, and refusing a stray line break, a control character in a comment, or a comment that looks
   like a tenant.
 - Turning the results into text, including the audit's first two lines, its total of pairs and the

@@ -22,7 +22,7 @@ pub fn Tenant.add_server(edit self, server: Size) -> Bool {
   true
 }
 
-// The servers that are known, and their zones.
+// The servers that a file names, and their zones.
 pub type Inventory {
   pub readonly zones: List<Text> = [],
   pub readonly server_names: List<Text> = [],
@@ -45,11 +45,18 @@ pub type Inventory {
     server < @server_names.size and @server_names[server] == name
   }
 
+// The tenants' servers aren't numbered by the fleet, so a fleet can't change the search for
+// dangerous pairs. That search would be slow if, say, only every 64th number were used.
 pub type Assignment {
   pub readonly tenants: List<Tenant> = [],
   pub readonly inventory: Inventory = Inventory {},
+  pub readonly fleet: Inventory?,
   tenant_names: Set<Text> = Set(),
 }
+  claim if @fleet is some(fleet) {
+    every name in @inventory.server_names { fleet.server_names.has(name) }
+  }
+
   claim @tenants.all_distinct(tenant => tenant.name)
   claim every tenant in @tenants {
     every server in tenant.servers { server < @inventory.server_names.size }
@@ -85,6 +92,7 @@ pub type BadLine =
   | not_text(Text)
   | no_name(Text)
   | bad_server(Text)
+  | unknown_server(Text)
   | repeated_server(Text)
   | repeated_tenant(Text)
   | tenant_or_comment(Text)
@@ -94,6 +102,7 @@ pub fn BadLine.message(self) -> Text {
     :not_text(_) => "it isn't printable UTF-8 text"
     :no_name(word) => "expected a tenant's name, with no slash, but found {word}"
     :bad_server(word) => "expected a server as ZONE/NAME, but found {word}"
+    :unknown_server(word) => "the server {word} isn't in the fleet"
     :repeated_server(word) => "the server {word} is listed twice"
     :repeated_tenant(word) => "the tenant {word} already has a line"
     :tenant_or_comment(word) => "{word} looks like a tenant, but a name can't begin with #. "
@@ -121,7 +130,10 @@ fn may_break_line(c: Char) -> Bool {
   c != '\t' and c is '\u{0}'..='\u{1f}' | '\u{7f}'..='\u{9f}' | '\u{2028}' | '\u{2029}'
 }
 
-pub fn Assignment.new() -> Assignment { Assignment {} }
+pub fn Assignment.new(take fleet: Inventory? = none) -> Assignment { Assignment { fleet } }
+
+// Without a fleet, all that's known is what the tenants name.
+pub fn Assignment.known(self) -> read Inventory { @fleet else @inventory }
 
 pub fn Assignment.add_line(edit self, line: [u8]) {
   // A line's first name is its tenant, and all the others are that tenant's servers.
@@ -177,12 +189,17 @@ fn names_on(line: [u8]) -> List<Str> {
   words
 }
 
+spec fn Assignment.allows(self, word: Str) -> Bool {
+  if @fleet is some(fleet) { fleet.server_names.any(name => name == word) } else { true }
+}
+
 fn Assignment.add_tenant(edit self, name: Str, words: [Str]) {
   claim succeeds
     == (not name.has('/')
       and not (old @tenants).any(tenant => tenant.name == name)
       and (every word in words { is_server_name(word) })
-      and words.all_distinct(word => word))
+      and words.all_distinct(word => word)
+      and every word in words { @allows(word) })
 
   claim if succeeds {
     @tenants.last() is some(added)
@@ -206,6 +223,7 @@ fn Assignment.add_tenant(edit self, name: Str, words: [Str]) {
   for at, word in words {
     invariant tenant.name == name and @has_servers(tenant, words[..at])
 
+    if @fleet is some(fleet) { fleet.check_listed(word) }
     if not tenant.add_server(@inventory.number_server(word)) { fail BadLine.repeated_server(word) }
   }
 
@@ -228,6 +246,14 @@ pub fn Inventory.add_line(edit self, line: [u8]) {
     if @server_numbers.has(word) { fail BadLine.repeated_server(word) }
     _ = @number_server(word)
   }
+}
+
+fn Inventory.check_listed(self, word: Str) {
+  claim succeeds == @server_names.any(name => name == word)
+
+  if @server_numbers.has(word) { return }
+  if zone_of(word) is none { fail BadLine.bad_server(word) }
+  fail BadLine.unknown_server(word)
 }
 
 fn Inventory.number_server(edit self, word: Str) -> Size {

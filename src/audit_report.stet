@@ -72,9 +72,10 @@ fn write_totals<E>(tenants: [Tenant], totals: Totals, add: fn([u8]) fails E) {
   add("Tenants with too few servers: {totals.too_small.with_commas()}\n")
 }
 
-// The fleet is whatever the file names, so it's shown for the reader to check.
+// Without a fleet, the servers are whatever the file names, so they're counted for the reader to
+// check.
 fn overview(assignment: Assignment, need: Positive) -> Text {
-  inventory = assignment.inventory
+  inventory = assignment.known()
   var per_zone = List.filled(inventory.zones.size, 0)
   for zone in inventory.zone_of_server { per_zone[zone] += 1 }
   listed = List.filled_by(per_zone.size, zone => "{inventory.zones[zone]}: {per_zone[zone]}")

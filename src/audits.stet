@@ -23,8 +23,7 @@ pub spec fn are_findings(
 ) -> Bool {
   tenants = assignment.tenants
   tenant = tenants.get(victim) else return false
-  findings.zones_missed
-      == assignment.inventory.zones.filter(zone => misses(assignment, tenant, zone))
+  findings.zones_missed == assignment.known().zones.filter(zone => misses(assignment, tenant, zone))
     and findings.is_too_small == (tenant.servers.size < need)
     and findings.threats.all_distinct(threat => threat.position)
     and (every noisy in 0..tenants.size {
@@ -53,16 +52,12 @@ pub fn findings_of(assignment: Assignment, index: Index, victim: Size, need: Pos
 }
 
 fn zones_missed(assignment: Assignment, tenant: Tenant) -> List<Text> {
-  claim result == assignment.inventory.zones.filter(zone => misses(assignment, tenant, zone))
+  claim result == assignment.known().zones.filter(zone => misses(assignment, tenant, zone))
 
-  var missed = List<Text>()
-  for zone, name in assignment.inventory.zones {
-    if not tenant.servers.any(server => assignment.inventory.zone_of_server[server] == zone) {
-      missed.push(name)
-    }
-  }
-
-  missed
+  used = assignment.inventory
+  assignment.known().zones.filter(
+    zone => not tenant.servers.any(server => used.zones[used.zone_of_server[server]] == zone)
+  )
 }
 
 pub data Totals {
@@ -76,7 +71,7 @@ pub spec fn are_totals(totals: Totals, assignment: Assignment, end: Int, need: I
   tenants = assignment.tenants
   0 <= end <= tenants.size
     and totals.off_rule == tenants[..end].count(
-      tenant => assignment.inventory.zones.any(zone => misses(assignment, tenant, zone))
+      tenant => assignment.known().zones.any(zone => misses(assignment, tenant, zone))
     )
     and totals.too_small == tenants[..end].count(tenant => tenant.servers.size < need)
     and totals.victim_counts.size == tenants.size
@@ -116,7 +111,7 @@ pub spec fn names_of(assignment: Assignment, tenant: Tenant) -> List<Text> {
 pub spec fn is_safe(assignment: Assignment, need: Int) -> Bool {
   every position, tenant in assignment.tenants {
     tenant.servers.size >= need
-      and (every zone in assignment.inventory.zones { not misses(assignment, tenant, zone) })
+      and (every zone in assignment.known().zones { not misses(assignment, tenant, zone) })
       and every other, noisy in assignment.tenants {
         other == position
           or names_of(assignment, tenant).count(name => not names_of(assignment, noisy).has(name))
@@ -133,6 +128,12 @@ pub spec fn fits_fleet(assignment: Assignment, fleet: Inventory) -> Bool {
       and every real in fleet.server_names {
         names_of(assignment, tenant).any(name => zone_in(name) == zone_in(real))
       }
+  }
+}
+
+pub proof fn safe_means_fit(assignment: Assignment, need: Int) {
+  claim if is_safe(assignment, need) and assignment.fleet is some(fleet) {
+    fits_fleet(assignment, fleet)
   }
 }
 

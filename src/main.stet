@@ -5,7 +5,7 @@ import system
 import ./arguments
 import ./assignments { Assignment, BadLine, Inventory }
 import ./audit_report
-import ./audits { fits_fleet, is_safe }
+import ./audits { fits_fleet, is_safe, safe_means_fit }
 import ./fleets { Positive }
 import ./plan_report
 import ./plans
@@ -95,12 +95,14 @@ fn read_fleet(path: Path?) -> Inventory {
 
 fn bad_fleet(message: Str) -> BadInput { BadInput { message: "the fleet's file: {message}" } }
 
-fn read_assignment(path: Path?) -> Assignment {
+fn read_assignment(path: Path?, fleet: Inventory?) -> Assignment {
   claim if succeeds {
     not result.inventory.server_names.is_empty() and result.is_unambiguous()
   }
 
-  var assignment = Assignment.new()
+  claim if succeeds { identical(result.fleet, fleet) }
+
+  var assignment = Assignment.new(fleet)
   read_lines(path, BadLine.message, line => assignment.add_line(line))
 
   // An export that failed shouldn't pass its audit.
@@ -115,26 +117,24 @@ fn read_assignment(path: Path?) -> Assignment {
 
 fn run_audit(path: Path?, options: AuditOptions) -> u8 {
   claim if succeeds {
-    any read_assignment(_) returned assignment {
+    any read_assignment(_, _) returned assignment {
       result == if is_safe(assignment, options.need) { 0 } else { 1 }
     }
   }
 
   claim if succeeds and result == 0 and options.fleet is not none {
     any read_fleet(_) returned fleet {
-      any read_assignment(_) returned assignment { fits_fleet(assignment, fleet) }
+      any read_assignment(_, _) returned assignment { fits_fleet(assignment, fleet) }
     }
   }
 
-  if options.fleet is some(file) {
-    if path is none and file.path() is none {
-      fail BadInput { message: "the assignment and the fleet can't both be standard input" }
-    }
-
-    _ = read_fleet(file.path())
+  if path is none and options.fleet is some(file) and file.path() is none {
+    fail BadInput { message: "the assignment and the fleet can't both be standard input" }
   }
 
-  assignment = read_assignment(path)
+  fleet = if options.fleet is some(file) { read_fleet(file.path()) } else { none }
+  assignment = read_assignment(path, fleet)
+  proof safe_means_fit(assignment, options.need)
   var is_clean = false
   io.with_stdout(add => {
     is_clean = audit_report.write_audit(assignment, options.need, add)

@@ -595,3 +595,72 @@ test "with a fleet, a zone that nobody uses is missed by everybody" with scenari
       == CommandResult { exit_code: 1, stdout: expected }
   })
 }
+
+test "the report counts the fleet's servers, and lists zones in the fleet's order" with scenarios {
+  with_tool(() => {
+    write_file(
+      "fleet.txt",
+      "# our servers\r\nnorth/1,west/1, west/2\r\n\r\neast/1\teast/2 east/3 east/4  # rack 7\r\n"
+        + "#south/1 south/2\r\nwest/3 north/2 east/5",
+    )
+    write_file(
+      "tenants.txt",
+      """
+        acme east/1 west/1 west/2 north/1
+        birch east/1 east/2 west/1 west/3 north/1
+        cedar east/3 east/4
+
+        """,
+    )
+    expected = """
+      Assignment: 3 tenants on 10 servers in 3 zones (north: 2, west: 3, east: 5).
+      A tenant needs 2 working servers.
+
+      dangerous pair: birch takes down acme, leaving it 1 of 4 servers
+      zone rule: cedar has no server in north, west
+
+      neighbors down  if this tenant overloads
+                   1  birch
+
+      Dangerous pairs: 1
+      Tenants that miss a zone: 1
+      Tenants with too few servers: 0
+
+      """
+    expect run_command("audit tenants.txt --need 2 --fleet fleet.txt")
+      == CommandResult { exit_code: 1, stdout: expected }
+  })
+}
+
+test "a fleet may be standard input, and may have servers that nobody uses" with scenarios {
+  with_tool(() => {
+    write_file("tenants.txt", "acme east/1 west/1\nbirch east/1 west/2\n")
+    expected = """
+      Assignment: 2 tenants on 5 servers in 2 zones (west: 3, east: 2).
+      A tenant needs 1 working server.
+
+      Dangerous pairs: 0
+      Tenants that miss a zone: 0
+      Tenants with too few servers: 0
+
+      """
+    fleet = "west/1 west/2 west/3\neast/1 east/2\n"
+    expect run_command("audit tenants.txt --need 1 --fleet -", input: fleet)
+      == CommandResult { stdout: expected }
+  })
+}
+
+test "with a fleet, an assignment's names are compared exactly and checked as ever" with scenarios {
+  with_tool(() => {
+    fleet = "e/1 e/caf\u{e9}\n"
+    for word in ["E/1", "e/01", "e/1#note", "e/1;", "\u{435}/1", "e/\u{ff11}", "e/cafe\u{301}"] {
+      expect audit_with(fleet, "a e/1\n\nb e/1 {word} e/8\nc e/9\n")
+        == refusal("line 3: the server {word} isn't in the fleet")
+    }
+
+    for input in ["", "a\n", "a e1\n", "a e/1 e/1\n", "a e/1\na: e/1\n", "a e/1\n#42 e/9\n"] {
+      run = audit_with(fleet, input)
+      expect run.exit_code == 2 and run == run_command("audit - --need 1", input: input)
+    }
+  })
+}

@@ -93,6 +93,15 @@ timeout 20 "$PROGRAM" audit twins --need 900 > out || code=$?
 [ "$code" = 1 ] || { echo "60 twins of 1,000 servers: exit code $code"; exit 1; }
 expect_text out 'Dangerous pairs: 3,540'
 
+# Nor must a fleet's order. Here the tenants have only the first server of each rack of 64.
+awk 'BEGIN { for (s = 0; s < 300 * 64; s++) print "a/" int(s / 64) (s % 64 ? "-" s % 64 : "") }' > racks
+draw_tenants 10000 30
+code=0
+timeout 20 "$PROGRAM" audit drawn --need 10 --fleet racks > out || code=$?
+[ "$code" = 1 ] || { echo "a fleet of racks: exit code $code"; exit 1; }
+expect_text out 'on 19,200 servers in 1 zone'
+grep -qx 'Dangerous pairs: 2' out || { echo "expected 2 pairs: $(tail -n 3 out)"; exit 1; }
+
 # A report that couldn't be written mustn't look like a result.
 expect_lost_output() {
   code=0
