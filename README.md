@@ -144,6 +144,8 @@ Proved of an audit, from where a line has been split into names:
   Otherwise it gives 1. One that can't read its file or write its report gives neither.
 - With a fleet, it gives 0 only if every tenant's servers are in the fleet, and every tenant has a
   server in every zone of the fleet.
+- The dangerous pairs depend only on the need and the names of each tenant's servers, so a fleet that
+  lists those servers doesn't change them.
 
 Only tested:
 - Reading the options and passing them on, splitting the files into lines and names, reading every

@@ -143,6 +143,28 @@ proof fn numbers_stand_for_names(assignment: Assignment, tenant: Tenant, noisy: 
     == working(tenant.servers, noisy.servers)
 }
 
+// Whatever their fleets, two assignments whose tenants name the same servers have the same pairs.
+pub proof fn pairs_depend_only_on_names(
+  first: Assignment,
+  second: Assignment,
+  noisy: Int,
+  victim: Int,
+  need: Int,
+) {
+  require first.tenants.size == second.tenants.size
+  require every position, tenant in first.tenants {
+    names_of(first, tenant) == names_of(second, second.tenants[position])
+  }
+
+  claim takes_down(first.tenants, noisy, victim, need)
+    == takes_down(second.tenants, noisy, victim, need)
+
+  if 0 <= noisy < first.tenants.size and 0 <= victim < first.tenants.size {
+    numbers_stand_for_names(first, first.tenants[victim], first.tenants[noisy])
+    numbers_stand_for_names(second, second.tenants[victim], second.tenants[noisy])
+  }
+}
+
 pub proof fn clean_means_safe(totals: Totals, assignment: Assignment, need: Int) {
   require are_totals(totals, assignment, assignment.tenants.size, need)
   claim (totals.victim_counts.sum() == 0 and totals.off_rule == 0 and totals.too_small == 0)

@@ -475,6 +475,28 @@ test "an audit with a fleet prints what a plain model does" (
   })
 }
 
+fn pairs_in(report: Str) -> List<Text> {
+  report.lines().filter(line => line.contains("angerous pair")).map(line => "{line}")
+}
+
+test "a fleet that lists an assignment's servers never changes its dangerous pairs" (
+  file: AuditFile,
+  need: Need,
+  spare: List<Server>,
+) with scenarios {
+  with_tool(() => {
+    tenants = file.map(written => written.servers)
+    var input = ""
+    for at, servers in tenants {
+      input += "t{at} {distinct(servers).map(server => "{server.word}").join(" ")}\n"
+    }
+
+    fleet = fleet_file(Written { servers: spare + tenants.flatten().reversed(), style: :plain })
+    expect pairs_in(audit_with(fleet + "north/1\n", input, need).stdout)
+      == pairs_in(run_command("audit - --need {need}", input: input).stdout)
+  })
+}
+
 test "an audit of any two tenants in any small fleet matches the model" with scenarios {
   servers = each(subsets_of([:east_1, :other_east, :west_capital, :west_a]))
   with_tool(() => {
