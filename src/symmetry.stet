@@ -68,6 +68,8 @@ proof fn sorts(splits: [Split]) {
     last = splits.size - 1
     swapped = splits.swapped(emptiest(splits, 0), last)
     sorts(swapped[..last])
+
+    // The swap only reorders the splits.
     permutation_swapped(splits, emptiest(splits, 0), last)
   }
 }
