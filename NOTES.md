@@ -16,13 +16,17 @@ None.
 10. An audit with a fleet exits with 0 only if every server in the assignment is in the fleet, and every
     tenant has a server in every zone of the fleet.
 11. Giving a fleet that lists an assignment's servers never changes its dangerous pairs.
+12. What `assign` writes has every tenant, and passes `audit` with the same fleet and need.
+13. A tenant that stays keeps exactly its servers, and without `--mend` nobody moves.
+14. `assign` says that there's no room for a tenant only if no subset is safe beside those that stay or
+    were placed before it.
 
 ## Other rules
 - To span the zones is to have at least one server in every zone, however unevenly they're spread.
 - What misbehaves is tenants. Servers that fail by themselves aren't counted.
 - The audit looks at one overload at a time. Tenants on servers {1, 2}, {2, 3} and {1, 3} pass with a
   need of 1, though any two take down the third.
-- A plan has no limit on its work, and README.md says what makes one slow.
+- Neither a plan nor assigning has a limit on its work, and README.md says what makes them slow.
 - A tie for the lowest risk goes to the smaller size. Risks are compared exactly, not as printed.
 - Candidates that can't span the zones, are below the need or are above the fleet are left out, and
   the report says so. If none is left, that's an error.
@@ -60,3 +64,15 @@ None.
   that file says that it's the fleet's, and names the word where one is at fault.
 - The fleet's file is checked before the assignment is read. For a server that the fleet doesn't list,
   the error gives the first one and its line.
+- `assign` reads and refuses both files as the audit does, even with `--mend`, so a server that has left
+  the fleet has to be taken out by hand. But it accepts a file with no servers, if that has a tenant.
+- `assign` refuses a size that's below the need or the number of zones, or above the fleet, even if
+  nobody has to be placed.
+- A tenant with no servers is new. Any other stays, whatever its size, if it spans the fleet's zones, has
+  the servers that it needs, and is in no dangerous pair with an earlier one that stays. The rest move.
+- Those that move are placed first and then the new ones, each in the file's order. One that moves keeps
+  as many of its servers as a safe subset allows, and each subset that remains is equally likely.
+- A placed tenant's line has its name, its servers in the fleet's order, and its comment from the `#` to
+  the line's end, joined by single spaces. Every other line is written as it was, but ends with LF.
+- A byte-order mark at the start of the assignment is written back.
+- The seed is any whole number from 0. Seeds that differ by a multiple of 2^64 draw alike.
