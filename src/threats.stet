@@ -41,6 +41,9 @@ fn sketch_of(servers: [Size]) -> u64 {
 // Many servers would set nearly all of 64 bits, so a wide sketch deals them out to several words.
 type Width = Size where it >= 1
 
+// With about eight bits for each server of an average tenant, most bits stay clear.
+fn width_for(average_size: Int) -> Width { Width(1 + average_size / 8) }
+
 fn word_of(server: Size, width: Width) -> Size { server / 64 % width }
 
 fn wide_sketch_of(servers: [Size], width: Width) -> List<u64> {
@@ -101,10 +104,29 @@ pub fn Index.of(take tenants: List<Tenant>) -> Index {
     }
   }
 
-  // With about eight bits for each server of an average tenant, most bits stay clear.
-  width = Width(1 + tenants.sum(tenant => tenant.servers.size) / max(tenants.size, 1) / 8)
+  width = width_for(tenants.sum(tenant => tenant.servers.size) / max(tenants.size, 1))
   wide_sketches = tenants.map(tenant => wide_sketch_of(tenant.servers, width))
   Index { tenants, holders, width, wide_sketches }
+}
+
+// These tenants without their servers, which `put` then gives them, about `typical_size` each.
+pub fn Index.vacant(tenants: [Tenant], typical_size: Size) -> Index {
+  width = width_for(typical_size)
+  Index {
+    tenants: tenants.map(tenant => Tenant.new(tenant.name)),
+    holders: Map(),
+    width,
+    wide_sketches: List.filled(tenants.size, wide_sketch_of([], width)),
+  }
+}
+
+pub fn Index.put(edit self, position: Size, take tenant: Tenant) {
+  require position < @tenants.size
+
+  holder = Holder { position, sketch: sketch_of(tenant.servers) }
+  for server in tenant.servers { add_holder(edit @holders, server, holder) }
+  @wide_sketches[position] = wide_sketch_of(tenant.servers, @width)
+  @tenants[position] = tenant
 }
 
 fn add_holder(edit holders: Map<Size, List<Holder>>, server: Size, holder: Holder) {
@@ -196,6 +218,46 @@ fn Index.left_at_least(self, victim: Size, noisy: Size) -> Int {
   left
 }
 
-fn Index.holders_of(self, server: Size) -> [Holder] {
-  @holders.get(server) else panic("a tenant's server has a holder")
+// Says whether some tenant would leave fewer than `need` of these servers working, or would be left
+// with fewer than `their_need` by them. A tenant has no servers, or else at least `smallest`.
+pub fn Index.has_clash(self, servers: [Size], need: Int, their_need: Int, smallest: Int) -> Bool {
+  // Of any `enough` of the servers, such a tenant holds at least one.
+  enough = max(need, servers.size + their_need - smallest)
+  if enough <= 0 { return false }
+
+  quietest = servers.sorted_by(server => @holders_of(server).size)
+  sketch = sketch_of(servers)
+  words = wide_sketch_of(servers, @width)
+  for server in quietest[..enough] {
+    for holder in @holders_of(server) {
+      if bits_left(sketch, holder.sketch) >= need
+          and bits_left(holder.sketch, sketch) >= their_need {
+        continue
+      }
+
+      theirs = @tenants[holder.position].servers
+      their_words = @wide_sketches[holder.position]
+      if leaves_fewer(need, servers, words, theirs, their_words) { return true }
+      if leaves_fewer(their_need, theirs, their_words, servers, words) { return true }
+    }
+  }
+
+  false
 }
+
+fn bits_left(sketch: u64, swamped: u64) -> Int { (sketch & ~swamped).count_ones() }
+
+// The wide sketches nearly always settle this, without comparing the servers.
+fn leaves_fewer(
+  need: Int,
+  servers: [Size],
+  words: [u64],
+  swamped: [Size],
+  swamped_words: [u64],
+) -> Bool {
+  var left = 0
+  for word, bits in words { left += bits_left(bits, swamped_words[word]) }
+  left < need and servers.count(server => not swamped.has(server)) < need
+}
+
+fn Index.holders_of(self, server: Size) -> [Holder] { @holders.get(server) else [] }

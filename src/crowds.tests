@@ -1,0 +1,72 @@
+import ./small_fleets {
+  Holding, Need, are_safe_together, inventory_of, servers_in, spans_zones, tenant_on,
+}
+
+// Settles each of these tenants that it can, in a fleet of 3 + 2 + 1 servers.
+fn crowd_of(holdings: [Holding], need: Need) -> Crowd {
+  tenants = holdings.map(holding => tenant_on(servers_in(holding)))
+  var crowd = Crowd.new(inventory_of([3, 2, 1]), need, tenants, 3)
+  for position, tenant in tenants {
+    if crowd.admits(tenant.servers) { crowd.settle(position, tenant) }
+  }
+
+  crowd
+}
+
+fn Crowd.settled(self) -> List<List<Size>> {
+  @index.tenants.map(tenant => tenant.servers).filter(servers => not servers.is_empty())
+}
+
+test "the danger may run either way" {
+  // A larger tenant would take the settled one down, and the settled one would take a smaller.
+  crowd = crowd_of([0b101_011], 1)
+  expect not crowd.admits([0, 1, 2, 3, 5])
+  expect not crowd.admits([0, 3, 5])
+  expect crowd.admits([2, 3, 5])
+}
+
+test "a subset is admitted just if it's safe" (holdings: List<Holding>, need: Need) {
+  crowd = crowd_of(holdings.map(holding => holding | 0b100_000), need)
+  for holding in 0..64 {
+    servers = servers_in(holding)
+    expect crowd.admits(servers)
+      == (servers.size >= need
+        and spans_zones([3, 2, 1], servers)
+        and crowd.settled().all(other => are_safe_together(servers, other, need)))
+  }
+}
+
+test "subsets are ruled out just if one tenant clashes with them all" (
+  holdings: List<Holding>,
+  need: Need,
+  chosen: Holding,
+  others: Holding,
+) {
+  crowd = crowd_of(holdings.map(holding => holding | 0b100_000), need)
+  pool = others & ~chosen
+  for count in 0..=pool.count_ones() {
+    size = chosen.count_ones() + count
+    if size < need { continue }
+    subsets = List
+      .filled_by(64, bits => u8(bits))
+      .filter(bits => (bits & ~pool) == 0 and bits.count_ones() == count)
+      .map(bits => servers_in(chosen | bits))
+    is_ruled_out = crowd.rules_out(size, servers_in(chosen), [], 0)
+      or crowd.rules_out(size, servers_in(chosen), servers_in(pool), count)
+    expect is_ruled_out == crowd.settled()
+      .any(other => subsets.all(servers => not are_safe_together(servers, other, need)))
+  }
+}
+
+// These have wide sketches of several words, and servers that share a bit in them.
+test "one server makes the difference between large tenants" {
+  first = List<Size>.filled_by(100, at => at * 16)
+  var crowd = Crowd.new(inventory_of([4000]), 30, [tenant_on(first)], 100)
+  crowd.settle(0, tenant_on(first))
+  for extra in 0..=40 {
+    for shared in 60..=80 {
+      servers = first[..shared] + List<Size>.filled_by(extra + 10, at => 1600 + at * 32)
+      expect crowd.admits(servers) == (extra + 10 >= 30 and 100 - shared >= 30)
+    }
+  }
+}
