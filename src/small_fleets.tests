@@ -38,3 +38,30 @@ pub fn are_safe_together(first: [Size], second: [Size], need: Int) -> Bool {
   first.count(server => not second.has(server)) >= need
     and second.count(server => not first.has(server)) >= need
 }
+
+pub fn servers_by_zone(zones: [Int]) -> List<List<Size>> {
+  List.filled_by(
+    zones.size,
+    zone => List<Size>.filled_by(zones[zone], at => zones[..zone].sum() + at),
+  )
+}
+
+pub fn spanning_subsets(zones: [Int], size: Int) -> List<List<Size>> {
+  List.filled_by(1 << zones.sum(), servers_in)
+    .filter(servers => servers.size == size and spans_zones(zones, servers))
+}
+
+// Makes 200 draws for each of the subsets. No other may come up, and Pearson's chi-squared has to
+// be within five standard deviations of what equal chances give.
+pub fn expect_equal_chances(subsets: [List<Size>], draw: fn() -> List<Size>?) {
+  var counts = Map.of(subsets, servers => (servers, 0))
+  for _ in 0..200 * subsets.size {
+    servers = draw() else panic("nothing was drawn")
+    edit count = counts.get(servers.sorted()) else panic("{servers} was drawn")
+    count += 1
+  }
+
+  freedom = F64(subsets.size - 1)
+  chi_squared = F64(counts.values().sum(count => (count - 200).pow(2))) / 200.0
+  expect chi_squared <= freedom + 5.0 * (2.0 * freedom).sqrt()
+}
