@@ -248,6 +248,16 @@ pub fn Inventory.add_line(edit self, line: [u8]) {
   }
 }
 
+// These servers with the same numbers, and then the rest of the fleet's.
+pub fn Inventory.completed_by(self, fleet: Inventory) -> Inventory {
+  var all = copy self
+  for name in fleet.server_names {
+    _ = all.number_server(name) catch _ { panic("a fleet's servers are all ZONE/NAME") }
+  }
+
+  all
+}
+
 fn Inventory.check_listed(self, word: Str) {
   claim succeeds == @server_names.any(name => name == word)
 

@@ -1,0 +1,68 @@
+// Decides which tenants stay, and gives the others their servers.
+import random
+import ./assignments { Inventory, Tenant }
+import ./crowds { Crowd }
+import ./fleets { Positive }
+import ./lotteries { Lottery }
+import ./searches { Lineup, find_subset }
+
+pub data Request { size: Size, need: Positive, seed: u64, may_move: Bool }
+
+pub type Fate = kept | moved | added
+
+// The tenants and their fates are in the file's order.
+pub data Placement { inventory: Inventory, tenants: List<Tenant>, fates: List<Fate> }
+
+// Each has the tenant's name.
+pub type Stuck = has_to_move(Text) | no_room(Text)
+
+// The inventory has the whole fleet, numbered as the tenants' servers are.
+pub fn assign(take inventory: Inventory, tenants: [Tenant], request: Request) -> Placement {
+  require request.need <= request.size
+
+  var crowd = Crowd.new(inventory, request.need, tenants, request.size)
+  fates = settle_those_that_stay(edit crowd, tenants)
+  if not request.may_move and fates.find(:moved) is some(position) {
+    fail Stuck.has_to_move(tenants[position].name)
+  }
+
+  lineup = Lineup.of(crowd.inventory)
+  var lottery = Lottery.new(lineup.servers, lineup.zones), rng = random.new(request.seed)
+  for position in positions_of(fates, :moved) + positions_of(fates, :added) {
+    tenant = tenants[position]
+    servers = find_subset(crowd, lineup, request.size, tenant.servers, edit lottery, edit rng)
+      else fail Stuck.no_room(tenant.name)
+    crowd.settle(position, tenant_on(tenant.name, servers))
+  }
+
+  Placement { inventory: crowd.inventory, tenants: crowd.index.tenants, fates }
+}
+
+fn settle_those_that_stay(edit crowd: Crowd, tenants: [Tenant]) -> List<Fate> {
+  var fates = List<Fate>()
+  for position, tenant in tenants {
+    if tenant.servers.is_empty() {
+      fates.push(:added)
+    } else if crowd.admits(tenant.servers) {
+      crowd.settle(position, tenant)
+      fates.push(:kept)
+    } else {
+      fates.push(:moved)
+    }
+  }
+
+  fates
+}
+
+fn positions_of(fates: [Fate], fate: Fate) -> List<Size> {
+  List<Size>.filled_by(fates.size, position => position).filter(position => fates[position] == fate)
+}
+
+fn tenant_on(name: Str, servers: [Size]) -> Tenant {
+  var tenant = Tenant.new(name)
+  for server in servers {
+    if not tenant.add_server(server) { panic("a subset has no server twice") }
+  }
+
+  tenant
+}
