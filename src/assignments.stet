@@ -189,6 +189,15 @@ fn names_on(line: [u8]) -> List<Str> {
   words
 }
 
+// Returns a tenant's comment as it's written, from the # to the end of the line.
+pub fn comment_on(line: [u8]) -> [u8]? {
+  for at in 1..line.size {
+    if line[at] == '#' and separators.has(line[at - 1]) { return line[at..] }
+  }
+
+  none
+}
+
 spec fn Assignment.allows(self, word: Str) -> Bool {
   if @fleet is some(fleet) { fleet.server_names.any(name => name == word) } else { true }
 }
@@ -257,6 +266,8 @@ pub fn Inventory.completed_by(self, fleet: Inventory) -> Inventory {
 
   all
 }
+
+pub fn Inventory.number_of(self, name: Str) -> Size? { @server_numbers.get(name) }
 
 fn Inventory.check_listed(self, word: Str) {
   claim succeeds == @server_names.any(name => name == word)

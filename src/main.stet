@@ -1,4 +1,5 @@
 // The command `overlap`. This module reads the arguments and prints, and no other uses a port.
+import big { Nat }
 import cli
 import io
 import system
@@ -6,7 +7,9 @@ import ./arguments
 import ./assignments { Assignment, BadLine, Inventory }
 import ./audit_report
 import ./audits { fits_fleet, is_safe, safe_means_fit }
+import ./documents { Document, byte_order_mark }
 import ./fleets { Positive }
+import ./placements { Request, Stuck }
 import ./plan_report
 import ./plans
 import ./risks { Noisy, Scenario }
@@ -16,6 +19,8 @@ type Command =
   | plan(PlanOptions)  // compare subset sizes, and recommend one
   // check an assignment, with lines like: acme east/1 west/3
   | audit(file: cli.FileOrDash, AuditOptions)
+  // print an assignment with safe servers for each tenant that has none
+  | assign(file: cli.FileOrDash, AssignOptions)
 
 data PlanOptions {
   zones: Text,         // servers in each zone, such as 4,4,4
@@ -30,7 +35,16 @@ data AuditOptions {
   fleet: cli.FileOrDash?,  // a file that lists the real servers, like: east/1 east/2 west/1
 }
 
+data AssignOptions {
+  fleet: cli.FileOrDash,  // a file that lists the real servers, like: east/1 east/2 west/1
+  size: Positive,         // servers for each tenant that's placed
+  need: Positive,         // working servers that a tenant needs
+  seed: Nat?,             // a whole number that decides the draws, and is 0 if left out
+  mend: Bool,             // move the tenants that can't stay where they are
+}
+
 Command is cli.Cli
+AssignOptions is cli.Cli { seed as "--seed N" }
 AuditOptions is cli.Cli
 PlanOptions is cli.Cli { zones as "--zones LIST", sizes as "--sizes LIST" }
 
@@ -62,13 +76,24 @@ fn run_plan(options: PlanOptions) -> u8 {
   0
 }
 
-// Reads standard input if there's no path.
-fn read_lines(path: Path?, describe: fn(BadLine) -> Text, add_line: fn([u8]) fails BadLine) {
+// Reads standard input if there's no path. Returns true if a byte-order mark came before the lines.
+fn read_lines(
+  path: Path?,
+  describe: fn(BadLine) -> Text,
+  add_line: fn([u8]) fails BadLine,
+) -> Bool {
   var line_number = 0
-  io.reader_or_stdin(path).each_line(line => {
-    line_number += 1
-    add_line(line)
-  }) catch failure {
+  {
+    var reader = io.reader_or_stdin(path)
+    _ = reader.fill(byte_order_mark.size)
+    is_marked = reader.buffered().starts_with(byte_order_mark)
+    reader.each_line(line => {
+      line_number += 1
+      add_line(line)
+    })
+
+    is_marked
+  } catch failure {
     message = match failure {
       BadLine(bad) => "line {line_number}: {describe(bad)}"
       io.Error(e) => "{e}"
@@ -84,7 +109,7 @@ fn read_fleet(path: Path?) -> Inventory {
   }
 
   var fleet = Inventory.new()
-  read_lines(path, BadLine.fleet_message, line => fleet.add_line(line)) catch bad {
+  _ = read_lines(path, BadLine.fleet_message, line => fleet.add_line(line)) catch bad {
     fail bad_fleet(bad.message)
   }
 
@@ -103,7 +128,7 @@ fn read_assignment(path: Path?, fleet: Inventory?) -> Assignment {
   claim if succeeds { identical(result.fleet, fleet) }
 
   var assignment = Assignment.new(fleet)
-  read_lines(path, BadLine.message, line => assignment.add_line(line))
+  _ = read_lines(path, BadLine.message, line => assignment.add_line(line))
 
   // An export that failed shouldn't pass its audit.
   if assignment.inventory.zones.is_empty() {
@@ -113,6 +138,12 @@ fn read_assignment(path: Path?, fleet: Inventory?) -> Assignment {
   if assignment.ambiguity() is some(ambiguity) { fail BadInput { message: ambiguity.message() } }
 
   assignment
+}
+
+fn check_inputs_differ(assignment: Path?, fleet: Path?) {
+  if assignment is none and fleet is none {
+    fail BadInput { message: "the assignment and the fleet can't both be standard input" }
+  }
 }
 
 fn run_audit(path: Path?, options: AuditOptions) -> u8 {
@@ -128,10 +159,7 @@ fn run_audit(path: Path?, options: AuditOptions) -> u8 {
     }
   }
 
-  if path is none and options.fleet is some(file) and file.path() is none {
-    fail BadInput { message: "the assignment and the fleet can't both be standard input" }
-  }
-
+  if options.fleet is some(file) { check_inputs_differ(path, file.path()) }
   fleet = if options.fleet is some(file) { read_fleet(file.path()) } else { none }
   assignment = read_assignment(path, fleet)
   proof safe_means_fit(assignment, options.need)
@@ -141,6 +169,53 @@ fn run_audit(path: Path?, options: AuditOptions) -> u8 {
   })
 
   if is_clean { 0 } else { exit_findings }
+}
+
+fn read_document(path: Path?, fleet: Inventory) -> Document {
+  var document = Document.new(fleet)
+  is_marked = read_lines(path, BadLine.message, line => document.add_line(line))
+  document.is_marked = is_marked
+
+  assignment = document.assignment
+  if assignment.tenants.is_empty() {
+    fail BadInput { message: "the assignment has no tenants in it" }
+  }
+
+  if assignment.ambiguity() is some(ambiguity) { fail BadInput { message: ambiguity.message() } }
+  document
+}
+
+fn checked_size(size: Positive, need: Positive, fleet: Inventory) -> Size {
+  if size < need { fail BadInput { message: "--size is below --need" } }
+  if size < fleet.zones.size {
+    fail BadInput { message: "--size is below the fleet's number of zones, {fleet.zones.size}" }
+  }
+
+  servers = fleet.server_names.size
+  if size > servers {
+    fail BadInput { message: "--size is above the fleet's number of servers, {servers}" }
+  }
+
+  size
+}
+
+fn run_assign(path: Path?, options: AssignOptions) -> u8 {
+  check_inputs_differ(path, options.fleet.path())
+  fleet = read_fleet(options.fleet.path())
+  document = read_document(path, fleet)
+  request = Request {
+    size: checked_size(options.size, options.need, fleet),
+    need: options.need,
+    seed: options.seed?.limbs.first() else 0,  // The generator only uses the low 64 bits.
+    may_move: options.mend,
+  }
+
+  assignment = document.assignment
+  placement =
+    placements.assign(assignment.inventory.completed_by(fleet), assignment.tenants, request)
+  io.write_stdout(document.rewritten(placement))
+  io.print_error(placement.counts())
+  0
 }
 
 fn run() -> u8 {
@@ -154,6 +229,7 @@ fn run() -> u8 {
   match command {
     :plan(options) => run_plan(options)
     :audit(file, options) => run_audit(file.path(), options)
+    :assign(file, options) => run_assign(file.path(), options)
   }
 }
 
@@ -165,6 +241,7 @@ fn main() -> u8 {
   run() catch failure {
     match failure {
       BadInput(bad) => io.report(exit_bad_input, "overlap: {system.unquoted_line(bad.message)}")
+      Stuck(stuck) => io.report(exit_findings, "overlap: {system.unquoted_line(stuck.message())}")
       io.Error(e) => io.report(exit_lost_output, "overlap: the output is incomplete: {e}")
     }
   }

@@ -1,7 +1,7 @@
 // These tests run the real main on a simulated machine.
 import big { Integer }
 import unicode
-import server/scenarios { CommandResult, run_command, write_file }
+import server/scenarios { CommandResult, read_file, run_command, write_file }
 import ./audit_model { Line, Server, expected_audit }
 import ./chances { Chance }
 import ./plan_model { expected_for, without_padding }
@@ -683,6 +683,162 @@ test "with a fleet, an assignment's names are compared exactly and checked as ev
     for input in ["", "a\n", "a e1\n", "a e/1 e/1\n", "a e/1\na: e/1\n", "a e/1\n#42 e/9\n"] {
       run = audit_with(fleet, input)
       expect run.exit_code == 2 and run == run_command("audit - --need 1", input: input)
+    }
+  })
+}
+
+fn assign_with(fleet: Str, input: [u8], options: Str) -> CommandResult {
+  write_file("fleet", fleet)
+  write_file("tenants", input)
+  run_command("assign tenants --fleet fleet {options}")
+}
+
+fn assigned(stdout: Str, counts: Str) -> CommandResult {
+  CommandResult { stdout, stderr: "{counts}\n" }
+}
+
+fn stuck(message: Str) -> CommandResult {
+  CommandResult { exit_code: 1, stderr: "overlap: {message}\n" }
+}
+
+const two_by_two = "east/1 east/2 west/1 west/2\n"
+
+test "assigning changes only a new tenant's line, and no file" with scenarios {
+  with_tool(() => {
+    before = "# Customers\nacme,  east/1,west/1   # since May\n\n"
+    after = "birch\teast/1 west/2\ncedar east/2 west/1\n"
+    input = "{before}  delta\t#  signed today\n{after}"
+    expect assign_with("west/2 west/1\neast/1 east/2\n", input, "--size 2 --need 1") == assigned(
+      "{before}delta west/2 east/2 #  signed today\n{after}",
+      "Kept 3, moved 0, added 1.",
+    )
+    expect read_file("tenants") == input
+  })
+}
+
+test "an assignment with no servers can be assigned, and its lines end with LF" with scenarios {
+  with_tool(() => {
+    write_file("fleet", two_by_two)
+    expect run_command(
+      "assign - --fleet fleet --size 4 --need 2 --seed 7",
+      input: "# first\r\nacme",
+    ) == assigned("# first\nacme east/1 east/2 west/1 west/2\n", "Kept 0, moved 0, added 1.")
+  })
+}
+
+test "a comment keeps its spaces and commas, and a byte-order mark stays" with scenarios {
+  with_tool(() => {
+    expect assign_with(
+      "e/a#1",
+      "\u{feff},no#1,#a, b #c\t \r\n \t,\r\n\n",
+      "--size 1 --need 1",
+    ).stdout == "\u{feff}no#1 e/a#1 #a, b #c\t \n \t,\n\n"
+    expect assign_with("e/1", "\u{feff}# all\na  e/1 \n", "--size 1 --need 1")
+      == assigned("\u{feff}# all\na  e/1 \n", "Kept 1, moved 0, added 0.")
+  })
+}
+
+test "a new tenant is safe beside smaller and larger ones" with scenarios {
+  with_tool(() => {
+    kept = "acme east/1 west/1\nbirch east/2 west/1\ncedar east/1 east/2 east/3 west/2\n"
+    fleet = "east/1 east/2 east/3\nwest/1 west/2\n"
+    expect assign_with(fleet, kept + "delta\n", "--size 3 --need 1 --seed 42")
+      == assigned(kept + "delta east/3 west/1 west/2\n", "Kept 3, moved 0, added 1.")
+  })
+}
+
+test "assigning names the first tenant that there's no room for" with scenarios {
+  with_tool(() => {
+    input = "acme east/1 west/1\nbirch east/1 west/2\ncedar east/2 west/1\ndelta\nelm\nfir\n"
+    expect assign_with(two_by_two, input, "--size 2 --need 1") == stuck("there's no room for elm")
+  })
+}
+
+test "a tenant only moves with --mend, and then keeps what it can" with scenarios {
+  with_tool(() => {
+    fleet = "east/1 east/2 east/3\nwest/1 west/2 west/3\n"
+    (acme, cedar) = ("acme east/1 east/3 west/1\n", "cedar east/1 west/2 west/3\n")
+    input = "{acme}birch east/1 west/1 west/2\n{cedar}"
+    expect assign_with(fleet, input, "--size 3 --need 2")
+      == stuck("birch has to move, and only --mend allows that. An audit shows why")
+    expect assign_with(fleet, input, "--size 3 --need 2 --mend")
+      == assigned("{acme}birch east/2 west/1 west/2\n{cedar}", "Kept 2, moved 1, added 0.")
+  })
+}
+
+test "a tenant that moves chooses before a new one" with scenarios {
+  with_tool(() => {
+    kept = "acme east/1 west/1\ncedar east/1 west/2\n"
+    input = "delta\nbirch west/1 # one zone\n{kept}"
+    expect assign_with(two_by_two, input, "--size 2 --need 1 --mend --seed 3") == assigned(
+      "delta east/2 west/2\nbirch east/2 west/1 # one zone\n{kept}",
+      "Kept 2, moved 1, added 1.",
+    )
+  })
+}
+
+test "assigning refuses the files that an audit does, even with --mend" with scenarios {
+  with_tool(() => {
+    options = "--size 2 --need 1 --mend"
+    expect assign_with(two_by_two, "acme east/1 west/1\nbirch east/9 west/2\ncedar\n", options)
+      == refusal("line 2: the server east/9 isn't in the fleet")
+    for fleet in [two_by_two, "", "east/1 east/1", "east/1 west/1 west/1;"] {
+      for input in ["a e1", "a east/1 east/1", "a\na", "a east/1\na:", "#42 east/1", "a\rb"] {
+        run = assign_with(fleet, input, options)
+        expect run.exit_code == 2 and run == audit_with(fleet, input)
+      }
+    }
+
+    for empty in ["", "# nobody\n"] {
+      expect assign_with(two_by_two, empty, options)
+        == refusal("the assignment has no tenants in it")
+    }
+
+    expect assign_with(two_by_two, "a\na:\n", options)
+      == refusal("the tenant a: is also written as a")
+    expect run_command("assign gone --fleet fleet {options}")
+      == refusal("\"gone\": no such file or folder")
+    expect run_command("assign - --fleet - {options}", input: two_by_two)
+      == refusal("the assignment and the fleet can't both be standard input")
+  })
+}
+
+test "assigning refuses a size that can't work, even if nobody has to be placed" with scenarios {
+  with_tool(() => {
+    input = "acme east/1 east/2 west/1\n"
+    expect assign_with(two_by_two, input, "--size 2 --need 3") == refusal("--size is below --need")
+    expect assign_with(two_by_two, input, "--size 1 --need 1")
+      == refusal("--size is below the fleet's number of zones, 2")
+    for size in [5, Int.max_value()] {
+      expect assign_with(two_by_two, input, "--size {size} --need 1")
+        == refusal("--size is above the fleet's number of servers, 4")
+    }
+
+    for options in ["--size 2", "--need 1", "--size 2 --need 0", "--size 2 --size 2 --need 1"] {
+      expect assign_with(two_by_two, input, options).exit_code == 2
+    }
+
+    expect run_command("assign tenants --size 2 --need 1").exit_code == 2
+  })
+}
+
+test "the seed decides the draws, and is any whole number from 0" with scenarios {
+  with_tool(() => {
+    fleet = List.filled_by(30, server => "z{server % 3}/{server}").join(" ")
+    runs = [
+      "",
+      "--seed 0",
+      "--seed 1",
+      "--seed 1",
+      "--seed {u64.max_value()}",
+      "--seed {"9".repeat(30)}",
+    ].map(seed => assign_with(fleet, "a\nb\nc\n", "--size 6 --need 2 {seed}"))
+    expect runs.all(run => run.exit_code == 0) and runs[0] == runs[1] and runs[2] == runs[3]
+    expect Set.of(runs.map(run => run.stdout)).size == 4
+
+    for seed in ["-1", "1.5", "x", "1 --seed 1"] {
+      run = assign_with(fleet, "a\n", "--size 6 --need 2 --seed {seed}")
+      expect (run.exit_code, run.stdout) == (2, "")
     }
   })
 }

@@ -13,8 +13,21 @@ pub type Fate = kept | moved | added
 // The tenants and their fates are in the file's order.
 pub data Placement { inventory: Inventory, tenants: List<Tenant>, fates: List<Fate> }
 
+pub fn Placement.counts(self) -> Text {
+  "Kept {@count(:kept)}, moved {@count(:moved)}, added {@count(:added)}."
+}
+
+fn Placement.count(self, fate: Fate) -> Text { @fates.count(each => each == fate).with_commas() }
+
 // Each has the tenant's name.
 pub type Stuck = has_to_move(Text) | no_room(Text)
+
+pub fn Stuck.message(self) -> Text {
+  match self {
+    :has_to_move(name) => "{name} has to move, and only --mend allows that. An audit shows why"
+    :no_room(name) => "there's no room for {name}"
+  }
+}
 
 // The inventory has the whole fleet, numbered as the tenants' servers are.
 pub fn assign(take inventory: Inventory, tenants: [Tenant], request: Request) -> Placement {
