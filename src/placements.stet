@@ -41,10 +41,17 @@ pub fn assign(take inventory: Inventory, tenants: [Tenant], request: Request) ->
 
   lineup = Lineup.of(crowd.inventory)
   var lottery = Lottery.new(lineup.servers, lineup.zones), rng = random.new(request.seed)
+
+  // Room only shrinks, so a tenant can't keep more than the last one that had the same servers.
+  // Finding that out again would be slow if a line has been copied many times.
+  var most_kept = Map<List<Size>, Size>()
   for position in positions_of(fates, :moved) + positions_of(fates, :added) {
     tenant = tenants[position]
-    servers = find_subset(crowd, lineup, request.size, tenant.servers, edit lottery, edit rng)
+    had = tenant.servers.sorted()
+    most = most_kept.get(had) else min(had.size, request.size)
+    servers = find_subset(crowd, lineup, request.size, had, most, edit lottery, edit rng)
       else fail Stuck.no_room(tenant.name)
+    most_kept[had] = servers.count(server => had.has(server))
     crowd.settle(position, tenant_on(tenant.name, servers))
   }
 

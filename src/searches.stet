@@ -28,18 +28,20 @@ pub fn Lineup.of(inventory: Inventory) -> Lineup {
   Lineup { servers, zones, zone_ends }
 }
 
-// Returns one of the safe subsets that keep the most of `had`, or none if no subset is safe.
+// Returns one of the safe subsets that keep the most of `had`, or none if no subset is safe. None
+// of them may keep more than `most`.
 pub fn find_subset(
   crowd: Crowd,
   lineup: Lineup,
   size: Size,
   had: [Size],
+  most: Size,
   edit lottery: Lottery,
   edit rng: Rng,
 ) -> List<Size>? {
   search = Search { crowd, lineup, size }
   missing = List<Size>.filled_by(crowd.inventory.zones.size, zone => zone)
-  for kept in reverse 0..min(had.size, size) + 1 {
+  for kept in reverse 0..most + 1 {
     // No safe subset keeps more, so those that keep at least this many keep exactly this many.
     lottery.aim(had, kept, size - kept)
     var pick = Pick {}

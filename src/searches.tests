@@ -17,7 +17,7 @@ fn crowd_of(zones: [Int], need: Int, others: [List<Size>]) -> Crowd {
 fn find(crowd: Crowd, size: Int, had: [Size], edit rng: Rng) -> List<Size>? {
   lineup = Lineup.of(crowd.inventory)
   var lottery = Lottery.new(lineup.servers, lineup.zones)
-  find_subset(crowd, lineup, size, had, edit lottery, edit rng)
+  find_subset(crowd, lineup, size, had, min(had.size, size), edit lottery, edit rng)
 }
 
 // Tries every subset, and returns the safe ones that keep the most.
