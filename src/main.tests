@@ -1,7 +1,9 @@
 // These tests run the real main on a simulated machine.
 import big { Integer }
+import random { Rng }
 import unicode
 import server/scenarios { CommandResult, read_file, run_command, write_file }
+import ./assign_model { Entry, Job }
 import ./audit_model { Line, Server, expected_audit }
 import ./chances { Chance }
 import ./plan_model { expected_for, without_padding }
@@ -840,5 +842,58 @@ test "the seed decides the draws, and is any whole number from 0" with scenarios
       run = assign_with(fleet, "a\n", "--size 6 --need 2 --seed {seed}")
       expect (run.exit_code, run.stdout) == (2, "")
     }
+  })
+}
+
+// A few tenants of every kind in a small fleet, with a size and a need that aren't refused.
+fn random_job(edit rng: Rng) -> Job {
+  fleet = rng.sample(Server.all, rng.between(3, 6))
+  zones = Set.of(fleet.map(server => "{server.zone}")).size
+  size = rng.between(zones, max(zones, fleet.size - 1))
+  var entries = List<Entry>()
+  for at in 0..rng.between(1, 5) {
+    servers = rng.sample(fleet, rng.choice([0, 0, 1, size - 1, size, size, size + 1]) else 0)
+    gap = rng.choice([" ", "\t", " , "]) else ""
+    comment = rng.choice(["", "# was  west/9, east/9 "]) else ""
+    words = ["", "t{at}"] + servers.map(server => "{server.word}") + [comment]
+    entries.push(Entry {
+      name: "t{at}",
+      servers,
+      text: words.join(gap),
+      comment: if comment == "" { "" } else { " {comment}" },
+    })
+  }
+
+  Job { entries, fleet, size, need: rng.between(1, min(size, 2)), may_move: rng.below(4) > 0 }
+}
+
+test "assigning does what a plain model allows, and passes its audit" (seed: u32) with scenarios {
+  with_tool(() => {
+    var rng = random.new(seed)
+    for _ in 0..10 {
+      job = random_job(edit rng)
+      fleet = job.fleet.map(server => "{server.word}").join(" ")
+      input = job.entries.map(entry => entry.text).join("\r\n")
+      mend = if job.may_move { "--mend" } else { "" }
+      run = assign_with(fleet, input, "--size {job.size} --need {job.need} --seed {seed} {mend}")
+      expect job.allows(run)
+      if run.exit_code == 0 {
+        expect audit_with(fleet, run.stdout, job.need).exit_code == 0
+      }
+    }
+  })
+}
+
+test "over many seeds, a tenant that moves gets each of its subsets equally often" with scenarios {
+  with_tool(() => {
+    // It keeps e/1 and either of the others, and adds one of the three in the west.
+    var counts = Map<Text, Int>()
+    for seed in 0..300 {
+      options = "--size 3 --need 1 --mend --seed {seed}"
+      input = "a e/2 e/3 w/1 w/2 w/3\nb e/1 e/2 e/3\n"
+      counts.increment(assign_with("e/1 e/2 e/3 w/1 w/2 w/3", input, options).stdout)
+    }
+
+    expect counts.size == 6 and counts.all((_, count) => 30 <= count <= 70)
   })
 }
