@@ -1,7 +1,30 @@
 // The tenants whose servers are settled, and what's safe beside them.
 import ./assignments { Inventory, Tenant }
 import ./fleets { Positive }
-import ./threats { Index }
+import ./threats { Index, clashes, sharing_is_mutual, working, working_by_way_of }
+
+// Neither one's overload would take the other down.
+pub spec fn are_apart(a: [Size], b: [Size], need: Int) -> Bool {
+  working(a, b) >= need and working(b, a) >= need
+}
+
+pub spec fn are_servers(inventory: Inventory, servers: [Size]) -> Bool {
+  servers.all_distinct(server => server)
+    and every server in servers { server < inventory.server_names.size }
+}
+
+pub spec fn reaches(inventory: Inventory, servers: [Size], zone: Int) -> Bool {
+  any server in servers {
+    inventory.zone_of_server.get(server) is some(its) and its == zone
+  }
+}
+
+// What a tenant needs even if it has no neighbors.
+pub spec fn is_enough(inventory: Inventory, servers: [Size], need: Int) -> Bool {
+  are_servers(inventory, servers)
+    and servers.size >= need
+    and every zone in 0..inventory.zones.size { reaches(inventory, servers, zone) }
+}
 
 // Each tenant is in its place in the file, and has no servers until it's settled.
 pub type Crowd {
@@ -11,6 +34,28 @@ pub type Crowd {
   smallest: Int,  // the fewest servers that a settled tenant has
   largest: Int,   // and the most
 }
+  claim @need <= @smallest
+  claim every tenant in @index.tenants {
+    tenant.servers.is_empty()
+      or (is_enough(@inventory, tenant.servers, @need) and tenant.servers.size >= @smallest)
+  }
+  claim every position, tenant in @index.tenants {
+    every earlier in @index.tenants[..position] {
+      tenant.servers.is_empty()
+        or earlier.servers.is_empty()
+        or are_apart(tenant.servers, earlier.servers, @need)
+    }
+  }
+
+pub spec fn Crowd.is_clear(self, servers: [Size]) -> Bool {
+  every tenant in @index.tenants {
+    tenant.servers.is_empty() or are_apart(servers, tenant.servers, @need)
+  }
+}
+
+pub spec fn Crowd.is_safe(self, servers: [Size]) -> Bool {
+  is_enough(@inventory, servers, @need) and @is_clear(servers)
+}
 
 // Nobody is settled yet. Those that are placed will get `size` servers.
 pub fn Crowd.new(
@@ -19,6 +64,10 @@ pub fn Crowd.new(
   tenants: [Tenant],
   size: Size,
 ) -> Crowd {
+  claim identical(result.inventory, old inventory) and result.need == need
+  claim result.index.tenants.size == tenants.size
+  claim every tenant in result.index.tenants { tenant.servers.is_empty() }
+
   held = tenants.sum(tenant => if tenant.servers.is_empty() { size } else { tenant.servers.size })
   index = Index.vacant(tenants, held / max(tenants.size, 1))
   smallest = max(inventory.server_names.size, need)
@@ -26,6 +75,8 @@ pub fn Crowd.new(
 }
 
 pub fn Crowd.spans(self, servers: [Size]) -> Bool {
+  claim result == every zone in 0..@inventory.zones.size { reaches(@inventory, servers, zone) }
+
   for zone in 0..@inventory.zones.size {
     if not servers.any(server => @inventory.zone_of_server[server] == zone) { return false }
   }
@@ -35,10 +86,18 @@ pub fn Crowd.spans(self, servers: [Size]) -> Bool {
 
 // Says whether a tenant could be settled on these servers.
 pub fn Crowd.admits(self, servers: [Size]) -> Bool {
+  proved require are_servers(@inventory, servers)
+  claim result == @is_safe(servers)
+
   servers.size >= @need and @spans(servers) and not @rules_out(servers.size, servers, [], 0)
 }
 
 pub fn Crowd.settle(edit self, position: Size, take tenant: Tenant) {
+  proved require @is_safe(tenant.servers)
+  claim position < (old @index.tenants).size
+    and @index.tenants == (old @index.tenants).with_item_at(position, old tenant)
+  claim identical(@inventory, old @inventory) and @need == old @need
+
   @smallest = min(@smallest, tenant.servers.size)
   @largest = max(@largest, tenant.servers.size)
   @index.put(position, tenant)
@@ -47,6 +106,36 @@ pub fn Crowd.settle(edit self, position: Size, take tenant: Tenant) {
 // Looks for a settled tenant that's in a dangerous pair with every subset of `size` that has all of
 // `chosen` and at least `count` of `pool`. It may miss one that `chosen` rules out with no pool.
 pub fn Crowd.rules_out(self, size: Int, chosen: [Size], pool: [Size], count: Int) -> Bool {
+  proved require (chosen + pool).all_distinct(server => server)
+  proved require size >= @need and count <= pool.size
+  claim every subset: [Size] {
+    if result
+        and subset.size == size
+        and subset.all_distinct(server => server)
+        and working(chosen + pool, subset) <= pool.size - count {
+      not @is_clear(subset)
+    }
+  } by {
+    prove every tenant in @index.tenants {
+      if clashes(
+        chosen + pool,
+        tenant.servers,
+        chosen.size + count + @need - size,
+        @need - (pool.size - count),
+      ) {
+        not are_apart(subset, tenant.servers, @need)
+      }
+    } by {
+      sharing_is_mutual(subset, chosen + pool)
+      working_by_way_of(subset, chosen + pool, tenant.servers)
+      working_by_way_of(tenant.servers, chosen + pool, subset)
+    }
+  }
+
+  claim if pool.is_empty() and count == 0 and chosen.size == size {
+    result == not @is_clear(chosen)
+  }
+
   // At best, each server that's left out is one that the settled tenant holds.
   margin = @need - (pool.size - count)
 

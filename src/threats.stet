@@ -65,7 +65,7 @@ pub type Index {
   width: Width,
   wide_sketches: List<List<u64>>,
 }
-  claim lists_holders(@holders, @tenants)
+  claim lists_holders(@holders, @tenants) and lists_only_holders(@holders, @tenants)
   claim @wide_sketches.size == @tenants.size and every position, words in @wide_sketches {
     is_wide_sketch(words, @tenants[position].servers, @width)
   }
@@ -88,14 +88,24 @@ spec fn lists_holders(holders: Map<Size, List<Holder>>, tenants: [Tenant]) -> Bo
   }
 }
 
+spec fn lists_only_holders(holders: Map<Size, List<Holder>>, tenants: [Tenant]) -> Bool {
+  every _, listed in holders {
+    every holder in listed {
+      holder.position < tenants.size and not tenants[holder.position].servers.is_empty()
+    }
+  }
+}
+
 pub fn Index.of(take tenants: List<Tenant>) -> Index {
   claim result.tenants == old tenants
 
   var holders = Map<Size, List<Holder>>()
   for position, tenant in tenants {
+    invariant lists_only_holders(holders, tenants)
+
     holder = Holder { position, sketch: sketch_of(tenant.servers) }
     for at, server in tenant.servers {
-      invariant lists_holders(holders, tenants[..position])
+      invariant lists_holders(holders, tenants[..position]) and lists_only_holders(holders, tenants)
       invariant every earlier in tenant.servers[..at] {
         is_listed(holders, earlier, position, holder.sketch)
       }
@@ -111,6 +121,9 @@ pub fn Index.of(take tenants: List<Tenant>) -> Index {
 
 // These tenants without their servers, which `put` then gives them, about `typical_size` each.
 pub fn Index.vacant(tenants: [Tenant], typical_size: Size) -> Index {
+  claim result.tenants.size == tenants.size
+  claim every tenant in result.tenants { tenant.servers.is_empty() }
+
   width = width_for(typical_size)
   Index {
     tenants: tenants.map(tenant => Tenant.new(tenant.name)),
@@ -121,10 +134,20 @@ pub fn Index.vacant(tenants: [Tenant], typical_size: Size) -> Index {
 }
 
 pub fn Index.put(edit self, position: Size, take tenant: Tenant) {
-  require position < @tenants.size
+  require position < @tenants.size, not tenant.servers.is_empty()
+  claim @tenants == (old @tenants).with_item_at(position, old tenant)
 
   holder = Holder { position, sketch: sketch_of(tenant.servers) }
-  for server in tenant.servers { add_holder(edit @holders, server, holder) }
+  for at, server in tenant.servers {
+    invariant lists_holders(@holders, @tenants)
+    invariant lists_only_holders(@holders, @tenants.with_item_at(position, tenant))
+    invariant every earlier in tenant.servers[..at] {
+      is_listed(@holders, earlier, position, holder.sketch)
+    }
+
+    add_holder(edit @holders, server, holder)
+  }
+
   @wide_sketches[position] = wide_sketch_of(tenant.servers, @width)
   @tenants[position] = tenant
 }
@@ -134,6 +157,12 @@ fn add_holder(edit holders: Map<Size, List<Holder>>, server: Size, holder: Holde
   claim every other: Size, position: Int, sketch: u64 {
     if is_listed(old holders, other, position, sketch) {
       is_listed(holders, other, position, sketch)
+    }
+  }
+
+  claim every key, listed in holders {
+    every each in listed {
+      each == holder or ((old holders).get(key) is some(had) and had.has(each))
     }
   }
 
@@ -218,18 +247,56 @@ fn Index.left_at_least(self, victim: Size, noisy: Size) -> Int {
   left
 }
 
-// Says whether some tenant would leave fewer than `need` of these servers working, or would be left
-// with fewer than `their_need` by them. A tenant has no servers, or else at least `smallest`.
+// Their overload would leave fewer than `need` of these servers working, or they would be left with
+// fewer than `their_need`.
+pub spec fn clashes(servers: [Size], theirs: [Size], need: Int, their_need: Int) -> Bool {
+  not theirs.is_empty()
+    and (working(servers, theirs) < need or working(theirs, servers) < their_need)
+}
+
 pub fn Index.has_clash(self, servers: [Size], need: Int, their_need: Int, smallest: Int) -> Bool {
-  // Of any `enough` of the servers, such a tenant holds at least one.
+  proved require servers.all_distinct(server => server)
+  proved require need <= servers.size and their_need <= smallest
+  proved require every tenant in @tenants {
+    tenant.servers.is_empty() or tenant.servers.size >= smallest
+  }
+
+  claim result == any tenant in @tenants { clashes(servers, tenant.servers, need, their_need) }
+
+  // Of any `enough` of the servers, a tenant that clashes holds at least one.
   enough = max(need, servers.size + their_need - smallest)
+  prove every tenant in @tenants {
+    if clashes(servers, tenant.servers, need, their_need) {
+      working(servers, tenant.servers) < enough
+    }
+  } by {
+    sharing_is_mutual(servers, tenant.servers)
+  }
+
   if enough <= 0 { return false }
 
   quietest = servers.sorted_by(server => @holders_of(server).size)
   sketch = sketch_of(servers)
   words = wide_sketch_of(servers, @width)
-  for server in quietest[..enough] {
-    for holder in @holders_of(server) {
+  for at, server in quietest[..enough] {
+    invariant every tenant in @tenants {
+      if clashes(servers, tenant.servers, need, their_need) {
+        every tried in quietest[..at] { not tenant.servers.has(tried) }
+      }
+    }
+
+    holders = @holders_of(server)
+    for next, holder in holders {
+      invariant every position, tenant in @tenants {
+        if clashes(servers, tenant.servers, need, their_need) {
+          every tried in holders[..next] {
+            tried.position != position or tried.sketch != sketched(tenant.servers)
+          }
+        }
+      }
+
+      proof sketches_undercount(servers, @tenants[holder.position].servers)
+      proof sketches_undercount(@tenants[holder.position].servers, servers)
       if bits_left(sketch, holder.sketch) >= need
           and bits_left(holder.sketch, sketch) >= their_need {
         continue
@@ -240,6 +307,10 @@ pub fn Index.has_clash(self, servers: [Size], need: Int, their_need: Int, smalle
       if leaves_fewer(need, servers, words, theirs, their_words) { return true }
       if leaves_fewer(their_need, theirs, their_words, servers, words) { return true }
     }
+  }
+
+  prove every tenant in @tenants { not clashes(servers, tenant.servers, need, their_need) } by {
+    a_threat_holds_one(servers, quietest, tenant.servers, enough)
   }
 
   false
@@ -255,8 +326,19 @@ fn leaves_fewer(
   swamped: [Size],
   swamped_words: [u64],
 ) -> Bool {
+  proved require words.size >= 1
+  proved require is_wide_sketch(words, servers, words.size)
+  proved require is_wide_sketch(swamped_words, swamped, words.size)
+  claim result == (working(servers, swamped) < need)
+
   var left = 0
-  for word, bits in words { left += bits_left(bits, swamped_words[word]) }
+  for word, bits in words {
+    invariant left <= working_before(servers, swamped, word, words.size)
+
+    proof words_undercount(servers, swamped, word, words.size)
+    left += bits_left(bits, swamped_words[word])
+  }
+
   left < need and servers.count(server => not swamped.has(server)) < need
 }
 
