@@ -4,10 +4,13 @@
 // through all the subsets always ends, but there may be trillions. So the two take turns, and the
 // first to finish gives the answer. Each gives every safe subset the same chance, and which of them
 // finishes first doesn't depend on the subset that it picks.
+part proofs/searches
+
 import random { Rng }
 import ./assignments { Inventory }
-import ./crowds { Crowd }
+import ./crowds { Crowd, are_servers, reaches }
 import ./lotteries { Lottery }
+import ./threats { no_more_than, sharing_is_mutual, working }
 
 // The fleet's servers in the order that they're tried. That's zone by zone, and the small zones
 // come first, since they leave the least choice.
@@ -18,18 +21,41 @@ pub type Lineup {
 }
 
 pub fn Lineup.of(inventory: Inventory) -> Lineup {
+  claim result.lists(inventory)
+
   var zones = List.filled(inventory.zones.size, List<Size>())
   for server, zone in inventory.zone_of_server { zones[zone].push(server) }
 
-  servers = zones.sorted_by(zone => zone.size).flatten()
+  all = List<Size>.filled_by(inventory.server_names.size, server => server)
+  servers = all.sorted_by(server => {
+    zone = inventory.zone_of_server[server]
+    (zones[zone].size, zone)
+  })
+
   var zone_ends = List<Size>.filled(zones.size, 0)
   for place, server in servers { zone_ends[inventory.zone_of_server[server]] = place + 1 }
 
   Lineup { servers, zones, zone_ends }
 }
 
-// Returns one of the safe subsets that keep the most of `had`, or none if no subset is safe. None
-// of them may keep more than `most`.
+pub spec fn kept_by(subset: [Size], had: [Size]) -> Int { had.count(server => subset.has(server)) }
+
+pub spec fn is_choice(crowd: Crowd, size: Int, subset: [Size]) -> Bool {
+  subset.size == size and crowd.is_safe(subset)
+}
+
+// No safe subset of this size keeps more than `most` of `had`.
+pub spec fn keeps_at_most(crowd: Crowd, size: Int, had: [Size], most: Int) -> Bool {
+  every subset: [Size] {
+    if is_choice(crowd, size, subset) { kept_by(subset, had) <= most }
+  }
+}
+
+pub spec fn has_room(crowd: Crowd, size: Int) -> Bool {
+  any subset: [Size] { is_choice(crowd, size, subset) }
+}
+
+// Returns one of the safe subsets that keep the most of `had`, or none if no subset is safe.
 pub fn find_subset(
   crowd: Crowd,
   lineup: Lineup,
@@ -39,13 +65,23 @@ pub fn find_subset(
   edit lottery: Lottery,
   edit rng: Rng,
 ) -> List<Size>? {
-  search = Search { crowd, lineup, size }
+  proved require lineup.lists(crowd.inventory) and are_servers(crowd.inventory, had)
+  proved require size >= crowd.need and keeps_at_most(crowd, size, had, most)
+  claim if result is none { not has_room(crowd, size) }
+  claim if result is some(subset) {
+    is_choice(crowd, size, subset) and keeps_at_most(crowd, size, had, kept_by(subset, had))
+  }
+
   missing = List<Size>.filled_by(crowd.inventory.zones.size, zone => zone)
   for kept in reverse 0..most + 1 {
+    invariant keeps_at_most(crowd, size, had, kept - 1)
+
     // No safe subset keeps more, so those that keep at least this many keep exactly this many.
+    search = Search { crowd, lineup, size, had, kept }
     lottery.aim(had, kept, size - kept)
     var pick = Pick {}
     root = Branch { chosen: [], start: 0, had: copy had, to_keep: kept, missing }
+    proof root_has_all(search, root)
     search.visit(root, edit pick, edit lottery, edit rng)
     if pick.servers is not none { return pick.servers }
   }
@@ -53,7 +89,8 @@ pub fn find_subset(
   none
 }
 
-data Search { crowd: read Crowd, lineup: read Lineup, size: Size }
+// Looks for the safe subsets of `size` that keep at least `kept` of `had`.
+data Search { crowd: read Crowd, lineup: read Lineup, size: Size, had: [Size], kept: Size }
 
 // The subsets that have the chosen servers, and take the rest from `start` on in the lineup.
 data Branch {
@@ -68,6 +105,21 @@ data Branch {
 data Pick { servers: List<Size>? = none, is_drawn: Bool = false, seen: Size = 0 }
 
 fn Search.visit(self, take branch: Branch, edit pick: Pick, edit lottery: Lottery, edit rng: Rng) {
+  proved require @is_ready() and @is_consistent(branch)
+  proved require if pick.servers is some(subset) {
+    @accepts(subset)
+  } else {
+    pick.seen == 0 and not pick.is_drawn
+  }
+
+  claim if pick.servers is some(subset) {
+    @accepts(subset)
+  } else {
+    pick.seen == 0 and not pick.is_drawn
+  }
+
+  claim if pick.servers is none { old pick.servers is none and @is_barren(old branch) }
+
   if not @can_finish(branch) or @is_ruled_out(branch) { return }
   if branch.chosen.size == @size {
     // Replacing the pick this often leaves each subset that's been seen with the same chance.
@@ -77,20 +129,65 @@ fn Search.visit(self, take branch: Branch, edit pick: Pick, edit lottery: Lotter
   }
 
   while not pick.is_drawn and @can_finish(branch) {
-    drawn = lottery.draw(edit rng, servers => @crowd.spans(servers))
-    if drawn is some(servers) and @crowd.admits(servers) {
+    invariant @is_consistent(branch) and branch.chosen.size < @size
+    invariant if pick.servers is some(subset) {
+      @accepts(subset)
+    } else {
+      pick.seen == 0 and not pick.is_drawn
+    }
+
+    invariant if pick.servers is none { old pick.servers is none }
+    invariant if pick.servers is none and @is_barren(branch) { @is_barren(old branch) }
+
+    if @draw(edit lottery, edit rng) is some(servers) and @crowd.admits(servers) {
       pick = Pick { servers, is_drawn: true }
       return
     }
 
-    @visit(@taking_next(branch), edit pick, edit lottery, edit rng)
-    branch.had.retain(server => server != @lineup.servers[branch.start])
-    branch.start += 1
+    spec before = branch
+    taking = @taking_next(branch)
+    spec taken = taking
+    @visit(taking, edit pick, edit lottery, edit rng)
+    @skip_next(edit branch)
+    proof taken_or_skipped(self, before, taken, branch)
   }
 }
 
-fn Search.taking_next(self, branch: Branch) -> Branch {
+// The lottery isn't proved, so each of its draws is checked.
+fn Search.draw(self, edit lottery: Lottery, edit rng: Rng) -> List<Size>? {
+  claim if result is some(subset) {
+    are_servers(@crowd.inventory, subset)
+      and subset.size == @size
+      and kept_by(subset, @had) == @kept
+  }
+
+  subset = (try lottery.draw(edit rng, servers => @crowd.spans(servers))).sorted()
+  is_as_asked = subset.size == @size
+    and (every at in 1..subset.size { subset[at - 1] < subset[at] })
+    and subset.all(server => server < @crowd.inventory.server_names.size)
+    and @had.count(server => subset.has(server)) == @kept
+  if not is_as_asked { panic("a lottery draws what it's aimed at") }
+  subset
+}
+
+fn Search.skip_next(self, edit branch: Branch) {
+  proved require @is_ready() and @is_consistent(branch)
+  claim @is_consistent(branch)
+  claim branch.chosen == old branch.chosen and branch.start == old branch.start + 1
+
   next = @lineup.servers[branch.start]
+  branch.had.retain(server => server != next)
+  branch.start += 1
+}
+
+fn Search.taking_next(self, branch: Branch) -> Branch {
+  proved require @is_ready() and @is_consistent(branch) and branch.start < @lineup.servers.size
+  claim @is_consistent(result)
+  claim result.chosen == branch.chosen + [@lineup.servers[branch.start]]
+    and result.start == branch.start + 1
+
+  next = @lineup.servers[branch.start]
+  proof keeping_one_more(branch.chosen, next, @had)
   Branch {
     chosen: branch.chosen + [next],
     start: branch.start + 1,
@@ -102,6 +199,10 @@ fn Search.taking_next(self, branch: Branch) -> Branch {
 
 // Says whether the branch has a subset that spans the zones and keeps enough, safe or not.
 fn Search.can_finish(self, branch: Branch) -> Bool {
+  proved require @is_ready() and @is_consistent(branch)
+  claim result == @has_enough_left(branch)
+  claim if not result { @is_barren(branch) } by { barren_without_enough(self, branch) }
+
   left = @size - branch.chosen.size
   zone_of_server = @crowd.inventory.zone_of_server
   needing_others =
@@ -113,6 +214,12 @@ fn Search.can_finish(self, branch: Branch) -> Bool {
 }
 
 fn Search.is_ruled_out(self, branch: Branch) -> Bool {
+  proved require @has_enough_left(branch)
+  proved require @is_ready() and @is_consistent(branch)
+  claim if result { @is_barren(branch) }
+  claim if not result and branch.chosen.size == @size { @crowd.is_clear(branch.chosen) }
+
+  proof leaves_out_no_more(self, branch)
   chosen = branch.chosen
   left = @size - chosen.size
   @crowd.rules_out(@size, chosen, [], 0)
