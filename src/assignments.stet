@@ -259,6 +259,12 @@ pub fn Inventory.add_line(edit self, line: [u8]) {
 
 // These servers with the same numbers, and then the rest of the fleet's.
 pub fn Inventory.completed_by(self, fleet: Inventory) -> Inventory {
+  claim @server_names.is_prefix_of(result.server_names)
+  claim every name in fleet.server_names { result.server_names.has(name) }
+  claim every name in result.server_names {
+    @server_names.has(name) or fleet.server_names.has(name)
+  }
+
   var all = copy self
   for name in fleet.server_names {
     _ = all.number_server(name) catch _ { panic("a fleet's servers are all ZONE/NAME") }

@@ -9,7 +9,7 @@ import ./audit_report
 import ./audits { fits_fleet, is_safe, safe_means_fit }
 import ./documents { Document, byte_order_mark }
 import ./fleets { Positive }
-import ./placements { Request, Stuck }
+import ./placements { Request, Stuck, passes_audit }
 import ./plan_report
 import ./plans
 import ./risks { Noisy, Scenario }
@@ -172,6 +172,8 @@ fn run_audit(path: Path?, options: AuditOptions) -> u8 {
 }
 
 fn read_document(path: Path?, fleet: Inventory) -> Document {
+  claim if succeeds { identical(result.assignment.fleet, some(fleet)) }
+
   var document = Document.new(fleet)
   is_marked = read_lines(path, BadLine.message, line => document.add_line(line))
   document.is_marked = is_marked
@@ -200,6 +202,24 @@ fn checked_size(size: Positive, need: Positive, fleet: Inventory) -> Size {
 }
 
 fn run_assign(path: Path?, options: AssignOptions) -> u8 {
+  // What's passed on for writing is safe in the whole fleet, and has the file's tenants.
+  claim before Document.rewritten(document, placement) {
+    tenants = document.assignment.tenants
+    passes_audit(placement.inventory, placement.tenants, options.need)
+      and placement.tenants.size == tenants.size
+      and (every position, tenant in placement.tenants {
+        tenant.name == tenants[position].name
+          and (options.mend
+            or tenants[position].servers.is_empty()
+            or tenant.servers == tenants[position].servers)
+      })
+      and document.assignment.inventory.server_names.is_prefix_of(placement.inventory.server_names)
+      and any read_fleet(_) returned fleet {
+        (every name in fleet.server_names { placement.inventory.server_names.has(name) })
+          and every name in placement.inventory.server_names { fleet.server_names.has(name) }
+      }
+  }
+
   check_inputs_differ(path, options.fleet.path())
   fleet = read_fleet(options.fleet.path())
   document = read_document(path, fleet)
