@@ -128,6 +128,8 @@ pub fn Crowd.rules_out(self, size: Int, chosen: [Size], pool: [Size], count: Int
     } by {
       sharing_is_mutual(subset, chosen + pool)
       working_by_way_of(subset, chosen + pool, tenant.servers)
+
+      // The danger may also run the other way.
       working_by_way_of(tenant.servers, chosen + pool, subset)
     }
   }

@@ -122,9 +122,7 @@ fn settle_those_that_stay(edit crowd: Crowd, tenants: [Tenant]) -> List<Fate> {
 
   var fates = List<Fate>()
   for position, tenant in tenants {
-    invariant identical(crowd.inventory, old crowd.inventory) and crowd.need == old crowd.need
     invariant fates.size == position and has_just_the_kept(crowd, tenants, fates)
-    invariant are_fates(fates, crowd.inventory, tenants, crowd.need)
 
     if tenant.servers.is_empty() {
       fates.push(:added)

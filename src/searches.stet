@@ -129,14 +129,6 @@ fn Search.visit(self, take branch: Branch, edit pick: Pick, edit lottery: Lotter
   }
 
   while not pick.is_drawn and @can_finish(branch) {
-    invariant @is_consistent(branch) and branch.chosen.size < @size
-    invariant if pick.servers is some(subset) {
-      @accepts(subset)
-    } else {
-      pick.seen == 0 and not pick.is_drawn
-    }
-
-    invariant if pick.servers is none { old pick.servers is none }
     invariant if pick.servers is none and @is_barren(branch) { @is_barren(old branch) }
 
     if @draw(edit lottery, edit rng) is some(servers) and @crowd.admits(servers) {

@@ -77,23 +77,11 @@ proof fn taken_or_skipped(search: Search, branch: Branch, taking: Branch, skippi
   require skipping.chosen == branch.chosen
   require taking.start == branch.start + 1, skipping.start == branch.start + 1
   claim if search.is_barren(taking) and search.is_barren(skipping) { search.is_barren(branch) }
-
-  prove every subset: [Size] {
-    if search.is_on(branch, subset) {
-      search.is_on(taking, subset) or search.is_on(skipping, subset)
-    }
-  } by {
-    cases subset.has(search.lineup.servers[branch.start])
-  }
 }
 
 proof fn keeping_one_more(chosen: [Size], next: Size, had: [Size]) {
   require had.all_distinct(server => server), not chosen.has(next)
   claim kept_by(chosen + [next], had) == kept_by(chosen, had) + Int(had.has(next))
-
-  if had.find(next) is some(at) {
-    count_differs_at(had, at, server => (chosen + [next]).has(server), server => chosen.has(server))
-  }
 }
 
 // What a subset on a branch takes from the servers that are to come.
@@ -148,7 +136,6 @@ proof fn needs_enough_left(search: Search, branch: Branch, subset: [Size]) {
     rest.filter(server => not branch.had.has(server)),
   )
   no_more_than(branch.had, rest, server => subset.has(server), server => branch.had.has(server))
-  prove every zone in branch.missing { reaches(inventory, search.to_come(branch), zone) }
 }
 
 proof fn barren_without_enough(search: Search, branch: Branch) {
