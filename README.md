@@ -1,8 +1,9 @@
 # Tenant Overlap Planner
 
 If each tenant gets a small random subset of your servers, one tenant's overload rarely covers all of
-another's. `overlap` works out exactly how rarely, recommends a subset size, and audits an existing
-assignment for dangerous pairs. A subset has to have at least one server in every zone.
+another's. `overlap` works out exactly how rarely and recommends a subset size (`plan`), hands out
+safe subsets (`assign`), and checks an assignment for dangerous pairs (`audit`). A subset has to have
+at least one server in every zone.
 
 Build it with `stet release -o out/overlap`.
 
@@ -47,7 +48,7 @@ The chances hold if each tenant's subset is drawn independently, with every subs
 zones equally likely. Drawing any subset, and drawing again while it misses a zone, does that.
 Taking one server from each zone and then filling up at random doesn't.
 
-## Auditing an assignment
+## Assigning servers
 
 Give each tenant a line, with its name and then its servers as `ZONE/NAME`. A word that begins
 with `#` starts a comment. To comment a tenant out, put a space after the `#`: a line like
@@ -60,6 +61,47 @@ may be `-` for standard input, but not both.
     east/1 east/2 east/3 east/4 east/5
     west/1 west/2 west/3
     END
+
+A tenant with no servers is new, and `assign` gives it `--size` of them:
+
+    cat > tenants.txt <<END
+    acme   east/1 west/1 west/2  # since May
+    birch
+    cedar  # signed today
+    END
+
+    out/overlap assign tenants.txt --fleet fleet.txt --size 4 --need 2 > assigned.txt
+
+It changes no file, so send its output to a new one: with `> tenants.txt`, the shell would empty that
+file first. Only the lines of the tenants that it places change:
+
+    acme   east/1 west/1 west/2  # since May
+    birch east/2 east/3 east/4 west/3
+    cedar east/2 east/3 east/5 west/1 # signed today
+
+Then it writes `Kept 1, moved 0, added 2.` to standard error.
+
+A tenant that has servers stays, whatever its size, if it spans the fleet's zones, has the servers
+that it needs, and is in no dangerous pair with an earlier one that stays. A pair is dangerous if
+either one's overload leaves the other fewer than `--need` servers. Any other tenant has to move.
+That's costly, so `assign` names the first and stops, unless you give `--mend`.
+
+Those that move are placed first, and then the new ones. Each gets a subset that spans the zones and
+is in no dangerous pair with those that stay or were placed before it. One that moves keeps as many of
+its servers as such a subset allows, and each subset that remains is equally likely. The same input
+and `--seed N` always give the same output, and the seed is 0 if it's left out.
+
+If no subset is safe for a tenant, `assign` says that there's no room for it. Earlier draws aren't
+reconsidered, so **another seed may find room**.
+
+**A plan's chances assume independent draws, and these aren't**, since each avoids the tenants before
+it. After `assign`, no single overload takes a neighbor down, but several at once still can, and the
+plan's chance of that isn't exact for this assignment.
+
+## Auditing an assignment
+
+What `assign` writes passes an audit with the same fleet and need. Audit it again after any edit by
+hand. This assignment doesn't pass:
 
     out/overlap audit - --need 2 --fleet fleet.txt <<END
     acme   east/1 west/1 west/2
@@ -91,8 +133,11 @@ which can hide a dangerous pair, and a zone that every tenant misses goes unnoti
 
 The audit looks at one overload at a time, and not at tenants that are only dangerous together.
 
-The exit code is 0 if all is well, 1 if an audit found something, 2 for bad input and 3 if output was
-lost.
+## Exit codes
+
+The exit code is 0 if all is well, 2 for bad input and 3 if output was lost. It's 1 if an audit found
+something, or if `assign` found no room for a tenant, or one that has to move without `--mend`. With 1
+or 2, `assign` writes nothing to standard output.
 
 ## How long it takes
 
@@ -106,6 +151,18 @@ Large sizes are slow too, and each candidate adds its own time. A plan has no li
 An audit's time grows with the square of the number of tenants that share servers, and with the need.
 100,000 tenants on 99 servers take about a second if each has 6 and needs 1, and 7 s if each has 12
 and needs 4.
+
+While most subsets are safe, assigning takes about as long as auditing the result. With a size of 6
+and a need of 2 on 99 servers, adding or mending 100,000 tenants takes about a second, and adding
+500,000 takes 25 s. Adding 1,000 of size 40 to forty zones of two takes well under a second.
+
+**Assigning is slow when only a tiny share of a great many subsets is safe**, as in a fleet that's
+nearly full, or with a need that's close to the size. It draws until a subset is safe, and can only
+say that there's no room once it has ruled them all out. Filling 30 servers with tenants that have 6
+and need 2 takes 10 s, and filling 99 with those that have 6 and need 5 takes 20 s. With a need of 4
+there, or of 13 for those forty zones, it takes over a minute, and perhaps far longer. The same goes
+for a tenant that moves, if few of the subsets near its old one are safe. As with a plan, there's no
+limit on the work.
 
 ## What's proved, and what's tested
 
@@ -147,7 +204,23 @@ Proved of an audit, from where a line has been split into names:
 - The dangerous pairs depend only on the need and the names of each tenant's servers, so a fleet that
   lists those servers doesn't change them.
 
+Proved of assigning, from the tenants that were read to those that are passed on for writing, for
+every input on which it finishes:
+- Every tenant is there, in its place. Each has servers of the fleet, one or more in every zone and as
+  many as it needs, and no pair is dangerous.
+- A tenant stays just if the rule above says so, and then keeps exactly its servers. Without `--mend`,
+  nobody's servers change. Every other tenant gets exactly the size.
+- A tenant that moves keeps as many of its servers as any subset that's safe beside those that stay or
+  were placed before it.
+- There's said to be no room for a tenant only if no subset is safe beside those.
+
+That a random draw has the right size, no server twice and the right number of old servers is checked
+on every call, and the proofs rely on that check.
+
 Only tested:
+- That `assign` gives each subset the same chance, places tenants in the order above, names the first
+  that has to move, and repeats its output for a seed. So is writing its lines and counts. Its whole
+  output is compared with a plain model that tries every subset, and is then audited.
 - Reading the options and passing them on, splitting the files into lines and names, reading every
   line, and refusing a stray line break, a control character in a comment, or a comment that looks
   like a tenant.
