@@ -1,7 +1,8 @@
 # Notes
 
 ## Open questions about the spec
-None.
+- Should `--drain` be able to retire a whole zone? Today it can't. The zone is still in the fleet's file,
+  so rule 12 wants every tenant to have a server there, and `assign --mend` says that there's no room.
 
 ## Rules that must always hold
 1. Only subsets with a server in every zone are counted, and each of them once.
@@ -18,8 +19,10 @@ None.
 11. Giving a fleet that lists an assignment's servers never changes its dangerous pairs.
 12. What `assign` writes has every tenant, and passes `audit` with the same fleet and need.
 13. A tenant that stays keeps exactly its servers, and without `--mend` nobody moves.
-14. `assign` says that there's no room for a tenant only if no subset is safe beside those that stay or
-    were placed before it.
+14. `assign` says that there's no room for a tenant only if no subset without a drained server is safe
+    beside those that stay or were placed before it.
+15. No tenant in what `assign` writes has a drained server.
+16. Without `--drain`, `assign` gives the answer that it gave before that option, for every seed.
 
 ## Other rules
 - To span the zones is to have at least one server in every zone, however unevenly they're spread.
@@ -65,13 +68,20 @@ None.
 - The fleet's file is checked before the assignment is read. For a server that the fleet doesn't list,
   the error gives the first one and its line.
 - `assign` reads and refuses both files as the audit does, even with `--mend`, so a server that has left
-  the fleet has to be taken out by hand. But it accepts a file with no servers, if that has a tenant.
-- `assign` refuses a size that's below the need or the number of zones, or above the fleet, even if
-  nobody has to be placed.
-- A tenant with no servers is new. Any other stays, whatever its size, if it spans the fleet's zones, has
-  the servers that it needs, and is in no dangerous pair with an earlier one that stays. The rest move.
+  the fleet can't be drained. But it accepts a file with no servers, if that has a tenant.
+- `assign` refuses a size that's below the need or the number of zones, or above the number of servers
+  that aren't drained, even if nobody has to be placed.
+- `--drain` takes the fleet's servers, used or not, joined by commas in any order. Spaces around a name
+  are ignored, as in `--zones`. An empty list or entry is refused, and so is a server that the fleet
+  doesn't list or that's given twice, which the error names.
+- A tenant with no servers is new. Any other stays, whatever its size, if it has no drained server, spans
+  the fleet's zones, has the servers that it needs, and is in no dangerous pair with an earlier one that
+  stays. The rest move.
+- Without `--mend`, `assign` names the first tenant that has to move. If that has a drained server, it
+  names the first on its line, and doesn't point to an audit, even if the tenant is also unsafe.
 - Those that move are placed first and then the new ones, each in the file's order. One that moves keeps
-  as many of its servers as a safe subset allows, and each subset that remains is equally likely.
+  as many of its servers as a safe subset allows, and each subset that remains is equally likely. Only
+  subsets with no drained server count.
 - A placed tenant's line has its name, its servers in the fleet's order, and its comment from the `#` to
   the line's end, joined by single spaces. Every other line is written as it was, but ends with LF.
 - A byte-order mark at the start of the assignment is written back.
