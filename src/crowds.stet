@@ -26,15 +26,21 @@ pub spec fn is_enough(inventory: Inventory, servers: [Size], need: Int) -> Bool 
     and every zone in 0..inventory.zones.size { reaches(inventory, servers, zone) }
 }
 
+pub spec fn avoids(servers: [Size], drained: Set<Size>) -> Bool {
+  every server in servers { not drained.has(server) }
+}
+
 // Each tenant is in its place in the file, and has no servers until it's settled.
 pub type Crowd {
   pub readonly inventory: Inventory,
+  pub readonly drained: Set<Size>,  // the servers that nobody may be settled on
   pub readonly need: Positive,
   pub readonly index: Index,
   smallest: Int,  // the fewest servers that a settled tenant has
   largest: Int,   // and the most
 }
   claim @need <= @smallest
+  claim every tenant in @index.tenants { avoids(tenant.servers, @drained) }
   claim every tenant in @index.tenants {
     tenant.servers.is_empty()
       or (is_enough(@inventory, tenant.servers, @need) and tenant.servers.size >= @smallest)
@@ -54,24 +60,26 @@ pub spec fn Crowd.is_clear(self, servers: [Size]) -> Bool {
 }
 
 pub spec fn Crowd.is_safe(self, servers: [Size]) -> Bool {
-  is_enough(@inventory, servers, @need) and @is_clear(servers)
+  is_enough(@inventory, servers, @need) and avoids(servers, @drained) and @is_clear(servers)
 }
 
 // Nobody is settled yet. Those that are placed will get `size` servers.
 pub fn Crowd.new(
   take inventory: Inventory,
+  take drained: Set<Size>,
   need: Positive,
   tenants: [Tenant],
   size: Size,
 ) -> Crowd {
   claim identical(result.inventory, old inventory) and result.need == need
+  claim identical(result.drained, old drained)
   claim result.index.tenants.size == tenants.size
   claim every tenant in result.index.tenants { tenant.servers.is_empty() }
 
   held = tenants.sum(tenant => if tenant.servers.is_empty() { size } else { tenant.servers.size })
   index = Index.vacant(tenants, held / max(tenants.size, 1))
   smallest = max(inventory.server_names.size, need)
-  Crowd { inventory, need, index, smallest, largest: 0 }
+  Crowd { inventory, drained, need, index, smallest, largest: 0 }
 }
 
 pub fn Crowd.spans(self, servers: [Size]) -> Bool {
@@ -89,7 +97,10 @@ pub fn Crowd.admits(self, servers: [Size]) -> Bool {
   proved require are_servers(@inventory, servers)
   claim result == @is_safe(servers)
 
-  servers.size >= @need and @spans(servers) and not @rules_out(servers.size, servers, [], 0)
+  servers.size >= @need
+    and not servers.any(server => @drained.has(server))
+    and @spans(servers)
+    and not @rules_out(servers.size, servers, [], 0)
 }
 
 pub fn Crowd.settle(edit self, position: Size, take tenant: Tenant) {
@@ -97,6 +108,7 @@ pub fn Crowd.settle(edit self, position: Size, take tenant: Tenant) {
   claim position < (old @index.tenants).size
     and @index.tenants == (old @index.tenants).with_item_at(position, old tenant)
   claim identical(@inventory, old @inventory) and @need == old @need
+  claim identical(@drained, old @drained)
 
   @smallest = min(@smallest, tenant.servers.size)
   @largest = max(@largest, tenant.servers.size)

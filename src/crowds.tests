@@ -3,9 +3,9 @@ import ./small_fleets {
 }
 
 // Settles each of these tenants that it can, in a fleet of 3 + 2 + 1 servers.
-fn crowd_of(holdings: [Holding], need: Need) -> Crowd {
+fn crowd_of(holdings: [Holding], need: Need, drained: Holding = 0) -> Crowd {
   tenants = holdings.map(holding => tenant_on(servers_in(holding)))
-  var crowd = Crowd.new(inventory_of([3, 2, 1]), need, tenants, 3)
+  var crowd = Crowd.new(inventory_of([3, 2, 1]), Set.of(servers_in(drained)), need, tenants, 3)
   for position, tenant in tenants {
     if crowd.admits(tenant.servers) { crowd.settle(position, tenant) }
   }
@@ -23,6 +23,14 @@ test "the danger may run either way" {
   expect not crowd.admits([0, 1, 2, 3, 5])
   expect not crowd.admits([0, 3, 5])
   expect crowd.admits([2, 3, 5])
+}
+
+test "nobody is settled on a drained server" {
+  // Had the first been settled, the second would take it down.
+  crowd = crowd_of([0b101_011, 0b101_001], 1, drained: 0b000_010)
+  expect crowd.settled() == [[0, 3, 5]]
+  expect not crowd.admits([1, 4, 5])
+  expect crowd.admits([2, 4, 5])
 }
 
 test "a subset is admitted just if it's safe" (holdings: List<Holding>, need: Need) {
@@ -61,7 +69,7 @@ test "subsets are ruled out just if one tenant clashes with them all" (
 // These have wide sketches of several words, and servers that share a bit in them.
 test "one server makes the difference between large tenants" {
   first = List<Size>.filled_by(100, at => at * 16)
-  var crowd = Crowd.new(inventory_of([4000]), 30, [tenant_on(first)], 100)
+  var crowd = Crowd.new(inventory_of([4000]), Set(), 30, [tenant_on(first)], 100)
   crowd.settle(0, tenant_on(first))
   for extra in 0..=40 {
     for shared in 60..=80 {

@@ -98,7 +98,7 @@ pub fn assign(inventory: Inventory, tenants: [Tenant], request: Request) -> Plac
     not request.may_move and any settle_those_that_stay returned fates { fates.has(:moved) }
   }
 
-  var crowd = Crowd.new(inventory, request.need, tenants, request.size)
+  var crowd = Crowd.new(inventory, Set(), request.need, tenants, request.size)
   fates = settle_those_that_stay(edit crowd, tenants)
   if not request.may_move and fates.find(:moved) is some(position) {
     fail Stuck.has_to_move(tenants[position].name)
@@ -164,7 +164,7 @@ fn place_in_turn(edit crowd: Crowd, tenants: [Tenant], queue: [Size], request: R
   }
 
   size = request.size
-  lineup = Lineup.of(crowd.inventory)
+  lineup = Lineup.of(crowd.inventory, crowd.drained)
   var lottery = Lottery.new(lineup.servers, lineup.zones), rng = random.new(request.seed)
 
   // Room only shrinks, so a tenant can't keep more than the last one that had the same servers.

@@ -8,26 +8,27 @@ part proofs/searches
 
 import random { Rng }
 import ./assignments { Inventory }
-import ./crowds { Crowd, are_servers, reaches }
+import ./crowds { Crowd, are_servers, avoids, reaches }
 import ./lotteries { Lottery }
 import ./threats { no_more_than, sharing_is_mutual, working }
 
-// The fleet's servers in the order that they're tried. That's zone by zone, and the small zones
-// come first, since they leave the least choice.
+// The servers that aren't drained, in the order that they're tried. That's zone by zone, and the
+// small zones come first, since they leave the least choice.
 pub type Lineup {
   pub readonly servers: List<Size>,
   pub readonly zones: List<List<Size>>,
   zone_ends: List<Size>,  // for each zone, the place after its last server
 }
 
-pub fn Lineup.of(inventory: Inventory) -> Lineup {
-  claim result.lists(inventory)
-
-  var zones = List.filled(inventory.zones.size, List<Size>())
-  for server, zone in inventory.zone_of_server { zones[zone].push(server) }
+pub fn Lineup.of(inventory: Inventory, drained: Set<Size>) -> Lineup {
+  claim result.lists(inventory, drained)
 
   all = List<Size>.filled_by(inventory.server_names.size, server => server)
-  servers = all.sorted_by(server => {
+  usable = all.filter(server => not drained.has(server))
+  var zones = List.filled(inventory.zones.size, List<Size>())
+  for server in usable { zones[inventory.zone_of_server[server]].push(server) }
+
+  servers = usable.sorted_by(server => {
     zone = inventory.zone_of_server[server]
     (zones[zone].size, zone)
   })
@@ -65,7 +66,8 @@ pub fn find_subset(
   edit lottery: Lottery,
   edit rng: Rng,
 ) -> List<Size>? {
-  proved require lineup.lists(crowd.inventory) and are_servers(crowd.inventory, had)
+  proved require lineup.lists(crowd.inventory, crowd.drained)
+  proved require are_servers(crowd.inventory, had) and avoids(had, crowd.drained)
   proved require size >= crowd.need and keeps_at_most(crowd, size, had, most)
   claim if result is none { not has_room(crowd, size) }
   claim if result is some(subset) {

@@ -4,9 +4,9 @@ import ./small_fleets {
 }
 
 // Settles each of the tenants that it can.
-fn crowd_of(zones: [Int], need: Int, others: [List<Size>]) -> Crowd {
+fn crowd_of(zones: [Int], need: Int, others: [List<Size>], drained: [Size] = []) -> Crowd {
   tenants = others.map(servers => tenant_on(servers))
-  var crowd = Crowd.new(inventory_of(zones), need, tenants, 1)
+  var crowd = Crowd.new(inventory_of(zones), Set.of(drained), need, tenants, 1)
   for position, tenant in tenants {
     if crowd.admits(tenant.servers) { crowd.settle(position, tenant) }
   }
@@ -15,7 +15,7 @@ fn crowd_of(zones: [Int], need: Int, others: [List<Size>]) -> Crowd {
 }
 
 fn find(crowd: Crowd, size: Int, had: [Size], edit rng: Rng) -> List<Size>? {
-  lineup = Lineup.of(crowd.inventory)
+  lineup = Lineup.of(crowd.inventory, crowd.drained)
   var lottery = Lottery.new(lineup.servers, lineup.zones)
   find_subset(crowd, lineup, size, had, min(had.size, size), edit lottery, edit rng)
 }
@@ -24,6 +24,7 @@ fn find(crowd: Crowd, size: Int, had: [Size], edit rng: Rng) -> List<Size>? {
 fn best_subsets(zones: [Int], crowd: Crowd, size: Int, had: [Size]) -> List<List<Size>> {
   settled = crowd.index.tenants.filter(tenant => not tenant.servers.is_empty())
   safe = spanning_subsets(zones, size)
+    .filter(servers => not servers.any(server => crowd.drained.has(server)))
     .filter(servers => settled.all(other => are_safe_together(servers, other.servers, crowd.need)))
 
   most = safe.map(servers => servers.count(server => had.has(server))).max()
@@ -36,8 +37,9 @@ test "a subset is found just if one is safe, and keeps as much as any" (seed: u3
   zones = List.filled_by(rng.between(1, 3), _ => rng.between(1, 3))
   all = 1 << zones.sum()
   others = List.filled_by(rng.below(30), _ => servers_in(rng.below(all)))
-  crowd = crowd_of(zones, need, others)
-  had = servers_in(rng.below(all))
+  drained = each(0, rng.below(all) & rng.below(all))
+  crowd = crowd_of(zones, need, others, servers_in(drained))
+  had = servers_in(rng.below(all) & ~drained)
   for size in max(need, zones.size)..=zones.sum() {
     best = best_subsets(zones, crowd, size, had)
     match find(crowd, size, had, edit rng) {
@@ -59,6 +61,14 @@ test "the subsets that remain are equally likely, however few they are" {
   expect_equal_chances(best_subsets(zones, crowd, 3, had), () => find(crowd, 3, had, edit rng))
 }
 
+test "the subsets with no drained server are equally likely" {
+  zones = [4, 2, 3]
+  had = servers_in(each(0, 0b001_00_1001))
+  crowd = crowd_of(zones, 1, [[0, 2, 5, 6]], drained: [1, 4])
+  var rng = random.new(0)
+  expect_equal_chances(best_subsets(zones, crowd, 4, had), () => find(crowd, 4, had, edit rng))
+}
+
 test "trillions of subsets are ruled out at once" {
   var rng = random.new(0)
   zones = List.filled(40, 2)
@@ -76,6 +86,9 @@ test "trillions of subsets are ruled out at once" {
 
   // Every subset has the last zone's one server.
   expect find(crowd_of([500, 500, 1], 6, [[0, 1, 2, 3, 500, 1000]]), 6, [], edit rng) is none
+
+  // None reaches a zone whose servers are all drained.
+  expect find(crowd_of(zones, 1, [], drained: [78, 79]), 40, evens[..39], edit rng) is none
 }
 
 test "the one safe subset among a trillion is found" {

@@ -1,17 +1,19 @@
 // Why the search never passes over a safe subset.
 part of searches
 
-pub spec fn Lineup.lists(self, inventory: Inventory) -> Bool {
+pub spec fn Lineup.lists(self, inventory: Inventory, drained: Set<Size>) -> Bool {
   are_servers(inventory, @servers)
     and (every server: Size {
-      if server < inventory.server_names.size { @servers.has(server) }
+      if server < inventory.server_names.size { @servers.has(server) == not drained.has(server) }
     })
     and @zone_ends.size == inventory.zones.size
     and every place, server in @servers { place < @zone_ends[inventory.zone_of_server[server]] }
 }
 
 spec fn Search.is_ready(self) -> Bool {
-  @lineup.lists(@crowd.inventory) and are_servers(@crowd.inventory, @had) and @size >= @crowd.need
+  @lineup.lists(@crowd.inventory, @crowd.drained)
+    and are_servers(@crowd.inventory, @had)
+    and @size >= @crowd.need
 }
 
 spec fn Search.accepts(self, subset: [Size]) -> Bool {
@@ -27,6 +29,7 @@ spec fn Search.is_consistent(self, branch: Branch) -> Bool {
   inventory = @crowd.inventory
   branch.start <= @lineup.servers.size
     and are_servers(inventory, branch.chosen)
+    and avoids(branch.chosen, @crowd.drained)
     and (every server in branch.chosen { not @to_come(branch).has(server) })
     and branch.had.all_distinct(server => server)
     and (every server in branch.had { @had.has(server) and @to_come(branch).has(server) })
