@@ -228,6 +228,7 @@ fn run_assign(path: Path?, options: AssignOptions) -> u8 {
     need: options.need,
     seed: options.seed?.limbs.first() else 0,  // The generator only uses the low 64 bits.
     may_move: options.mend,
+    drained: Set(),
   }
 
   assignment = document.assignment

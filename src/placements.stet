@@ -3,13 +3,13 @@ part proofs/placements
 
 import random
 import ./assignments { Inventory, Tenant }
-import ./crowds { Crowd, are_apart, are_servers, is_enough }
+import ./crowds { Crowd, are_apart, are_servers, avoids, is_enough }
 import ./fleets { Positive }
 import ./lotteries { Lottery }
 import ./searches { Lineup, find_subset, has_room, keeps_at_most, kept_by }
 import ./threats { no_more_than, takes_down }
 
-pub data Request { size: Size, need: Positive, seed: u64, may_move: Bool }
+pub data Request { size: Size, need: Positive, seed: u64, may_move: Bool, drained: Set<Size> }
 
 pub type Fate = kept | moved | added
 
@@ -22,12 +22,15 @@ pub fn Placement.counts(self) -> Text {
 
 fn Placement.count(self, fate: Fate) -> Text { @fates.count(each => each == fate).with_commas() }
 
-// Each has the tenant's name.
-pub type Stuck = has_to_move(Text) | no_room(Text)
+pub type Stuck =
+  | has_to_move(name: Text)
+  | has_to_leave(name: Text, drained_server: Text)
+  | no_room(name: Text)
 
 pub fn Stuck.message(self) -> Text {
   match self {
     :has_to_move(name) => "{name} has to move, and only --mend allows that. An audit shows why"
+    :has_to_leave(name, server) => "{name} has to move off {server}, and only --mend allows that"
     :no_room(name) => "there's no room for {name}"
   }
 }
@@ -41,14 +44,22 @@ pub spec fn passes_audit(inventory: Inventory, tenants: [Tenant], need: Int) -> 
 }
 
 // The rule for who stays, for the first `fates.size` tenants.
-spec fn are_fates(fates: [Fate], inventory: Inventory, tenants: [Tenant], need: Int) -> Bool {
+spec fn are_fates(
+  fates: [Fate],
+  inventory: Inventory,
+  tenants: [Tenant],
+  need: Int,
+  drained: Set<Size>,
+) -> Bool {
   fates.size <= tenants.size and every position, fate in fates {
     servers = tenants[position].servers
     (fate == :added) == servers.is_empty()
       and (fate == :kept)
-        == (is_enough(inventory, servers, need) and every earlier in 0..position {
-          fates[earlier] != :kept or are_apart(servers, tenants[earlier].servers, need)
-        })
+        == (avoids(servers, drained)
+          and is_enough(inventory, servers, need)
+          and every earlier in 0..position {
+            fates[earlier] != :kept or are_apart(servers, tenants[earlier].servers, need)
+          })
   }
 }
 
@@ -61,8 +72,12 @@ pub fn assign(inventory: Inventory, tenants: [Tenant], request: Request) -> Plac
   }
 
   claim if succeeds {
+    every tenant in result.tenants { avoids(tenant.servers, request.drained) }
+  }
+
+  claim if succeeds {
     result.tenants.size == result.fates.size == tenants.size
-      and are_fates(result.fates, inventory, tenants, request.need)
+      and are_fates(result.fates, inventory, tenants, request.need, request.drained)
       and every position, tenant in result.tenants {
         tenant.name == tenants[position].name
           and if result.fates[position] == :kept {
@@ -82,6 +97,7 @@ pub fn assign(inventory: Inventory, tenants: [Tenant], request: Request) -> Plac
   // Room is looked for beside just those that stay, and only its lack stops a run that may move.
   claim before place_in_turn(crowd, all, _, asked) {
     identical(crowd.inventory, inventory)
+      and identical(crowd.drained, request.drained)
       and crowd.need == request.need
       and all == tenants
       and asked == request
@@ -94,14 +110,19 @@ pub fn assign(inventory: Inventory, tenants: [Tenant], request: Request) -> Plac
     }
   }
 
-  claim if fails Stuck.has_to_move(_) {
+  claim if fails Stuck.has_to_move(_) or fails Stuck.has_to_leave(_, _) {
     not request.may_move and any settle_those_that_stay returned fates { fates.has(:moved) }
   }
 
-  var crowd = Crowd.new(inventory, Set(), request.need, tenants, request.size)
+  var crowd = Crowd.new(inventory, request.drained, request.need, tenants, request.size)
   fates = settle_those_that_stay(edit crowd, tenants)
   if not request.may_move and fates.find(:moved) is some(position) {
-    fail Stuck.has_to_move(tenants[position].name)
+    tenant = tenants[position]
+    if tenant.servers.first_where(server => request.drained.has(server)) is some(server) {
+      fail Stuck.has_to_leave(tenant.name, inventory.server_names[server])
+    }
+
+    fail Stuck.has_to_move(tenant.name)
   }
 
   queue = queue_for(fates)
@@ -117,7 +138,9 @@ fn settle_those_that_stay(edit crowd: Crowd, tenants: [Tenant]) -> List<Fate> {
   proved require every tenant in crowd.index.tenants { tenant.servers.is_empty() }
   proved require every tenant in tenants { are_servers(crowd.inventory, tenant.servers) }
   claim identical(crowd.inventory, old crowd.inventory) and crowd.need == old crowd.need
-  claim result.size == tenants.size and are_fates(result, crowd.inventory, tenants, crowd.need)
+  claim identical(crowd.drained, old crowd.drained)
+  claim result.size == tenants.size
+    and are_fates(result, crowd.inventory, tenants, crowd.need, crowd.drained)
   claim has_just_the_kept(crowd, tenants, result)
 
   var fates = List<Fate>()
@@ -175,7 +198,7 @@ fn place_in_turn(edit crowd: Crowd, tenants: [Tenant], queue: [Size], request: R
     invariant every had, most in most_kept { keeps_at_most(crowd, size, had, most) }
     invariant every earlier in 0..turn { kept_the_most(crowd, tenants, queue, earlier, size) }
 
-    had = tenants[position].servers.sorted()
+    had = tenants[position].servers.filter(server => not crowd.drained.has(server)).sorted()
     proof keeps_no_more_than_it_can(crowd, size, had)
     most = most_kept.get(had) else min(had.size, size)
     servers = find_subset(crowd, lineup, size, had, most, edit lottery, edit rng) else return turn
@@ -188,7 +211,9 @@ fn place_in_turn(edit crowd: Crowd, tenants: [Tenant], queue: [Size], request: R
       kept_by(servers, tenants[position].servers),
     ) by {
       prove every subset: [Size] {
-        kept_by(subset, had) == kept_by(subset, tenants[position].servers)
+        if avoids(subset, crowd.drained) {
+          kept_by(subset, had) == kept_by(subset, tenants[position].servers)
+        }
       }
     }
 

@@ -24,6 +24,7 @@ spec fn kept_the_most(
   got = crowd.index.tenants.get(position) else return false
   every subset: [Size] {
     if subset.size == size
+        and avoids(subset, crowd.drained)
         and is_enough(crowd.inventory, subset, crowd.need)
         and (every at, other in crowd.index.tenants {
           queue[turn..].has(at)
@@ -44,6 +45,7 @@ spec fn has_placed(
   size: Int,
 ) -> Bool {
   identical(crowd.inventory, before.inventory)
+    and identical(crowd.drained, before.drained)
     and crowd.need == before.need
     and crowd.index.tenants.size == before.index.tenants.size == tenants.size
     and every position, settled in crowd.index.tenants {
@@ -66,6 +68,7 @@ proof fn still_kept_the_most(
 ) {
   require 0 <= earlier <= turn < queue.size, queue.all_distinct(position => position)
   require identical(after.inventory, before.inventory), after.need == before.need
+  require identical(after.drained, before.drained)
   require after.index.tenants.size == before.index.tenants.size == tenants.size
   require every position in queue { position < tenants.size }
   require every position in queue[turn..] { before.index.tenants[position].servers.is_empty() }
