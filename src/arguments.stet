@@ -25,8 +25,23 @@ pub fn parse_sizes(text: Str) -> List<SizeRange>? {
   ranges
 }
 
+// Reads servers' names, as in "east/3,west/1".
+pub fn parse_servers(text: Str) -> List<Text>? {
+  var names = List<Text>()
+  for part in text.split(',') {
+    name = part.trim()
+    if name.is_empty() { return none }
+    names.push(name)
+  }
+
+  names
+}
+
 expect parse_fleet("4, 4,3")?.servers == 11
 expect parse_fleet(each("", "4,", "4,0", "4,-1", "4.5", "9223372036854775807,1")) is none
 
 expect parse_sizes("3-6,9") == [SizeRange { first: 3, last: 6 }, SizeRange { first: 9, last: 9 }]
 expect parse_sizes(each("", "0", "-3", "3-", "6-3", "1-2-3", "3,,4", "x")) is none
+
+expect parse_servers("w/1, e/3,e/1") == ["w/1", "e/3", "e/1"]
+expect parse_servers(each("", " ", ",", "e/1,", ",e/1", "e/1, ,e/2")) is none

@@ -41,10 +41,11 @@ data AssignOptions {
   need: Positive,         // working servers that a tenant needs
   seed: Nat?,             // a whole number that decides the draws, and is 0 if left out
   mend: Bool,             // move the tenants that can't stay where they are
+  drain: Text?,           // servers to leave empty in this run, such as east/3,west/1
 }
 
 Command is cli.Cli
-AssignOptions is cli.Cli { seed as "--seed N" }
+AssignOptions is cli.Cli { seed as "--seed N", drain as "--drain LIST" }
 AuditOptions is cli.Cli
 PlanOptions is cli.Cli { zones as "--zones LIST", sizes as "--sizes LIST" }
 
@@ -187,15 +188,33 @@ fn read_document(path: Path?, fleet: Inventory) -> Document {
   document
 }
 
-fn checked_size(size: Positive, need: Positive, fleet: Inventory) -> Size {
+// The inventory has the whole fleet.
+fn read_drained(list: Str, inventory: Inventory) -> Set<Size> {
+  names = arguments.parse_servers(list) else fail BadInput {
+    message: "--drain has to give servers joined by commas, such as east/3,west/1",
+  }
+
+  var drained = Set<Size>()
+  for name in names {
+    server = inventory.number_of(name) else fail bad_drain(:unknown_server(name))
+    if not drained.add(server) { fail bad_drain(:repeated_server(name)) }
+  }
+
+  drained
+}
+
+fn bad_drain(bad: BadLine) -> BadInput { BadInput { message: "--drain: {bad.message()}" } }
+
+fn checked_size(size: Positive, need: Positive, fleet: Inventory, drained: Size) -> Size {
   if size < need { fail BadInput { message: "--size is below --need" } }
   if size < fleet.zones.size {
     fail BadInput { message: "--size is below the fleet's number of zones, {fleet.zones.size}" }
   }
 
-  servers = fleet.server_names.size
-  if size > servers {
-    fail BadInput { message: "--size is above the fleet's number of servers, {servers}" }
+  usable = fleet.server_names.size - drained
+  if size > usable {
+    which = if drained == 0 { "servers" } else { "servers that aren't drained" }
+    fail BadInput { message: "--size is above the fleet's number of {which}, {usable}" }
   }
 
   size
@@ -223,17 +242,17 @@ fn run_assign(path: Path?, options: AssignOptions) -> u8 {
   check_inputs_differ(path, options.fleet.path())
   fleet = read_fleet(options.fleet.path())
   document = read_document(path, fleet)
+  inventory = document.assignment.inventory.completed_by(fleet)
+  drained = if options.drain is some(list) { read_drained(list, inventory) } else { Set<Size>() }
   request = Request {
-    size: checked_size(options.size, options.need, fleet),
+    size: checked_size(options.size, options.need, fleet, drained.size),
     need: options.need,
     seed: options.seed?.limbs.first() else 0,  // The generator only uses the low 64 bits.
     may_move: options.mend,
-    drained: Set(),
+    drained,
   }
 
-  assignment = document.assignment
-  placement =
-    placements.assign(assignment.inventory.completed_by(fleet), assignment.tenants, request)
+  placement = placements.assign(inventory, document.assignment.tenants, request)
   io.write_stdout(document.rewritten(placement))
   io.print_error(placement.counts())
   0
