@@ -6,7 +6,18 @@ import ./audit_model { Server }
 // `text` is the whole line without its ending, and `comment` is empty or begins with a space.
 pub data Entry { name: Text, servers: List<Server>, text: Text, comment: Text }
 
-pub data Job { entries: List<Entry>, fleet: List<Server>, size: Int, need: Int, may_move: Bool }
+pub data Job {
+  entries: List<Entry>,
+  fleet: List<Server>,
+  size: Int,
+  need: Int,
+  may_move: Bool,
+  drained: List<Server> = [],
+}
+
+fn Job.first_drained(self, entry: Entry) -> Server? {
+  entry.servers.first_where(server => @drained.has(server))
+}
 
 fn Job.is_safe(self, servers: [Server], others: [List<Server>]) -> Bool {
   servers.size >= @need
@@ -20,7 +31,10 @@ fn Job.is_safe(self, servers: [Server], others: [List<Server>]) -> Bool {
 // Each subset that the tenant may be given, with its servers in the fleet's order.
 fn Job.choices(self, entry: Entry, others: [List<Server>]) -> List<List<Server>> {
   var subsets: List<List<Server>> = [[]]
-  for server in @fleet { subsets += subsets.map(subset => subset + [server]) }
+  for server in @fleet {
+    if not @drained.has(server) { subsets += subsets.map(subset => subset + [server]) }
+  }
+
   safe = subsets.filter(subset => subset.size == @size and @is_safe(subset, others))
   most = safe.map(subset => subset.count(server => entry.servers.has(server))).max()
   safe.filter(subset => subset.count(server => entry.servers.has(server)) == most)
@@ -32,7 +46,7 @@ pub fn Job.allows(self, run: CommandResult) -> Bool {
   for at, entry in @entries {
     if entry.servers.is_empty() {
       new.push(at)
-    } else if @is_safe(entry.servers, staying) {
+    } else if @first_drained(entry) is none and @is_safe(entry.servers, staying) {
       staying.push(entry.servers)
     } else {
       moving.push(at)
@@ -41,6 +55,10 @@ pub fn Job.allows(self, run: CommandResult) -> Bool {
 
   if not @may_move and moving.first() is some(first) {
     name = @entries[first].name
+    if @first_drained(@entries[first]) is some(server) {
+      return run == stuck("{name} has to move off {server.word}, and only --mend allows that")
+    }
+
     return run == stuck("{name} has to move, and only --mend allows that. An audit shows why")
   }
 

@@ -971,19 +971,42 @@ fn random_job(edit rng: Rng) -> Job {
   Job { entries, fleet, size, need: rng.between(1, min(size, 2)), may_move: rng.below(4) > 0 }
 }
 
+fn expect_assign(job: Job, seed: u32) {
+  fleet = job.fleet.map(server => "{server.word}").join(" ")
+  input = job.entries.map(entry => entry.text).join("\r\n")
+  drained = job.drained.map(server => "{server.word}")
+  var options = "--size {job.size} --need {job.need} --seed {seed}"
+  if job.may_move { options.add(" --mend") }
+  if not drained.is_empty() { options.add(" --drain {drained.join(",")}") }
+
+  run = assign_with(fleet, input, options)
+  expect job.allows(run)
+  if run.exit_code == 0 {
+    expect audit_with(fleet, run.stdout, job.need).exit_code == 0
+
+    // The audit refuses any server that has left the fleet.
+    rest = job.fleet.filter(server => not job.drained.has(server)).map(server => "{server.word}")
+    if not drained.is_empty() {
+      expect audit_with(rest.join(" "), run.stdout, job.need).exit_code == 0
+    }
+  }
+}
+
 test "assigning does what a plain model allows, and passes its audit" (seed: u32) with scenarios {
+  with_tool(() => {
+    var rng = random.new(seed)
+    for _ in 0..10 { expect_assign(random_job(edit rng), seed) }
+  })
+}
+
+test "draining does what the model allows, and its servers can go" (seed: u32) with scenarios {
   with_tool(() => {
     var rng = random.new(seed)
     for _ in 0..10 {
       job = random_job(edit rng)
-      fleet = job.fleet.map(server => "{server.word}").join(" ")
-      input = job.entries.map(entry => entry.text).join("\r\n")
-      mend = if job.may_move { "--mend" } else { "" }
-      run = assign_with(fleet, input, "--size {job.size} --need {job.need} --seed {seed} {mend}")
-      expect job.allows(run)
-      if run.exit_code == 0 {
-        expect audit_with(fleet, run.stdout, job.need).exit_code == 0
-      }
+      spare = job.fleet.size - job.size
+      drained = rng.sample(job.fleet, rng.between(min(spare, 1), spare))
+      expect_assign(Job { ..job, drained }, seed)
     }
   })
 }
@@ -999,5 +1022,22 @@ test "over many seeds, a tenant that moves gets each of its subsets equally ofte
     }
 
     expect counts.size == 6 and counts.all((_, count) => 30 <= count <= 70)
+  })
+}
+
+test "over many seeds, a drained server is replaced by each other one equally often"
+    with scenarios {
+  with_tool(() => {
+    var counts = Map<Text, Int>()
+    for seed in 0..200 {
+      options = "--size 3 --need 1 --mend --drain e/2,w/3 --seed {seed}"
+      counts.increment(
+        assign_with("e/1 e/2 e/3 e/4 e/5 w/1 w/2 w/3", "a e/1 e/2 w/1\n", options).stdout
+      )
+    }
+
+    expect counts.keys().sorted()
+      == ["a e/1 e/3 w/1\n", "a e/1 e/4 w/1\n", "a e/1 e/5 w/1\n", "a e/1 w/1 w/2\n"]
+    expect counts.all((_, count) => 30 <= count <= 70)
   })
 }
