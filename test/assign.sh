@@ -15,10 +15,11 @@ make_tenants() {
 }
 
 # Mends the tenants with the size $1 and the need $2, and expects the exit code $3 and the message $4.
-# The limit is ten times what any of these should take, or more.
+# It drains the servers $5, if given. The limit is ten times what any of these should take, or more.
 expect_assign() {
   code=0
-  timeout 30 "$PROGRAM" assign tenants --fleet fleet --size "$1" --need "$2" --mend > out 2> err || code=$?
+  timeout 30 "$PROGRAM" assign tenants --fleet fleet --size "$1" --need "$2" --mend ${5:+--drain "$5"} \
+    > out 2> err || code=$?
   if [ "$code" != "$3" ] || ! grep -qx -- "$4" err; then
     echo "size $1, need $2: expected exit code $3 and '$4', but got $code: $(cat err)"
     exit 1
@@ -27,7 +28,7 @@ expect_assign() {
 
 # The same for a run that succeeds, which has to keep every tenant and pass its audit.
 expect_safe() {
-  expect_assign "$1" "$2" 0 "$3"
+  expect_assign "$1" "$2" 0 "$3" "${4:-}"
   [ "$(cut -d ' ' -f 1 out)" = "$(cut -d ' ' -f 1 tenants)" ] || { echo "$3 Tenants differ"; exit 1; }
   "$PROGRAM" audit out --fleet fleet --need "$2" > report || { echo "$3 $(tail report)"; exit 1; }
 }
@@ -40,6 +41,16 @@ expect_safe 6 2 'Kept 0, moved 0, added 100,000.'
 cp out tenants
 expect_safe 6 2 'Kept 100,000, moved 0, added 0.'
 cmp out tenants
+
+# Draining a server moves just the tenants that have it, and then it can leave the fleet.
+on_it=$(grep -cw z1/7 tenants)
+expect_safe 6 2 'Kept 9[0-9,]*, moved [0-9,]*, added 0.' z1/7
+[ "$(diff tenants out | grep -c '^>')" = "$on_it" ] || { echo "Draining moved others"; exit 1; }
+grep -vx z1/7 fleet > rest
+"$PROGRAM" audit out --fleet rest --need 2 > report
+
+# Nobody can span the zones once a whole one is drained.
+expect_assign 6 2 1 "overlap: there's no room for t0" "$(grep ^z1/ fleet | paste -sd , -)"
 
 # About a quarter of these miss a zone, and thousands are in a dangerous pair.
 awk '{ names[NR - 1] = $1 } END {
