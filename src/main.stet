@@ -190,12 +190,22 @@ fn read_document(path: Path?, fleet: Inventory) -> Document {
 
 // The inventory has the whole fleet.
 fn read_drained(list: Str, inventory: Inventory) -> Set<Size> {
+  // Just the servers that the list names are drained.
+  claim if succeeds {
+    arguments.parse_servers(list) is some(names)
+      and every server, name in inventory.server_names { result.has(server) == names.has(name) }
+  }
+
   names = arguments.parse_servers(list) else fail BadInput {
     message: "--drain has to give servers joined by commas, such as east/3,west/1",
   }
 
   var drained = Set<Size>()
-  for name in names {
+  for at, name in names {
+    invariant every number, known in inventory.server_names {
+      drained.has(number) == names[..at].has(known)
+    }
+
     server = inventory.number_of(name) else fail bad_drain(:unknown_server(name))
     if not drained.add(server) { fail bad_drain(:repeated_server(name)) }
   }
@@ -237,6 +247,15 @@ fn run_assign(path: Path?, options: AssignOptions) -> u8 {
         (every name in fleet.server_names { placement.inventory.server_names.has(name) })
           and every name in placement.inventory.server_names { fleet.server_names.has(name) }
       }
+  }
+
+  // Nobody is left on a server that --drain names, or put on one.
+  claim before Document.rewritten(_, placement) {
+    if options.drain is some(list) {
+      arguments.parse_servers(list) is some(names) and every tenant in placement.tenants {
+        every server in tenant.servers { not names.has(placement.inventory.server_names[server]) }
+      }
+    }
   }
 
   check_inputs_differ(path, options.fleet.path())
