@@ -139,6 +139,8 @@ pub fn Crowd.rules_out(self, size: Int, chosen: [Size], pool: [Size], count: Int
       }
     } by {
       sharing_is_mutual(subset, chosen + pool)
+
+      // The settled tenant may take the subset down.
       working_by_way_of(subset, chosen + pool, tenant.servers)
 
       // The danger may also run the other way.

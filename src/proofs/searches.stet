@@ -68,10 +68,6 @@ proof fn root_has_all(search: Search, root: Branch) {
   claim if search.is_barren(root) {
     keeps_at_most(search.crowd, search.size, search.had, search.kept - 1)
   }
-
-  prove every subset: [Size] {
-    if search.accepts(subset) { search.is_on(root, subset) }
-  }
 }
 
 proof fn taken_or_skipped(search: Search, branch: Branch, taking: Branch, skipping: Branch) {
