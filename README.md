@@ -81,10 +81,11 @@ file first. Only the lines of the tenants that it places change:
 
 Then it writes `Kept 1, moved 0, added 2.` to standard error.
 
-A tenant that has servers stays, whatever its size, if it spans the fleet's zones, has the servers
-that it needs, and is in no dangerous pair with an earlier one that stays. A pair is dangerous if
-either one's overload leaves the other fewer than `--need` servers. Any other tenant has to move.
-That's costly, so `assign` names the first and stops, unless you give `--mend`.
+A tenant that has servers stays, whatever its size, if none of them is being drained (see below), and
+it spans the fleet's zones, has the servers that it needs, and is in no dangerous pair with an earlier
+one that stays. A pair is dangerous if either one's overload leaves the other fewer than `--need`
+servers. Any other tenant has to move. That's costly, so `assign` names the first and stops, unless
+you give `--mend`.
 
 Those that move are placed first, and then the new ones. Each gets a subset that spans the zones and
 is in no dangerous pair with those that stay or were placed before it. One that moves keeps as many of
@@ -97,6 +98,31 @@ reconsidered, so **another seed may find room**.
 **A plan's chances assume independent draws, and these aren't**, since each avoids the tenants before
 it. After `assign`, no single overload takes a neighbor down, but several at once still can, and the
 plan's chance of that isn't exact for this assignment.
+
+## Retiring a server
+
+1. Drain it while it's still in the fleet's file. For several, join them by commas, as in
+   `--drain east/4,west/2`.
+
+       out/overlap assign assigned.txt --fleet fleet.txt --size 4 --need 2 --mend --drain east/4 > drained.txt
+
+   Each tenant that has a drained server moves, and keeps as many of its others as it safely can. If
+   the assignment passed its audit, nobody else moves. Here only one line changes:
+
+       birch east/1 east/2 east/3 west/3
+
+2. Move the data of the tenants whose lines changed, and use drained.txt from then on.
+3. Take the server out of the fleet's file.
+
+**`--drain` holds for one run only.** Until the server is out of the fleet's file, give the option to
+every `assign`, or a tenant may be put there again.
+
+No tenant that's placed gets a drained server, whether it moves or is new. Keeping the most servers,
+equal chances and "no room" all go by the subsets that have none, and `--size` can't be above the
+number of servers that are left.
+
+Draining can't retire a whole zone. A tenant still needs a server in every zone of the fleet's file, so
+there's no room for anybody once all of a zone's servers are drained.
 
 ## Auditing an assignment
 
@@ -155,14 +181,16 @@ and needs 4.
 While most subsets are safe, assigning takes about as long as auditing the result. With a size of 6
 and a need of 2 on 99 servers, adding or mending 100,000 tenants takes about a second, and adding
 500,000 takes 25 s. Adding 1,000 of size 40 to forty zones of two takes well under a second.
+Draining a server takes about as long as adding all the tenants did.
 
 **Assigning is slow when only a tiny share of a great many subsets is safe**, as in a fleet that's
 nearly full, or with a need that's close to the size. It draws until a subset is safe, and can only
 say that there's no room once it has ruled them all out. Filling 30 servers with tenants that have 6
 and need 2 takes 10 s, and filling 99 with those that have 6 and need 5 takes 20 s. With a need of 4
 there, or of 13 for those forty zones, it takes over a minute, and perhaps far longer. The same goes
-for a tenant that moves, if few of the subsets near its old one are safe. As with a plan, there's no
-limit on the work.
+for a tenant that moves, if few of the subsets near its old one are safe. Draining many servers can
+leave a fleet nearly full: with 32 of one zone's 33 drained, those 100,000 tenants take about a minute.
+As with a plan, there's no limit on the work.
 
 ## What's proved, and what's tested
 
@@ -208,22 +236,25 @@ Proved of assigning, from the tenants that were read to those that are passed on
 every input on which it finishes:
 - Every tenant is there, in its place. Each has servers of the fleet, one or more in every zone and as
   many as it needs, and no pair is dangerous.
+- No tenant has a server that `--drain` names.
 - A tenant stays just if the rule above says so, and then keeps exactly its servers. Without `--mend`,
   nobody's servers change. Every other tenant gets exactly the size.
-- A tenant that moves keeps as many of its servers as any subset that's safe beside those that stay or
-  were placed before it.
-- There's said to be no room for a tenant only if no subset is safe beside those.
+- A tenant that moves keeps as many of its servers as any subset that has no drained server and is
+  safe beside those that stay or were placed before it.
+- There's said to be no room for a tenant only if there's no such subset.
 
 That a random draw has the right size, no server twice and the right number of old servers is checked
 on every call, and the proofs rely on that check.
 
 Only tested:
 - That `assign` gives each subset the same chance, places tenants in the order above, names the first
-  that has to move, and repeats its output for a seed. So is writing its lines and counts. Its whole
-  output is compared with a plain model that tries every subset, and is then audited.
-- Reading the options and passing them on, splitting the files into lines and names, reading every
-  line, and refusing a stray line break, a control character in a comment, or a comment that looks
-  like a tenant.
+  that has to move and its first drained server, and repeats its output for a seed. So is writing its
+  lines and counts. Its whole output is compared with a plain model that tries every subset, and is
+  then audited.
+- That without `--drain`, a seed gives the answer that it gave before there was that option.
+- Reading the options and passing them on, splitting `--drain` into names and refusing a bad list,
+  splitting the files into lines and names, reading every line, and refusing a stray line break, a
+  control character in a comment, or a comment that looks like a tenant.
 - Turning the results into text, including the audit's first two lines, its total of pairs and the
   order of its ranking. The whole of an audit's output and a plan's results are compared with plain
   models, on small generated inputs.
