@@ -232,35 +232,39 @@ Proved of an audit, from where a line has been split into names:
 - The dangerous pairs depend only on the need and the names of each tenant's servers, so a fleet that
   lists those servers doesn't change them.
 
-Proved of assigning, from the tenants that were read to those that are passed on for writing, for
-every input on which it finishes:
+Proved of the servers that `assign` chooses, whenever it finishes. Reading the files and options, and
+writing the lines, are only tested.
 - Every tenant is there, in its place. Each has servers of the fleet, one or more in every zone and as
   many as it needs, and no pair is dangerous.
 - No tenant has a server that `--drain` names.
-- A tenant stays just if the rule above says so, and then keeps exactly its servers. Without `--mend`,
-  nobody's servers change. Every other tenant gets exactly the size.
-- A tenant that moves keeps as many of its servers as any subset that has no drained server and is
-  safe beside those that stay or were placed before it.
-- There's said to be no room for a tenant only if there's no such subset.
+- A tenant stays just if the rule under "Assigning servers" says so, and then keeps exactly its servers.
+  One that moves or is new gets exactly `--size`, however many it had. Without `--mend`, nobody moves.
+- A tenant that moves keeps as many of its servers as any safe subset would. A safe subset has the size,
+  spans the zones, has no drained server, and is in no dangerous pair with the tenants that stay or were
+  placed earlier.
+- `assign` says that there's no room for a tenant only if no subset is safe for it.
 
-That a random draw has the right size, no server twice and the right number of old servers is checked
-on every call, and the proofs rely on that check.
+These rely on a check that's made on every random draw: that it has the right size, no server twice and
+the right number of old servers. If that check failed, the command would stop with a panic.
 
 Only tested:
-- That `assign` gives each subset the same chance, places tenants in the order above, names the first
-  that has to move and its first drained server, and repeats its output for a seed. So is writing its
-  lines and counts. Its whole output is compared with a plain model that tries every subset, and is
-  then audited.
+- That `assign` gives each safe subset the same chance, over many seeds. **That doesn't hold from one run
+  to the next with the same seed**, even the default: tenants that are added one per run can pile onto
+  the same few servers. Give each run a new `--seed`. REVIEWS.md has an example.
+- That `assign` places those that move before the new ones, names the first that has to move and its
+  first drained server, and repeats its output for a seed. Its whole output, with the counts, is compared
+  with a plain model that tries every subset, and is then audited.
 - That without `--drain`, a seed gives the answer that it gave before there was that option.
-- Reading the options and passing them on, splitting `--drain` into names and refusing a bad list,
-  splitting the files into lines and names, reading every line, and refusing a stray line break, a
+- Reading the options and passing them on, splitting `--drain` into names, and refusing a bad list or a
+  size that can't work.
+- Splitting the files into lines and names, reading every line, and refusing a stray line break, a
   control character in a comment, or a comment that looks like a tenant.
 - Turning the results into text, including the audit's first two lines, its total of pairs and the
   order of its ranking. The whole of an audit's output and a plan's results are compared with plain
   models, on small generated inputs.
 - Rounding, including that a small chance isn't written as 0%, reducing the fraction, and the average
   number of neighbors down.
-- The exit codes for bad input and lost output, and that the command finishes without a panic.
+- The exit codes, apart from an audit's 0 and 1, and that the command finishes without a panic.
 
 As a check on what the claims mean, the outage chance is also compared with trying every draw on 45
 small fleets, and with a second method on fleets of up to 44 servers. Each run checks that a chance
