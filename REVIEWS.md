@@ -77,3 +77,66 @@ Each of these follows the documented rules, was tried, and could hurt a user.
 - Draining a whole zone says only "there's no room for t0". This is NOTES.md's open question.
 - Without `--fleet`, `west/01` for `west/1` hides a dangerous pair, and the audit exits with 0.
 - Tenants that are only dangerous together pass the audit, as {1, 2}, {2, 3} and {1, 3} do with a need of 1.
+
+## 2027-01-07, at 4899852
+
+The code is as it was for the review above, so bugs 1 and 2 are still open. This one looked elsewhere.
+Tried, on the built program:
+- 481 plans, with up to 10^12 servers in a zone and 40 noisy tenants, against a second method written for
+  this review. Every fraction, total, rounded number and recommendation agreed. Plans with wide ranges of
+  sizes, or up to 200 zones, were slow only where README.md says so.
+- What `--tenants` prints, against audits of 1,000 random assignments. That found bug 3.
+- 400 audits with tenants of mixed sizes on up to 800 servers, and mixed separators, against a brute force.
+  The pairs and exit codes agreed.
+- Draws on very uneven zones, for new tenants and a drained one, against the exact shares. They were even.
+- Adding, auditing, draining, adding a zone, copying lines and raising the need on 16 fleets of up to 90,000
+  servers, and about 1,400 drains of tenants of mixed sizes. Those passed an audit without the drained servers.
+- Misused options, closed and full streams, a byte-order mark split across a pipe, and the two files swapped.
+
+### Bug 3: `plan --tenants` understates what the worst tenant takes down, here 300 times
+
+    overlap plan --zones 33,33,33 --sizes 6 --need 2 --noisy 1 --tenants 5000
+
+**What it did:**
+
+    Among 5,000 tenants, the worst single one takes down on average:
+    size  neighbors down
+       6        0.003283
+
+**Right answer:** about 1.02, for that sentence. I drew 1,000 assignments of 5,000 tenants, each subset
+independently as README.md says, and ran `overlap audit --need 2` on each. The worst tenant took down one
+neighbor in 977 of them, two in 21, and none in just 2. An engineer who reads 0.003 would conclude that
+almost surely no tenant can take another down, when almost surely one can. SPEC.md makes this the
+command's purpose: "how many neighbors a single overloaded tenant could take down".
+
+A case to check by hand is `--zones 2 --sizes 1 --need 1 --noisy 1 --tenants 3`, which prints 1. All three
+tenants share a server one time in four, and otherwise two do, so the worst takes down 1.25 on average.
+
+The printed number is the right average for one tenant that's picked beforehand and has the worst spread
+over the zones, and the test in src/main.tests expects that. If that's what the owner wants, it's the
+sentence that's wrong, since that tenant isn't the worst "among 5,000".
+
+### More inputs for bugs 1 and 2
+
+Whoever fixes those should try these too.
+- **Bug 1 doesn't need one tenant per run.** On three zones of 333, add 100 tenants in each of five runs,
+  with `--size 6 --need 2` and no seed. Then 87 pairs share four servers. Added in one run, no two of the
+  500 share even three. It also shows in draining: with 300 tenants there, retiring 60 servers one per run
+  left 16 on one server, against at most 9 with a new seed for each run.
+- **A wait like bug 2's doesn't need `--mend`.** On its fleet of 99, two new tenants with `--size 50 --need 40`
+  were stopped after 300 s, though the second could take 40 of the 49 free servers and any ten more. Eight
+  new ones with `--size 12 --need 12` took 103 s. README.md does warn of a need that's close to the size.
+
+### For the owner to decide
+
+Each of these follows the documented rules, was tried, and could hurt a user.
+- One misspelled zone in the fleet's file, as in `esat/34`, is a zone of one server, and `assign` puts every
+  tenant that it places there. `--mend --drain east/3` then moved all of 200 tenants, though 12 had that
+  server. `assign` gives only its counts. The audit passes, and only its first line shows the zone.
+- In `Store #1 east/1 west/1`, all but `Store` is a comment. The audit reports that it has no servers, but
+  `assign` takes it for new, and gives it others without `--mend`. Its output then passes the audit, even
+  if a neighbor has the store's real servers.
+- `plan` can recommend a size that `assign` has no room for. With `--zones 4,4,4 --sizes 3-6 --need 1
+  --noisy 2 --tenants 300` it recommends 4, which has only 288 subsets. A size of 5 fits all 300.
+- Twenty unequal zones, of 10 to 29 servers, take three minutes to plan even for a size of 20, which is
+  just one server in each zone.
