@@ -1041,3 +1041,25 @@ test "over many seeds, a drained server is replaced by each other one equally of
     expect counts.all((_, count) => 30 <= count <= 70)
   })
 }
+
+// Three zones, each with this many servers.
+fn three_zones(servers: Size) -> List<Text> {
+  ["east", "west", "north"].flat_map(zone => List.filled_by(servers, at => "{zone}/{at + 1}"))
+}
+
+fn servers_on(line: Str) -> List<Text> { line.words().map(word => "{word}").split_off(1) }
+
+test "tenants that are added one per run don't pile onto the same servers" with scenarios {
+  with_tool(() => {
+    fleet = three_zones(33)
+    var file = ""
+    for tenant in 1..=22 {
+      file = assign_with(fleet.join(" "), "{file}t{tenant}\n", "--size 6 --need 2").stdout
+    }
+
+    // A thousand runs that each added all 22 never put more than eight on a server.
+    held = file.lines().flat_map(servers_on)
+    expect held.size == 22 * 6
+    for server in fleet { expect held.count(each => each == server) <= 8 }
+  })
+}
