@@ -1063,3 +1063,80 @@ test "tenants that are added one per run don't pile onto the same servers" with 
     for server in fleet { expect held.count(each => each == server) <= 8 }
   })
 }
+
+// What's done to a file of tenants before each run.
+type Step = add_last | add_first | add_anywhere | add_five | replace_one | drain_one
+
+// Starts with this many tenants, takes the step in each of 60 runs, and counts how often a server
+// that's handed out had been handed out before.
+fn repeats_after(step: Step, tenants: Size, seed_for: fn(Int) -> Int) -> Int {
+  var rng = random.new(0), fleet = three_zones(100)
+  var lines = List.filled_by(
+    tenants,
+    at => "old{at} east/{1 + at % 100} west/{1 + at / 3} north/{1 + at * 7 % 100}",
+  )
+  var handed_out = Map<Text, Int>(), repeats = 0
+  for run in 0..60 {
+    var options = "--size 3 --need 1 --seed {seed_for(run)}"
+    listed = fleet.join(" ")
+    match step {
+      :add_last => lines.push("t{run}")
+      :add_first => lines.insert(0, "t{run}")
+      :add_anywhere => lines.insert(rng.below(lines.size), "t{run}")
+      :add_five => lines += List.filled_by(5, at => "t{run}-{at}")
+      :replace_one => lines[tenants / 2] = "t{run}"
+      :drain_one => options += " --mend --drain {fleet.remove(rng.below(fleet.size))}"
+    }
+
+    after = assign_with(listed, lines.join("\n"), options).stdout.lines().map(line => "{line}")
+    expect after.size == lines.size
+    for at, line in after {
+      for server in servers_on(line).filter(server => not servers_on(lines[at]).has(server)) {
+        repeats += handed_out.get(server) else 0
+        handed_out.increment(server)
+      }
+    }
+
+    lines = after
+  }
+
+  repeats
+}
+
+test "runs that share a seed spread tenants as well as runs with a fresh seed each" with scenarios {
+  set_time_limit(120s)
+  (step, tenants) = (each(Step.all), each(1, 300))
+  with_tool(() => {
+    // Each count varies by about its square root, and this allows their difference four times that.
+    fresh = repeats_after(step, tenants, run => run)
+    expect repeats_after(step, tenants, _ => 0) <= fresh + 4 * (2 * fresh).isqrt()
+  })
+}
+
+// Whatever number is put for the N, the last tenant is placed, and six subsets are allowed for it.
+table Variation  | input: Str          | drained: Str {
+  its_name       | "a e/1 w/1\ntN"     | "e/2"
+  another_name   | "aN e/1 w/1\nt"     | "e/2"
+  one_that_moves | "a e/1 w/1\ntN e/2" | "e/2"
+  its_old_server | "a e/1 w/1\nt e/sN" | "e/sN"
+  a_spare_server | "a e/1 w/1\nt"      | "e/sN"
+}
+
+test "over runs that share a seed, each allowed subset comes up equally often" with scenarios {
+  set_time_limit(120s)
+  variation = each(Variation.all)
+  with_tool(() => {
+    var counts = Map<List<Text>, Int>()
+    for run in 0..300 {
+      drained = variation.drained.replace("N", "{run}")
+      output = assign_with(
+        "e/1 {drained} w/1 w/2 w/3 w/4 w/5 w/6 w/7",
+        variation.input.replace("N", "{run}"),
+        "--size 2 --need 1 --mend --drain {drained}",
+      ).stdout
+      counts.increment(servers_on(output.lines()[1]))
+    }
+
+    expect counts.size == 6 and counts.all((_, count) => 25 <= count <= 75)
+  })
+}
