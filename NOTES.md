@@ -22,7 +22,7 @@
 14. `assign` says that there's no room for a tenant only if no subset without a drained server is safe
     beside those that stay or were placed before it.
 15. No tenant in what `assign` writes has a drained server.
-16. Without `--drain`, `assign` gives the answer that it gave before that option, for every seed.
+16. Every subset that's allowed for a tenant is equally likely, also over runs that share a seed.
 
 ## Other rules
 - To span the zones is to have at least one server in every zone, however unevenly they're spread.
@@ -86,3 +86,5 @@
   the line's end, joined by single spaces. Every other line is written as it was, but ends with LF.
 - A byte-order mark at the start of the assignment is written back.
 - The seed is any whole number from 0. Seeds that differ by a multiple of 2^64 draw alike.
+- The draws depend on the seed, the size, the need, the fleet, the drained servers, and every tenant's
+  name and servers. They don't depend on comments, separators, line ends or the order of `--drain`.

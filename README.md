@@ -76,8 +76,8 @@ It changes no file, so send its output to a new one: with `> tenants.txt`, the s
 file first. Only the lines of the tenants that it places change:
 
     acme   east/1 west/1 west/2  # since May
-    birch east/2 east/3 east/4 west/3
-    cedar east/2 east/3 east/5 west/1 # signed today
+    birch east/1 east/3 east/5 west/3
+    cedar east/3 east/4 west/2 west/3 # signed today
 
 Then it writes `Kept 1, moved 0, added 2.` to standard error.
 
@@ -90,7 +90,9 @@ you give `--mend`.
 Those that move are placed first, and then the new ones. Each gets a subset that spans the zones and
 is in no dangerous pair with those that stay or were placed before it. One that moves keeps as many of
 its servers as such a subset allows, and each subset that remains is equally likely. The same input
-and `--seed N` always give the same output, and the seed is 0 if it's left out.
+and `--seed N` always give the same output, and the seed is 0 if it's left out. The tenants and the
+fleet are mixed into the seed, so you don't need a new one for each run: tenants that are added or moved
+in separate runs are spread just as well without.
 
 If no subset is safe for a tenant, `assign` says that there's no room for it. Earlier draws aren't
 reconsidered, so **another seed may find room**.
@@ -109,7 +111,7 @@ plan's chance of that isn't exact for this assignment.
    Each tenant that has a drained server moves, and keeps as many of its others as it safely can. If
    the assignment passed its audit, nobody else moves. Here only one line changes:
 
-       birch east/1 east/2 east/3 west/3
+       cedar east/2 east/3 west/2 west/3 # signed today
 
 2. Move the data of the tenants whose lines changed, and use drained.txt from then on.
 3. Take the server out of the fleet's file.
@@ -248,13 +250,10 @@ These rely on a check that's made on every random draw: that it has the right si
 the right number of old servers. If that check failed, the command would stop with a panic.
 
 Only tested:
-- That `assign` gives each safe subset the same chance, over many seeds. **That doesn't hold from one run
-  to the next with the same seed**, even the default: tenants that are added one per run can pile onto
-  the same few servers. Give each run a new `--seed`. REVIEWS.md has an example.
+- That `assign` gives each safe subset the same chance, over many seeds and over many runs that share one.
 - That `assign` places those that move before the new ones, names the first that has to move and its
   first drained server, and repeats its output for a seed. Its whole output, with the counts, is compared
   with a plain model that tries every subset, and is then audited.
-- That without `--drain`, a seed gives the answer that it gave before there was that option.
 - Reading the options and passing them on, splitting `--drain` into names, and refusing a bad list or a
   size that can't work.
 - Splitting the files into lines and names, reading every line, and refusing a stray line break, a

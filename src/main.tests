@@ -927,28 +927,6 @@ test "the size can't be above the number of servers that aren't drained" with sc
   })
 }
 
-// These answers were recorded before there was a --drain.
-test "without --drain, a seed gives the answer that it always has" with scenarios {
-  with_tool(() => {
-    fleet = "e/1 w/1 e/2 n/1 w/2 e/3 n/2 e/4 w/3 e/5"
-    kept = "a w/3 n/1 e/4 e/1\n"
-    input = "{kept}b w/3 n/1 e/4 e/1\nc\nd e/5 e/2\n"
-    expect assign_with(fleet, input, "--size 4 --need 2 --mend").stdout
-      == "{kept}b e/2 n/1 e/3 w/3\nc w/1 n/1 w/3 e/5\nd e/2 n/2 w/3 e/5\n"
-    expect assign_with(fleet, input, "--size 4 --need 2 --mend --seed 7").stdout
-      == "{kept}b w/1 n/1 w/3 e/5\nc w/1 e/3 n/2 w/3\nd e/2 n/1 w/2 e/5\n"
-
-    // Few subsets span these zones, so they're drawn zone by zone.
-    many_zones = List.filled_by(17, at => "z{at % 8}/{at / 8}").join(" ")
-    expect assign_with(many_zones, "a\nb z0/0 z0/1 z0/2\n", "--size 8 --need 2 --mend").stdout
-      == "a z0/0 z2/0 z5/0 z6/0 z7/0 z1/1 z3/1 z4/1\nb z1/0 z2/0 z7/0 z3/1 z4/1 z5/1 z6/1 z0/2\n"
-
-    // These fill the fleet, so the search has its turn.
-    expect assign_with("e/1 e/2 e/3 w/1 w/2", "a\nb\nc\nd\ne\nf\n", "--size 2 --need 1").stdout
-      == "a e/2 w/1\nb e/1 w/1\nc e/3 w/1\nd e/2 w/2\ne e/1 w/2\nf e/3 w/2\n"
-  })
-}
-
 // A few tenants of every kind in a small fleet, with a size and a need that aren't refused.
 fn random_job(edit rng: Rng) -> Job {
   fleet = rng.sample(Server.all, rng.between(3, 6))
@@ -1138,5 +1116,20 @@ test "over runs that share a seed, each allowed subset comes up equally often" w
     }
 
     expect counts.size == 6 and counts.all((_, count) => 25 <= count <= 75)
+  })
+}
+
+test "comments, spacing, an idle --mend and the order of --drain don't change the draws"
+    with scenarios {
+  with_tool(() => {
+    fleet = three_zones(33)
+    options = "--size 6 --need 2 --drain"
+    plain = assign_with(fleet.join(" "), "a\n", "{options} east/1,west/1")
+    expect plain.exit_code == 0
+    expect assign_with(
+      fleet.join(",\n"),
+      "# all\r\n a\r\n",
+      "{options} west/1,east/1 --mend",
+    ).stdout == "# all\n{plain.stdout}"
   })
 }

@@ -2,6 +2,7 @@
 part proofs/placements
 
 import random
+import xxh
 import ./assignments { Inventory, Tenant }
 import ./crowds { Crowd, are_apart, are_servers, avoids, is_enough }
 import ./fleets { Positive }
@@ -188,7 +189,8 @@ fn place_in_turn(edit crowd: Crowd, tenants: [Tenant], queue: [Size], request: R
 
   size = request.size
   lineup = Lineup.of(crowd.inventory, crowd.drained)
-  var lottery = Lottery.new(lineup.servers, lineup.zones), rng = random.new(request.seed)
+  var lottery = Lottery.new(lineup.servers, lineup.zones)
+  var rng = random.new(seed_for(crowd.inventory, tenants, request))
 
   // Room only shrinks, so a tenant can't keep more than the last one that had the same servers.
   // Finding that out again would be slow if a line has been copied many times.
@@ -228,6 +230,17 @@ fn place_in_turn(edit crowd: Crowd, tenants: [Tenant], queue: [Size], request: R
   }
 
   none
+}
+
+// Runs that began with the same random numbers would favor the same servers. So the seed is mixed
+// with all that the run is asked, which differs as soon as a tenant or a server does.
+fn seed_for(inventory: Inventory, tenants: [Tenant], request: Request) -> u64 {
+  var hash = xxh.Xxh64.new(request.seed)
+  hash.add("{request.size} {request.need} {request.drained.keys().sorted()}\n")
+  hash.add(inventory.server_names.join(" "))
+  for tenant in tenants { hash.add("\n{tenant.name} {tenant.servers}") }
+
+  hash.digest()
 }
 
 fn tenant_on(name: Str, servers: [Size]) -> Tenant {
