@@ -81,6 +81,32 @@ test "a plan counts neighbors if it knows how many tenants there are" with scena
   })
 }
 
+test "a plan doesn't give one tenant's average as the most that any takes down" with scenarios {
+  with_tool(() => {
+    expect run_command("plan --zones 33,33,33 --sizes 6 --need 2 --noisy 1 --tenants 5000").stdout
+      .ends_with("""
+        Among 5,000 tenants, a given one with the worst spread takes down on average:
+        size  neighbors down
+           6        0.003283
+        That's not the most that any of them takes down, which can be far higher.
+
+        Recommended size: 6, with a bystander's outage chance of 5.861e-5%.
+
+        """)
+    expect run_command("plan --zones 2 --sizes 1-2 --need 1 --noisy 1 --tenants 3").stdout
+      .ends_with("""
+        Among 3 tenants, a given one with the worst spread takes down on average:
+        size  neighbors down
+           1               1
+           2               2
+        That's not the most that any of them takes down, which can be far higher.
+
+        Recommended size: 1, with a bystander's outage chance of 50%.
+
+        """)
+  })
+}
+
 test "a plan says when no size helps" with scenarios {
   with_tool(() => {
     report = run_command("plan --zones 1,4 --sizes 2-3 --need 2 --noisy 1").stdout
