@@ -193,7 +193,13 @@ test "a plan prints a plain model's numbers" (
     }
 
     percent = chance(best.hits, best.cases).percent()
-    expect report.contains(comparison + "\n") and report.contains(averages + "\n")
+    expect report.contains(comparison + "\n")
+
+    // The model picks its tenant before the 49 neighbors draw, and the words have to say so.
+    expect report.contains(
+      "\nAmong 50 tenants, a given one with the worst spread takes down on average:\n{averages}"
+        + "That's not the most that any of them takes down, which can be far higher.\n\n"
+    )
     expect report.contains(
       "\nRecommended size: {best.size}, with a bystander's outage chance of {percent}.\n"
     )
