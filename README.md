@@ -17,7 +17,7 @@ Build it with `stet release -o out/overlap`.
 | `--sizes` | the candidate subset sizes, such as `3-6,9` |
 | `--need` | how many working servers a tenant needs |
 | `--noisy` | how many tenants may overload at once, each swamping all of its servers |
-| `--tenants` | optional: how many tenants there are, to see how many of them one could take down |
+| `--tenants` | optional: how many tenants there are, to see how many of them a given one takes down on average |
 
 Each size gets a bystander's exact outage chance, with all the noisy tenants overloading. Below that
 is how the possible subsets overlap one tenant's. That depends on how its servers are spread, so the
@@ -43,6 +43,13 @@ The report ends with a comparison:
        6      840          12.4%  1 in 8.063
 
     Recommended size: 4, with a bystander's outage chance of 7.17%.
+
+With `--tenants`, one more table gives the average number of neighbors that go down when a given tenant
+overloads: one that's picked before the others draw, and has the worst spread. **That's not the most that
+any tenant takes down**, which can be far higher, since every tenant has its own chance to be unlucky.
+With `--zones 33,33,33 --sizes 6 --need 2 --noisy 1 --tenants 5000` the average is 0.003283, and yet
+nearly every such random assignment has some tenant that takes down one or two. `audit` ranks the tenants
+of a real assignment by how many they take down.
 
 The chances hold if each tenant's subset is drawn independently, with every subset that spans the
 zones equally likely. Drawing any subset, and drawing again while it misses a zone, does that.

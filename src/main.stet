@@ -23,11 +23,12 @@ type Command =
   | assign(file: cli.FileOrDash, AssignOptions)
 
 data PlanOptions {
-  zones: Text,         // servers in each zone, such as 4,4,4
-  sizes: Text,         // candidate subset sizes, such as 3-6,9
-  need: Positive,      // working servers that a tenant needs
-  noisy: Noisy,        // tenants that may overload at once
-  tenants: Positive?,  // tenants in all, to see how many neighbors one could take down
+  zones: Text,     // servers in each zone, such as 4,4,4
+  sizes: Text,     // candidate subset sizes, such as 3-6,9
+  need: Positive,  // working servers that a tenant needs
+  noisy: Noisy,    // tenants that may overload at once
+  // tenants in all, to see how many neighbors a given one takes down on average
+  tenants: Positive?,
 }
 
 data AuditOptions {

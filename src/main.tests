@@ -70,7 +70,7 @@ test "a plan counts neighbors if it knows how many tenants there are" with scena
     // One in 8 and one in 28 of the 56 neighbors have the same subset.
     expect run_command("plan --zones 8 --sizes 1-2 --need 1 --noisy 1 --tenants 57").stdout
       .contains("""
-        Among 57 tenants, the worst single one takes down on average:
+        Among 57 tenants, a given one with the worst spread takes down on average:
         size  neighbors down
            1               7
            2               2

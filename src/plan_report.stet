@@ -77,8 +77,10 @@ fn neighbors_down(plan: Plan, tenants: Positive) -> Text {
     rows.push(["{candidate.size}", candidate.blast.taken_down.expected_in(tenants - 1)])
   }
 
-  "Among {tenants.with_noun("tenant", "tenants")}, the worst single one takes down on average:\n"
+  among = tenants.with_noun("tenant", "tenants")
+  "Among {among}, a given one with the worst spread takes down on average:\n"
     + unicode.format_table(rows, [:right, :right])
+    + "That's not the most that any of them takes down, which can be far higher.\n"
 }
 
 fn recommendation(plan: Plan) -> Text {
