@@ -772,6 +772,28 @@ test "a comment keeps its spaces and commas, and a byte-order mark stays" with s
   })
 }
 
+test "a # in a tenant's name can't turn its servers into a comment" with scenarios {
+  with_tool(() => {
+    advice = "looks like part of the tenant's name, which has to be one word. "
+      + "A space after the # makes it a comment"
+    expect assign_with(
+      two_by_two,
+      "acme east/1 west/1\nStore #1 east/1 west/1\n",
+      "--size 2 --need 1",
+    ) == refusal("line 2: #1 {advice}")
+    expect run_command("audit - --need 1", input: "acme east/1 west/1\nStore,#12b,east/2,west/2\n")
+      == refusal("line 2: #12b {advice}")
+  })
+}
+
+test "a comment may name servers if it follows a server, or its # stands alone" with scenarios {
+  with_tool(() => {
+    kept = "acme east/1 west/1 #1 east/2\nbirch east/1 west/2\ncedar east/2 west/1\n"
+    expect assign_with(two_by_two, "{kept}delta # 1 east/1 west/1\n", "--size 2 --need 1")
+      == assigned("{kept}delta east/2 west/2 # 1 east/1 west/1\n", "Kept 3, moved 0, added 1.")
+  })
+}
+
 test "a new tenant is safe beside smaller and larger ones" with scenarios {
   with_tool(() => {
     kept = "acme east/1 west/1\nbirch east/2 west/1\ncedar east/1 east/2 east/3 west/2\n"
