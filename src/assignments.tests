@@ -94,6 +94,41 @@ test "a line that begins with # is skipped just if it doesn't go on like a tenan
   }
 }
 
+// Returns how many servers the line's tenant has, or none if the line is refused.
+fn servers_read(line: Str) -> Size? {
+  parse(line).tenants.sum(tenant => tenant.servers.size) catch _ { none }
+}
+
+test "servers after a name of two words are never lost to a comment, whatever the second word" {
+  (start, end) = each(("", ""), ("", "42"), ("#", ""))
+  for code in 0..=0x10ffff {
+    c = Char.of(u32(code)) else continue
+    word = "{start}{c}{end}"
+    if c == '\n' { continue }
+
+    // Only a # that stands alone says that the rest is a comment.
+    expect (servers_read("Store {word} e/1") == 0) == (word.trim_chars(separators) == "#")
+  }
+}
+
+test "a comment is refused just if it may hide a name's end and its servers" {
+  gap = each(" ", "\t", " , ")
+  for word in ["#1", "##", "#e/1", "#caf\u{e9}"] {
+    for rest in ["e/1", "e/1{gap}and more", "\"e/1\"", "e/1\u{200b}", "#e/1"] {
+      comment = "{gap}{word}{gap}{rest}"
+      expect servers_read(each("Store", "{gap}Store", "#Store") + comment) is none
+      expect servers_read("Store{gap}w/1{comment}") == 1
+      expect servers_read(each("Store{gap}#", "#", "#{gap}Store") + comment) == 0
+      expect parse("w/1{comment}") fails :no_name("w/1")
+      expect parse_fleet("w/1{comment}").server_names == ["w/1"]
+    }
+
+    for rest in ["", "e", "e/", "/1", "e/1/2", "was{gap}e/1", "#{gap}e/1"] {
+      expect servers_read("Store{gap}{word}{gap}{rest}") == 0
+    }
+  }
+}
+
 test "what's visible is safe to print" {
   for code in 0..=0x10ffff {
     if Char.of(u32(code)) is some(c) and c.is_unsafe_to_print() { expect not is_visible(c) }
