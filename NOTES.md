@@ -48,7 +48,9 @@
 - In an assignment, spaces, tabs and commas separate names, and a word that begins with `#` starts a
   comment. Names are compared exactly, and `east/1` and `west/1` are different servers.
 - An assignment's line is refused if its first word is `#` with anything joined to it, and its second
-  has the form `ZONE/NAME`, as in `#42 east/1`. Every other comment is skipped, such as `# 42 east/1`.
+  has the form `ZONE/NAME`, as in `#42 east/1`. The same goes for its second and third words, as in
+  `Store #1 east/1` or `#Store #1 east/1`, unless the first is a lone `#` or has a slash. Every other
+  comment is skipped, such as `# 42 east/1` or `# #42 east/1`.
 - The audit refuses a file with no servers, a repeated tenant, a server that's twice on one line, a
   server that isn't `ZONE/NAME`, a tenant's name with a slash, or a name that isn't printable UTF-8.
 - A character that doesn't show isn't printable: a no-break or zero-width space, a joiner, a variation

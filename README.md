@@ -61,6 +61,11 @@ Give each tenant a line, with its name and then its servers as `ZONE/NAME`. A wo
 with `#` starts a comment. To comment a tenant out, put a space after the `#`: a line like
 `#42 east/1` could be a tenant, and is refused.
 
+A name is one word. `assign` and `audit` also refuse a line whose second word is `#` with anything joined
+to it, and whose third is `ZONE/NAME`. In `Store #1 east/1 west/1` those could be the store's servers, so
+write `Store#1` if they are, or `Store # 1` if that's a comment. A comment that follows a server may have
+any words.
+
 List the real servers in another file, any number to a line, and give that as `--fleet`. Either file
 may be `-` for standard input, but not both.
 
@@ -264,7 +269,7 @@ Only tested:
 - Reading the options and passing them on, splitting `--drain` into names, and refusing a bad list or a
   size that can't work.
 - Splitting the files into lines and names, reading every line, and refusing a stray line break, a
-  control character in a comment, or a comment that looks like a tenant.
+  control character in a comment, or a comment that looks like a tenant or the rest of its line.
 - Turning the results into text, including the audit's first two lines, its total of pairs and the
   order of its ranking. The whole of an audit's output and a plan's results are compared with plain
   models, on small generated inputs.

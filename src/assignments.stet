@@ -96,6 +96,7 @@ pub type BadLine =
   | repeated_server(Text)
   | repeated_tenant(Text)
   | tenant_or_comment(Text)
+  | name_or_comment(Text)
 
 pub fn BadLine.message(self) -> Text {
   match self {
@@ -107,6 +108,9 @@ pub fn BadLine.message(self) -> Text {
     :repeated_tenant(word) => "the tenant {word} already has a line"
     :tenant_or_comment(word) => "{word} looks like a tenant, but a name can't begin with #. "
       + "A space after the # makes it a comment"
+    :name_or_comment(word) =>
+      "{word} looks like part of the tenant's name, which has to be one word. "
+        + "A space after the # makes it a comment"
   }
 }
 
@@ -154,13 +158,23 @@ pub fn Assignment.add_line(edit self, line: [u8]) {
   claim (old @inventory.server_names).is_prefix_of(@inventory.server_names)
 
   words = names_on(line)
-  if words.first() is some(name) { @add_tenant(name, words[1..]) } else { check_comment(line) }
+  if words.size <= 1 { check_comment(words_on(line)) }
+  if words.first() is some(name) { @add_tenant(name, words[1..]) }
 }
 
-// Skipping `#42 east/1` would leave a tenant out of the audit, if that's what it is.
-fn check_comment(line: [u8]) {
-  [first, second, ..] = words_on(line) else return
-  if first != "#" and zone_of(second) is not none { fail BadLine.tenant_or_comment(first) }
+// Skipping `#42 east/1` could lose a tenant, and skipping the end of `Store #1 east/1` its servers.
+fn check_comment(words: [Str]) {
+  first = words.first() else return
+  if may_hide_servers(words) { fail BadLine.tenant_or_comment(first) }
+  if first != "#" and not first.has('/') and may_hide_servers(words[1..]) {
+    fail BadLine.name_or_comment(words[1])
+  }
+}
+
+// They begin with a # that has something joined to it, and then a server.
+fn may_hide_servers(words: [Str]) -> Bool {
+  [first, second, ..] = words else return false
+  first.starts_with("#") and first != "#" and zone_of(second) is not none
 }
 
 fn words_on(line: [u8]) -> List<Str> {

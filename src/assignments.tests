@@ -104,7 +104,6 @@ test "servers after a name of two words are never lost to a comment, whatever th
   for code in 0..=0x10ffff {
     c = Char.of(u32(code)) else continue
     word = "{start}{c}{end}"
-    if c == '\n' { continue }
 
     // Only a # that stands alone says that the rest is a comment.
     expect (servers_read("Store {word} e/1") == 0) == (word.trim_chars(separators) == "#")
@@ -116,9 +115,12 @@ test "a comment is refused just if it may hide a name's end and its servers" {
   for word in ["#1", "##", "#e/1", "#caf\u{e9}"] {
     for rest in ["e/1", "e/1{gap}and more", "\"e/1\"", "e/1\u{200b}", "#e/1"] {
       comment = "{gap}{word}{gap}{rest}"
-      expect servers_read(each("Store", "{gap}Store", "#Store") + comment) is none
+      for start in ["Store", "{gap}Store", "#Store"] {
+        expect servers_read(start + comment) is none
+      }
+
+      for start in ["Store{gap}#", "#", "#{gap}Store"] { expect servers_read(start + comment) == 0 }
       expect servers_read("Store{gap}w/1{comment}") == 1
-      expect servers_read(each("Store{gap}#", "#", "#{gap}Store") + comment) == 0
       expect parse("w/1{comment}") fails :no_name("w/1")
       expect parse_fleet("w/1{comment}").server_names == ["w/1"]
     }

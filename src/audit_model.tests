@@ -13,7 +13,8 @@ pub table Server | word: Str | zone: Str {
   other_east     | "east2/1" | "east2"
 }
 
-pub data Line { number: Int, name: Text, servers: List<Server> }
+// `comment` has the words that follow the servers.
+pub data Line { number: Int, name: Text, servers: List<Server>, comment: List<Text> }
 
 fn counted(count: Int, noun: Str) -> Text {
   if count == 1 { "1 {noun}" } else { "{count} {noun}s" }
@@ -47,7 +48,6 @@ fn refusal(message: Str) -> CommandResult {
 pub fn expected_audit(lines: [Line], need: Int, fleet: List<Server>?) -> CommandResult {
   used = Set.of(lines.flat_map(line => line.servers)).keys()
   if fleet?.size == 0 { return refusal("the fleet's file: it has no servers in it") }
-  if used.is_empty() { return refusal("the assignment has no servers in it") }
 
   servers = fleet else used
   zones = Set.of(servers.map(server => "{server.zone}")).keys()
@@ -55,7 +55,19 @@ pub fn expected_audit(lines: [Line], need: Int, fleet: List<Server>?) -> Command
     if line.servers.first_where(server => not servers.has(server)) is some(unknown) {
       return refusal("line {line.number}: the server {unknown.word} isn't in the fleet")
     }
+
+    if line.servers.is_empty()
+        and line.comment is [word, next, ..]
+        and word != "#"
+        and next.has('/') {
+      return refusal(
+        "line {line.number}: {word} looks like part of the tenant's name, which has to be one word. "
+          + "A space after the # makes it a comment"
+      )
+    }
   }
+
+  if used.is_empty() { return refusal("the assignment has no servers in it") }
 
   var findings = "", pairs = 0, off_rule = 0, too_small = 0
   for line in lines {

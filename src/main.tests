@@ -430,12 +430,13 @@ test "a list's punctuation never changes an audit's answer" with scenarios {
   })
 }
 
-// None of these ways to write a line changes what it says.
+// None of these ways to write a line changes what it says, but `#west/9` can't follow a bare name.
 table Style | start: Str        | gap: Str | end: Str {
   plain     | ""                | " "      | "\n"
   commas    | ""                | ","      | ",\r\n"
   indented  | "\n \t"           | "\t"     | " \n"
   commented | "# gone east/1\n" | " ,  "   | " #west/9 north/1\n"
+  spaced    | "# gone east/1\n" | " ,  "   | " # west/9 north/1\n"
 }
 
 data Written { servers: List<Server>, style: Style }
@@ -447,7 +448,13 @@ fn expect_audit(file: [Written], need: Need, fleet: Written? = none) {
   for at, written in file {
     style = written.style
     input += "{style.start}t{at}"
-    line = Line { number: input.count("\n") + 1, name: "t{at}", servers: distinct(written.servers) }
+    line = Line {
+      number: input.count("\n") + 1,
+      name: "t{at}",
+      servers: distinct(written.servers),
+      comment: style.end.words().map(word => "{word}"),
+    }
+
     for server in line.servers { input += "{style.gap}{server.word}" }
     input += style.end
     lines.push(line)
@@ -481,14 +488,12 @@ test "an audit prints what a plain model does" (file: AuditFile, need: Need) wit
 
 // A generated file seldom passes its audit, and some of these do.
 test "an audit of any two tenants on four servers matches the model" with scenarios {
+  style = each(Style.commented, Style.spaced)
   with_tool(() => {
     choices = subsets_of([:west_a, :east_1, :west_capital, :east_10])
     for first in choices {
       for second in choices {
-        file = [
-          Written { servers: first, style: :commas },
-          Written { servers: second, style: :commented },
-        ]
+        file = [Written { servers: first, style: :commas }, Written { servers: second, style }]
         for need in 1..=2 { expect_audit(file, need) }
       }
     }
