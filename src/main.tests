@@ -1192,3 +1192,26 @@ test "comments, spacing, an idle --mend and the order of --drain don't change th
     ).stdout == "# all\n{plain.stdout}"
   })
 }
+
+fn unprintable(word: Str, number: Str) -> Text {
+  "the word {word} isn't printable UTF-8 text, since it has {number}"
+}
+
+test "refusing a character that doesn't show says which it is, and in which word" with scenarios {
+  with_tool(() => {
+    expect run_command("audit - --need 1", input: "acme east/1\u{200b} west/1\n")
+      == refusal("line 1: {unprintable("east/1\u{200b}", "U+200B")}")
+    expect assign_with("east/1 east/2\nwest/1\u{a0}west/2\n", "acme\n", "--size 2 --need 1")
+      == fleet_refusal("line 2: {unprintable("west/1\u{a0}west/2", "U+00A0")}")
+    expect drain("east/1\u{200b}", "acme east/1 west/1\n")
+      == refusal("--drain: {unprintable("east/1\u{200b}", "U+200B")}")
+  })
+}
+
+test "the help offers standard input for the fleet, and never standard output" with scenarios {
+  command = each("audit", "assign")
+  with_tool(() => {
+    help = run_command("{command} --help").stdout
+    expect help.contains("(- for standard input)") and not help.contains("output")
+  })
+}
