@@ -1215,3 +1215,50 @@ test "the help offers standard input for the fleet, and never standard output" w
     expect help.contains("(- for standard input)") and not help.contains("output")
   })
 }
+
+// Spaces, a joiner, a soft hyphen, a direction mark, a variation selector, a blank Braille cell, a
+// private and an unassigned character, a tag, controls and a line break.
+const hidden_characters: List<(Text, Text)> = [
+  ("\u{a0}", "U+00A0"),
+  ("\u{3000}", "U+3000"),
+  ("\u{200d}", "U+200D"),
+  ("\u{ad}", "U+00AD"),
+  ("\u{202e}", "U+202E"),
+  ("\u{fe0f}", "U+FE0F"),
+  ("\u{2800}", "U+2800"),
+  ("\u{e000}", "U+E000"),
+  ("\u{378}", "U+0378"),
+  ("\u{e0041}", "U+E0041"),
+  ("\u{b}", "U+000B"),
+  ("\u{7f}", "U+007F"),
+  ("\u{2028}", "U+2028"),
+]
+
+test "wherever a name is given, its first hidden character is the one that's named" with scenarios {
+  (hidden, number) = each(hidden_characters)
+  with_tool(() => {
+    // What comes later is hidden too, and a control character is refused even in a comment.
+    for later in ["", "\u{200b}", "\u{1}"] {
+      for word in ["{hidden}east/1{later}", "\u{e9}{hidden}/1{later}", "{hidden}{later}"] {
+        message = unprintable(word, number)
+        for line in ["{word} east/1", "a east/2 {word}", "a {word} west/1{later} # {later}"] {
+          expected = refusal("{system.unquoted_line("line 2: {message}")}")
+          expect run_command("audit - --need 1", input: "\n{line}\n") == expected
+          expect assign_with(two_by_two, "\n{line}\n", "--size 2 --need 1") == expected
+        }
+
+        escaped = "{system.unquoted_line(message)}"
+        expect audit_with("east/2 {word}\n", "a east/2\n") == fleet_refusal("line 1: {escaped}")
+        expect drain("'east/2,{word}'", "a\n") == refusal("--drain: {escaped}")
+      }
+    }
+  })
+}
+
+test "in a comment, the character that's named is the one that a comment can't have"
+    with scenarios {
+  with_tool(() => {
+    expect run_command("audit - --need 1", input: "a e/1 # b\u{200b}\u{b}\u{c}\n")
+      == refusal("line 1: {unprintable("b\u{200b}\\x0b\\x0c", "U+000B")}")
+  })
+}
