@@ -57,6 +57,8 @@
   selector, or one that's private or unassigned. A comment may have them.
 - A line ends with LF or CR LF. Any other line break, and any control character but a tab, is
   refused, even in a comment.
+- Refusing such a character, in either file or in `--drain`, names the word and the first character that
+  it can't have, as `U+200B`. For bytes that aren't UTF-8, it names just the word.
 - A file is refused if the names of two servers, two zones or two tenants differ only in how Unicode
   encodes the same letters, as é can be one character or two. Letters that merely look alike, such as
   a Latin and a Cyrillic e, are different.

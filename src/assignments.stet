@@ -90,6 +90,7 @@ pub spec fn Assignment.has_servers(self, tenant: Tenant, words: [Str]) -> Bool {
 
 pub type BadLine =
   | not_text(Text)
+  | hidden(word: Text, character: Char)
   | no_name(Text)
   | bad_server(Text)
   | unknown_server(Text)
@@ -100,7 +101,9 @@ pub type BadLine =
 
 pub fn BadLine.message(self) -> Text {
   match self {
-    :not_text(_) => "it isn't printable UTF-8 text"
+    :not_text(word) => "the word {word} isn't printable UTF-8 text"
+    :hidden(word, character) => "the word {word} isn't printable UTF-8 text, "
+      + "since it has U+{Int(character).hex(4).upper_ascii()}"
     :no_name(word) => "expected a tenant's name, with no slash, but found {word}"
     :bad_server(word) => "expected a server as ZONE/NAME, but found {word}"
     :unknown_server(word) => "the server {word} isn't in the fleet"
@@ -114,9 +117,11 @@ pub fn BadLine.message(self) -> Text {
   }
 }
 
-// An error in a fleet's file always names the word that's at fault.
-pub fn BadLine.fleet_message(self) -> Text {
-  if self is :not_text(word) { "the word {word} isn't printable UTF-8 text" } else { @message() }
+// Why a name from the command line isn't one of the fleet's. It may have a space, which does show.
+pub fn why_unknown(name: Str) -> BadLine {
+  character =
+    name.chars.first_where(c => c != ' ' and not is_visible(c)) else return :unknown_server(name)
+  :hidden(name, character)
 }
 
 const separators = ascii_set(" \t,")
@@ -181,7 +186,6 @@ fn words_on(line: [u8]) -> List<Str> {
   var words = List<Str>()
   for bytes in line.split_in(separators) {
     word = bytes.utf8() else fail BadLine.not_text(bytes.utf8_lossy())
-    if word.chars.any(may_break_line) { fail BadLine.not_text(word) }
     if not word.is_empty() { words.push(word) }
   }
 
@@ -195,9 +199,13 @@ fn names_on(line: [u8]) -> List<Str> {
   }
 
   var words = words_on(line)
-  if words.find_where(word => word.starts_with("#")) is some(comment) { words.truncate(comment) }
+  comment = words.split_off(words.find_where(word => word.starts_with("#")) else words.size)
   for word in words {
-    if not word.chars.all(is_visible) { fail BadLine.not_text(word) }
+    if word.chars.first_where(c => not is_visible(c)) is some(c) { fail BadLine.hidden(word, c) }
+  }
+
+  for word in comment {
+    if word.chars.first_where(may_break_line) is some(c) { fail BadLine.hidden(word, c) }
   }
 
   words

@@ -20,7 +20,7 @@ expect parse("a/1 b/1") fails :no_name("a/1")
 expect parse("acme " + each("a1", "/1", "a/", "a/1;b/1")) fails :bad_server(_)
 expect parse("acme a/1 a/1") fails :repeated_server("a/1")
 expect parse("acme a/1\nacme a/2") fails :repeated_tenant("acme")
-expect parse("acme\u{1b}[2J a/1") fails :not_text(_)
+expect parse("acme\u{1b}[2J a/1") fails :hidden(_, _)
 
 test "a name can't hide a character that doesn't show" {
   // These are spaces, joiners, a soft hyphen, a byte-order mark, a variation selector, a Hangul
@@ -41,14 +41,14 @@ test "a name can't hide a character that doesn't show" {
   )
   expect parse(
     each("a e/1{hidden}", "a e{hidden}/1", "a{hidden} e/1", "a e/1 {hidden}")
-  ) fails :not_text(_)
+  ) fails :hidden(_, _)
   expect parse("a e/1 # {hidden}").tenants.size == 1
 }
 
 // A comment mustn't swallow a tenant that looks as if it's on the next line.
 expect parse(
   "a e/1 # first" + each("\r", "\u{85}", "\u{2028}", "\u{2029}") + "b e/1"
-) fails :not_text(_)
+) fails :hidden(_, _)
 
 // A control character can also begin a terminal's command to move to the next line.
 test "a comment may have any character but a control or a line break" {
@@ -56,7 +56,8 @@ test "a comment may have any character but a control or a line break" {
     c = Char.of(u32(code)) else continue
     line = "a # {c}"
     if c != '\t' and unicode.category(c) is :control | :line_separator | :paragraph_separator {
-      expect names_on(line) fails :not_text(_)
+      expect names_on(line) fails :hidden(_, _)
+      expect names_on("a{c}") fails :hidden(_, _)
     } else {
       expect names_on(line).join(" ") == "a"
     }

@@ -79,11 +79,7 @@ fn run_plan(options: PlanOptions) -> u8 {
 }
 
 // Reads standard input if there's no path. Returns true if a byte-order mark came before the lines.
-fn read_lines(
-  path: Path?,
-  describe: fn(BadLine) -> Text,
-  add_line: fn([u8]) fails BadLine,
-) -> Bool {
+fn read_lines(path: Path?, add_line: fn([u8]) fails BadLine) -> Bool {
   var line_number = 0
   {
     var reader = io.reader_or_stdin(path)
@@ -97,7 +93,7 @@ fn read_lines(
     is_marked
   } catch failure {
     message = match failure {
-      BadLine(bad) => "line {line_number}: {describe(bad)}"
+      BadLine(bad) => "line {line_number}: {bad.message()}"
       io.Error(e) => "{e}"
     }
 
@@ -111,9 +107,7 @@ fn read_fleet(path: Path?) -> Inventory {
   }
 
   var fleet = Inventory.new()
-  _ = read_lines(path, BadLine.fleet_message, line => fleet.add_line(line)) catch bad {
-    fail bad_fleet(bad.message)
-  }
+  _ = read_lines(path, line => fleet.add_line(line)) catch bad { fail bad_fleet(bad.message) }
 
   if fleet.server_names.is_empty() { fail bad_fleet("it has no servers in it") }
   if fleet.ambiguity() is some(ambiguity) { fail bad_fleet(ambiguity.fleet_message(fleet)) }
@@ -130,7 +124,7 @@ fn read_assignment(path: Path?, fleet: Inventory?) -> Assignment {
   claim if succeeds { identical(result.fleet, fleet) }
 
   var assignment = Assignment.new(fleet)
-  _ = read_lines(path, BadLine.message, line => assignment.add_line(line))
+  _ = read_lines(path, line => assignment.add_line(line))
 
   // An export that failed shouldn't pass its audit.
   if assignment.inventory.zones.is_empty() {
@@ -177,7 +171,7 @@ fn read_document(path: Path?, fleet: Inventory) -> Document {
   claim if succeeds { identical(result.assignment.fleet, some(fleet)) }
 
   var document = Document.new(fleet)
-  is_marked = read_lines(path, BadLine.message, line => document.add_line(line))
+  is_marked = read_lines(path, line => document.add_line(line))
   document.is_marked = is_marked
 
   assignment = document.assignment
@@ -207,11 +201,17 @@ fn read_drained(list: Str, inventory: Inventory) -> Set<Size> {
       drained.has(number) == names[..at].has(known)
     }
 
-    server = inventory.number_of(name) else fail bad_drain(:unknown_server(name))
+    server = inventory.number_of(name) else fail unknown_drain(name)
     if not drained.add(server) { fail bad_drain(:repeated_server(name)) }
   }
 
   drained
+}
+
+fn unknown_drain(name: Str) -> BadInput {
+  // An argument's stray bytes arrive as private characters, which nobody typed.
+  is_text = system.raw_name_bytes(name).utf8() is not none
+  bad_drain(if is_text { assignments.why_unknown(name) } else { :not_text(name) })
 }
 
 fn bad_drain(bad: BadLine) -> BadInput { BadInput { message: "--drain: {bad.message()}" } }
@@ -282,7 +282,10 @@ fn run() -> u8 {
   // The help is written here, so that losing it is reported like losing any other output.
   command = cli.read<Command>("overlap", reject_repeats: true, prints_help: false) catch e {
     if e.reason is not :help { return cli.report(e) }
-    io.write_stdout(e.help.map(line => "{line}\n").join(""))
+    help = e.help.map(line => "{line}\n").join("")
+
+    // That's what cli says of any FileOrDash, but these files are only read.
+    io.write_stdout(help.replace("standard input or output", "standard input"))
     return 0
   }
 

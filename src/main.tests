@@ -283,18 +283,18 @@ test "an audit refuses a file that it can't trust" with scenarios {
 test "a character that doesn't show can't hide a dangerous pair" with scenarios {
   with_tool(() => {
     expect run_command("audit - --need 1", input: "a e/1\nb e/1\n").exit_code == 1
-    for hidden in ["\u{200b}", "\u{a0}"] {
+    for (hidden, number) in [("\u{200b}", "U+200B"), ("\u{a0}", "U+00A0")] {
       expect run_command("audit - --need 1", input: "a e/1{hidden}\nb e/1\n")
-        == refusal("line 1: it isn't printable UTF-8 text")
+        == refusal("line 1: {unprintable("e/1{hidden}", number)}")
     }
   })
 }
 
 test "a form feed or a vertical tab can't hide a tenant in a comment" with scenarios {
   with_tool(() => {
-    for line_break in ["\u{b}", "\u{c}"] {
+    for (line_break, escape, number) in [("\u{b}", `\x0b`, "U+000B"), ("\u{c}", `\x0c`, "U+000C")] {
       expect run_command("audit - --need 1", input: "a e/1 # first{line_break}b e/1\n")
-        == refusal("line 1: it isn't printable UTF-8 text")
+        == refusal("line 1: {unprintable("first{escape}b", number)}")
     }
   })
 }
@@ -563,9 +563,10 @@ test "an audit says which line it refuses, and why" with scenarios {
 
     // The first is Latin-1, and the second ends its lines with a CR alone.
     write_file("latin", concat(["x a/1\ny a/", [u8(0xe9)]]))
-    expect run_command("audit latin --need 1") == refusal("line 2: it isn't printable UTF-8 text")
+    expect run_command("audit latin --need 1")
+      == refusal("line 2: the word a/\u{fffd} isn't printable UTF-8 text")
     expect run_command("audit - --need 1", input: "x a/1\ry a/1\r")
-      == refusal("line 1: it isn't printable UTF-8 text")
+      == refusal("line 1: {unprintable(`a/1\x0dy`, "U+000D")}")
   })
 }
 
@@ -612,11 +613,11 @@ test "an error in a fleet names the word with an odd character or zone" with sce
   with_tool(() => {
     input = "acme e/1\n"
     expect audit_with("e/1\ne/2 e/3\u{200b} e/4\u{a0}\n", input)
-      == fleet_refusal("line 2: the word e/3\u{200b} isn't printable UTF-8 text")
+      == fleet_refusal("line 2: {unprintable("e/3\u{200b}", "U+200B")}")
     expect audit_with(concat(["e/1 e/", [u8(0xe9)], " e/3"]), input)
       == fleet_refusal("line 1: the word e/\u{fffd} isn't printable UTF-8 text")
     expect audit_with("e/1 # first\rw/1\n", input)
-      == fleet_refusal("line 1: the word first\\x0dw/1 isn't printable UTF-8 text")
+      == fleet_refusal("line 1: {unprintable(`first\x0dw/1`, "U+000D")}")
     expect audit_with("e/1 [e/2 e/3]\n", input)
       == fleet_refusal("at [e/2, the zone [e is also written as e")
   })
@@ -960,6 +961,11 @@ test "--drain takes one list of the fleet's servers, each of them once" with sce
       expect drain("east/3,{name}", input)
         == refusal("--drain: the server {name} isn't in the fleet")
     }
+
+    expect drain("'east/1 east/2'", input)
+      == refusal("--drain: the server east/1 east/2 isn't in the fleet")
+    expect drain(system.decode_file_name(concat(["east/1", [u8(0xa0)]])), input)
+      == refusal(`--drain: the word east/1\x{a0} isn't printable UTF-8 text`)
 
     for servers in ["west/2,west/2", "west/2,east/3,west/2"] {
       expect drain(servers, input) == refusal("--drain: the server west/2 is listed twice")
