@@ -1268,3 +1268,19 @@ test "in a comment, the character that's named is the one that a comment can't h
       == refusal("line 1: {unprintable("b\u{200b}\\x0b\\x0c", "U+000B")}")
   })
 }
+
+test "a tenant with two neighbors to get away from is mended at once" with scenarios {
+  with_tool(() => {
+    acme = "acme  east/1 west/1 north/1 east/3 west/3 north/3"
+    birch = "birch east/2 west/2 north/2 east/4 west/4 north/4"
+    cedar = "cedar east/1 west/1 north/1 east/2 west/2 north/2"
+    input = "{acme}\n{birch}\n{cedar}\n"
+    run = assign_with(three_zones(33).join(" "), input, "--size 12 --need 4 --mend")
+    expect run.stderr == "Kept 2, moved 1, added 0.\n"
+
+    // It keeps two of each neighbor's servers, and gets eight that nobody uses.
+    servers = servers_on(run.stdout.lines()[2])
+    shared = [acme, birch, cedar].map(line => servers_on(line).count(server => servers.has(server)))
+    expect servers.size == 12 and shared == [2, 2, 4]
+  })
+}

@@ -71,6 +71,12 @@ expect_safe 6 2 'Kept 7[0-9,]*, moved 2[0-9,]*, added 0.'
 make_tenants 5000 'z0/0 z0/1 z1/0 z1/1 z2/0 z2/1'
 expect_safe 6 2 'Kept 1, moved 4,999, added 0.'
 
+# Tenants that were safe with a need of 2 have several neighbors to get away from with a need of 4.
+make_tenants 200 ''
+expect_safe 6 2 'Kept 0, moved 0, added 200.'
+cp out tenants
+expect_safe 12 4 'Kept 1[0-9][0-9], moved [1-9][0-9], added 0.'
+
 # There's room for each of the 33^3 subsets of three, to the very last.
 make_tenants 36000 ''
 expect_assign 3 1 1 "overlap: there's no room for t35937"
