@@ -97,3 +97,53 @@ test "the one safe subset among a trillion is found" {
   expect find(crowd_of(List.filled(40, 2), 40, [evens]), 40, [], edit rng)?.sorted()
     == evens.map(server => Size(server + 1))
 }
+
+// The most that a tenant can keep if nobody uses the servers from 6 to 32 and from 39 to 65. Those
+// are as safe as any others of their zones, so only the old servers and the last zone need be
+// tried.
+fn most_kept(zones: [Int], crowd: Crowd, size: Int, had: [Size]) -> Int? {
+  settled = crowd.index.tenants.filter(tenant => not tenant.servers.is_empty())
+  var counts = List<Int>()
+  for bits in 0..1 << had.size {
+    for last in 66..66 + min(zones[2], 7) {
+      var servers = servers_in(bits).map(at => had[at])
+      servers.push_unique(last)
+      if not servers.any(server => 33 <= server < 66) { servers.push(65) }
+      if not servers.any(server => server < 33) { servers.push(32) }
+      if servers.size > size { continue }
+      servers += List<Size>.filled_by(size - servers.size, at => 6 + at)
+      if settled.all(other => are_safe_together(servers, other.servers, crowd.need)) {
+        counts.push(servers.count(server => had.has(server)))
+      }
+    }
+  }
+
+  counts.max()
+}
+
+// There are far too many subsets to go through, so this only finishes if the search doesn't.
+test "with plenty of room, a tenant keeps all it can beside several neighbors" (seed: u32) {
+  set_time_limit(120s)
+  var rng = random.new(seed)
+  zones = [33, 33, each(33, 2)]
+  busy = [0, 33, 66]
+    .flat_map(first => List<Size>.filled_by(6, at => first + at))
+    .filter(server => server < zones.sum())
+  need = rng.between(2, 5)
+  others = List.filled_by(12, _ => rng.sample(busy, need + rng.between(1, 3)))
+  crowd = crowd_of(zones, need, others)
+  had = rng.sample(busy, rng.between(4, 9))
+  size = rng.between(2 * need, 16)
+  servers = try find(crowd, size, had, edit rng)
+  expect servers.count(server => had.has(server)) == most_kept(zones, crowd, size, had)
+}
+
+test "a large tenant keeps what each of its neighbors can spare, and all its other servers" {
+  var rng = random.new(0)
+  (neighbors, spare, own) = each((2, 2, 0), (2, 8, 0), (5, 2, 0), (3, 3, 3))
+  row = List<Size>.filled_by(999, at => at % 3 * 333 + at / 3)
+  others = row.chunks(4 + spare).list().first_items(neighbors).map(servers => copy servers)
+  had = row[..neighbors * (4 + spare) + own]
+  servers = try find(crowd_of([333, 333, 333], 4, others), had.size, had, edit rng)
+  expect servers.count(server => had.has(server)) == neighbors * spare + own
+}
