@@ -1,6 +1,7 @@
 // The tenants whose servers are settled, and what's safe beside them.
 import ./assignments { Inventory, Tenant }
 import ./fleets { Positive }
+import ./quotas { Quota }
 import ./threats { Index, clashes, sharing_is_mutual, working, working_by_way_of }
 
 // Neither one's overload would take the other down.
@@ -160,4 +161,19 @@ pub fn Crowd.rules_out(self, size: Int, chosen: [Size], pool: [Size], count: Int
 
   servers = chosen + pool
   @index.has_clash(servers, servers.size + margin - size, margin, @smallest)
+}
+
+// What the settled tenants allow of `pool` to a subset of `size` that has all of `chosen`. Those
+// that would allow all of it are left out.
+pub fn Crowd.quotas(self, size: Int, chosen: [Size], pool: [Size]) -> List<Quota> {
+  var quotas = List<Quota>()
+  for position in @index.sharers(chosen + pool, min(size, @smallest) - @need + 1) {
+    // Besides the servers that a pair shares, the smaller of the two has to have all that it needs.
+    theirs = @index.tenants[position].servers
+    most = min(size, theirs.size) - @need - chosen.count(server => theirs.has(server))
+    held = pool.filter(server => theirs.has(server))
+    if held.size > most { quotas.push(Quota { servers: Set.of(held), most }) }
+  }
+
+  quotas
 }

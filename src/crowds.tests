@@ -66,6 +66,23 @@ test "subsets are ruled out just if one tenant clashes with them all" (
   }
 }
 
+test "a subset is within its quotas just if it's in no dangerous pair" (
+  holdings: List<Holding>,
+  need: Need,
+  chosen: Holding,
+  others: Holding,
+) {
+  crowd = crowd_of(holdings.map(holding => holding | 0b100_000), need)
+  pool = others & ~chosen
+  for bits in 0..64 {
+    servers = servers_in(chosen | (u8(bits) & pool))
+    if servers.size < need { continue }
+    quotas = crowd.quotas(servers.size, servers_in(chosen), servers_in(pool))
+    expect quotas.all(quota => servers.count(server => quota.servers.has(server)) <= quota.most)
+      == crowd.settled().all(other => are_safe_together(servers, other, need))
+  }
+}
+
 // These have wide sketches of several words, and servers that share a bit in them.
 test "one server makes the difference between large tenants" {
   first = List<Size>.filled_by(100, at => at * 16)

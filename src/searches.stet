@@ -10,6 +10,7 @@ import random { Rng }
 import ./assignments { Inventory }
 import ./crowds { Crowd, are_servers, avoids, reaches }
 import ./lotteries { Lottery }
+import ./quotas { can_take }
 import ./threats { no_more_than, sharing_is_mutual, working }
 
 // The servers that aren't drained, in the order that they're tried. That's zone by zone, and the
@@ -104,7 +105,10 @@ data Branch {
 }
 
 // The answer so far. It's final if it was drawn, and otherwise it's one of the safe subsets seen.
-data Pick { servers: List<Size>? = none, is_drawn: Bool = false, seen: Size = 0 }
+data Pick { servers: List<Size>? = none, is_drawn: Bool = false, seen: Size = 0, steps: Size = 0 }
+
+// Asking `can_keep_enough` at every step would double the time that a crowded fleet takes.
+const steps_between_checks = 32
 
 fn Search.visit(self, take branch: Branch, edit pick: Pick, edit lottery: Lottery, edit rng: Rng) {
   proved require @is_ready() and @is_consistent(branch)
@@ -130,12 +134,19 @@ fn Search.visit(self, take branch: Branch, edit pick: Pick, edit lottery: Lotter
     return
   }
 
+  var checked_at = pick.steps
   while not pick.is_drawn and @can_finish(branch) {
     invariant if pick.servers is none and @is_barren(branch) { @is_barren(old branch) }
 
     if @draw(edit lottery, edit rng) is some(servers) and @crowd.admits(servers) {
       pick = Pick { servers, is_drawn: true }
       return
+    }
+
+    pick.steps += 1
+    if pick.steps - checked_at >= steps_between_checks {
+      if not @can_keep_enough(branch) { return }
+      checked_at = pick.steps
     }
 
     spec before = branch
@@ -219,4 +230,12 @@ fn Search.is_ruled_out(self, branch: Branch) -> Bool {
   @crowd.rules_out(@size, chosen, [], 0)
     or (branch.to_keep > 0 and @crowd.rules_out(@size, chosen, branch.had, branch.to_keep))
     or (left > 0 and @crowd.rules_out(@size, chosen, @lineup.servers[branch.start..], left))
+}
+
+// Several neighbors together may rule out a branch that no one of them does. Without this, the
+// search would find that out again for every choice of the servers that aren't old.
+fn Search.can_keep_enough(self, branch: Branch) -> Bool {
+  // With no choice among the old servers, one neighbor at a time is enough to go by.
+  if branch.to_keep == 0 or branch.to_keep == branch.had.size { return true }
+  can_take(branch.had, branch.to_keep, @crowd.quotas(@size, branch.chosen, branch.had))
 }

@@ -316,6 +316,23 @@ pub fn Index.has_clash(self, servers: [Size], need: Int, their_need: Int, smalle
   false
 }
 
+// Returns the positions of the tenants that hold at least `least` of the servers, and perhaps of a
+// few that hold fewer.
+pub fn Index.sharers(self, servers: [Size], least: Int) -> List<Size> {
+  // Of any `spare + 1` of the servers, such a tenant holds at least one.
+  spare = servers.size - least
+  quietest = servers.sorted_by(server => @holders_of(server).size)
+  sketch = sketch_of(servers)
+  var sharers = Set<Size>()
+  for server in quietest.first_items(max(spare + 1, 0)) {
+    for holder in @holders_of(server) {
+      if bits_left(sketch, holder.sketch) <= spare { sharers.add(holder.position) }
+    }
+  }
+
+  sharers.keys()
+}
+
 fn bits_left(sketch: u64, swamped: u64) -> Int { (sketch & ~swamped).count_ones() }
 
 // The wide sketches nearly always settle this, without comparing the servers.
