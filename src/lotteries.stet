@@ -7,8 +7,9 @@ import ./binomials { Binomials }
 // How many old servers a subset keeps, and how many others it adds.
 type Share = (Int, Int)
 
-// The fleet's servers or one zone's, and those of them that the tenant had.
-data Urn { servers: [Size], had: List<Size> }
+// The fleet's servers or one zone's, those of them that the tenant had, and those of these that
+// it's sure to keep.
+data Urn { servers: [Size], had: List<Size>, sure: List<Size> }
 
 // If this many draws in a row miss a zone, counting the subsets is likely to be quicker.
 const blind_draws = 16
@@ -25,15 +26,17 @@ pub type Lottery {
 
 // `zones` has the same servers as `fleet`, zone by zone.
 pub fn Lottery.new(fleet: [Size], zones: [List<Size>]) -> Lottery {
-  Lottery { fleet: Urn { servers: fleet, had: [] }, zones }
+  Lottery { fleet: Urn { servers: fleet, had: [], sure: [] }, zones }
 }
 
-// From now on, a subset has `kept` of the servers in `had`, and `added` others.
-pub fn Lottery.aim(edit self, had: [Size], kept: Int, added: Int) {
+// From now on, a subset has `kept` of the servers in `had`, including all of `sure`, and `added`
+// others.
+pub fn Lottery.aim(edit self, had: [Size], kept: Int, added: Int, sure: [Size] = []) {
   // All the new tenants can use the same counts.
-  if @fleet.had == had and @share == (kept, added) { return }
+  if @fleet.had == had and @fleet.sure == sure and @share == (kept, added) { return }
 
   @fleet.had = copy had
+  @fleet.sure = copy sure
   @share = (kept, added)
   @urns.clear()
   @ways.clear()
@@ -56,7 +59,9 @@ pub fn Lottery.draw(edit self, edit rng: Rng, spans: fn([Size]) -> Bool) -> List
 
 fn Urn.others(self) -> Int { @servers.size - @had.size }
 
-fn Urn.holds(self, share: Share) -> Bool { share.0 <= @had.size and share.1 <= @others() }
+fn Urn.holds(self, share: Share) -> Bool {
+  @sure.size <= share.0 <= @had.size and share.1 <= @others()
+}
 
 fn Urn.draw(self, share: Share, edit rng: Rng) -> List<Size> {
   (kept, added) = share
@@ -65,13 +70,13 @@ fn Urn.draw(self, share: Share, edit rng: Rng) -> List<Size> {
   var servers = rng.sample(@servers, added + @had.size)
   servers.retain(server => not @had.has(server))
   servers.truncate(added)
-  servers + rng.sample(@had, kept)
+  servers + @sure + rng.sample(@had.filter(server => not @sure.has(server)), kept - @sure.size)
 }
 
 // Each part of `most` that this zone could give, which is at least one server and at most `limit`.
 fn Urn.parts_of(self, most: Share, limit: Int) -> List<Share> {
   var parts = List<Share>()
-  for kept in 0..=min(min(most.0, @had.size), limit) {
+  for kept in @sure.size..=min(min(most.0, @had.size), limit) {
     for added in Int(kept == 0)..=min(min(most.1, @others()), limit - kept) {
       parts.push((kept, added))
     }
@@ -81,7 +86,8 @@ fn Urn.parts_of(self, most: Share, limit: Int) -> List<Share> {
 }
 
 fn Urn.ways(self, part: Share, edit binomials: Binomials) -> Integer {
-  binomials.choose(@had.size, part.0).mul(binomials.choose(@others(), part.1))
+  binomials.choose(@had.size - @sure.size, part.0 - @sure.size)
+    .mul(binomials.choose(@others(), part.1))
 }
 
 fn less(share: Share, part: Share) -> Share { (share.0 - part.0, share.1 - part.1) }
@@ -89,7 +95,8 @@ fn less(share: Share, part: Share) -> Share { (share.0 - part.0, share.1 - part.
 fn Lottery.count_ways(edit self) {
   @ways = [Map.of_pairs([((0, 0), Integer.from_int(1))])]
   for zone, servers in @zones {
-    urn = Urn { servers, had: @fleet.had.filter(server => servers.has(server)) }
+    had = @fleet.had.filter(server => servers.has(server))
+    urn = Urn { servers, had, sure: @fleet.sure.filter(server => had.has(server)) }
     var next = Map<Share, Integer>()
     for earlier, ways in @ways[zone] {
       // Each later zone is owed a server.

@@ -5,24 +5,29 @@ import ./small_fleets {
 type ZoneSize = Int where 1 <= it <= 3
 type Zones = List<ZoneSize> where 1 <= it.size <= 3
 
-fn keeping(subsets: [List<Size>], had: [Size], kept: Int) -> List<List<Size>> {
-  subsets.filter(servers => servers.count(server => had.has(server)) == kept)
+fn keeping(subsets: [List<Size>], had: [Size], kept: Int, sure: [Size]) -> List<List<Size>> {
+  subsets.filter(
+    servers => servers.count(server => had.has(server)) == kept
+      and sure.all(server => servers.has(server))
+  )
 }
 
 test "the subsets are counted exactly, and one is drawn just if there is one" (
   sizes: Zones,
   holding: u16,
+  certain: u16,
 ) {
   zones = sizes.map(size => Int(size))
   by_zone = servers_by_zone(zones)
   fleet = by_zone.flatten()
   had = servers_in(holding % (1 << fleet.size))
+  sure = servers_in(each(0, certain)).filter(server => had.has(server))
   var lottery = Lottery.new(fleet, by_zone), rng = random.new(holding)
   for size in 1..=fleet.size {
     spanning = spanning_subsets(zones, size)
     for kept in 0..=size {
-      subsets = keeping(spanning, had, kept)
-      lottery.aim(had, kept, size - kept)
+      subsets = keeping(spanning, had, kept, sure)
+      lottery.aim(had, kept, size - kept, sure)
       expect (lottery.draw(edit rng, servers => spans_zones(zones, servers)) is none)
         == subsets.is_empty()
 
@@ -35,15 +40,16 @@ test "the subsets are counted exactly, and one is drawn just if there is one" (
 
 test "each subset is equally likely, whether it's drawn blindly or by zone" {
   zones = [4, 1, 3]
-  (holding, kept) = each((0, 0), (0b001_0_0011, 1), (0b011_1_0110, 3))
+  (holding, kept, certain) =
+    each((0, 0, 0), (0b001_0_0011, 1, 0), (0b011_1_0110, 3, 0), (0b011_0_0111, 3, 0b000_0_0010))
   is_counted = each(false, true)
   by_zone = servers_by_zone(zones)
   fleet = by_zone.flatten()
-  had = servers_in(holding)
+  (had, sure) = (servers_in(holding), servers_in(certain))
   var rng = random.new(1)
-  expect_equal_chances(keeping(spanning_subsets(zones, 5), had, kept), () => {
+  expect_equal_chances(keeping(spanning_subsets(zones, 5), had, kept, sure), () => {
     var lottery = Lottery.new(fleet, by_zone)
-    lottery.aim(had, kept, 5 - kept)
+    lottery.aim(had, kept, 5 - kept, sure)
     if is_counted { lottery.count_ways() }
     lottery.draw(edit rng, servers => spans_zones(zones, servers))
   })

@@ -30,3 +30,8 @@ pub fn can_take(pool: [Size], count: Int, quotas: [Quota]) -> Bool {
 
   can_take(different, count, tight)
 }
+
+// The servers without which `count` can't be taken.
+pub fn indispensable(pool: [Size], count: Int, quotas: [Quota]) -> List<Size> {
+  pool.filter(server => not can_take(pool.filter(other => other != server), count, quotas))
+}

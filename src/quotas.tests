@@ -17,7 +17,10 @@ test "servers can be taken just if some part of the pool is within every quota" 
   quotas = List.filled_by(rng.below(7), _ => quota_on(servers_in(rng.below(256)), rng.below(4)))
   parts = parts_within(pool, quotas)
   for count in 0..=9 {
-    expect can_take(pool, count, quotas) == parts.any(part => part.size == count)
+    ways = parts.filter(part => part.size == count)
+    expect can_take(pool, count, quotas) == not ways.is_empty()
+    expect indispensable(pool, count, quotas)
+      == pool.filter(server => ways.all(part => part.has(server)))
   }
 }
 

@@ -10,7 +10,7 @@ import random { Rng }
 import ./assignments { Inventory }
 import ./crowds { Crowd, are_servers, avoids, reaches }
 import ./lotteries { Lottery }
-import ./quotas { can_take }
+import ./quotas { can_take, indispensable }
 import ./threats { no_more_than, sharing_is_mutual, working }
 
 // The servers that aren't drained, in the order that they're tried. That's zone by zone, and the
@@ -81,10 +81,23 @@ pub fn find_subset(
 
     // No safe subset keeps more, so those that keep at least this many keep exactly this many.
     search = Search { crowd, lineup, size, had, kept }
-    lottery.aim(had, kept, size - kept)
-    var pick = Pick {}
     root = Branch { chosen: [], start: 0, had: copy had, to_keep: kept, missing }
     proof root_has_all(search, root)
+    lottery.aim(had, kept, size - kept)
+    if root.has_choice() {
+      if not search.can_finish(root) or search.is_ruled_out(root) { continue }
+
+      // Few draws are safe if most of them drop a server that has to be kept. Finding those servers
+      // takes a search for each old one, so try as many draws first.
+      for _ in had {
+        if search.draw_safe(edit lottery, edit rng) is some(servers) { return servers }
+      }
+
+      if not search.can_keep_enough(root) { continue }
+      lottery.aim(had, kept, size - kept, indispensable(had, kept, crowd.quotas(size, [], had)))
+    }
+
+    var pick = Pick {}
     search.visit(root, edit pick, edit lottery, edit rng)
     if pick.servers is not none { return pick.servers }
   }
@@ -103,6 +116,9 @@ data Branch {
   to_keep: Size,        // the fewest of those that the subset has to take
   missing: List<Size>,  // the zones that it hasn't reached
 }
+
+// It has to keep some of the old servers that are to come, but not all of them.
+fn Branch.has_choice(self) -> Bool { 0 < @to_keep < @had.size }
 
 // The answer so far. It's final if it was drawn, and otherwise it's one of the safe subsets seen.
 data Pick { servers: List<Size>? = none, is_drawn: Bool = false, seen: Size = 0, steps: Size = 0 }
@@ -138,7 +154,7 @@ fn Search.visit(self, take branch: Branch, edit pick: Pick, edit lottery: Lotter
   while not pick.is_drawn and @can_finish(branch) {
     invariant if pick.servers is none and @is_barren(branch) { @is_barren(old branch) }
 
-    if @draw(edit lottery, edit rng) is some(servers) and @crowd.admits(servers) {
+    if @draw_safe(edit lottery, edit rng) is some(servers) {
       pick = Pick { servers, is_drawn: true }
       return
     }
@@ -158,12 +174,10 @@ fn Search.visit(self, take branch: Branch, edit pick: Pick, edit lottery: Lotter
   }
 }
 
-// The lottery isn't proved, so each of its draws is checked.
-fn Search.draw(self, edit lottery: Lottery, edit rng: Rng) -> List<Size>? {
+// Makes one draw, and returns it if it's safe. The lottery isn't proved, so each draw is checked.
+fn Search.draw_safe(self, edit lottery: Lottery, edit rng: Rng) -> List<Size>? {
   claim if result is some(subset) {
-    are_servers(@crowd.inventory, subset)
-      and subset.size == @size
-      and kept_by(subset, @had) == @kept
+    is_choice(@crowd, @size, subset) and kept_by(subset, @had) == @kept
   }
 
   subset = (try lottery.draw(edit rng, servers => @crowd.spans(servers))).sorted()
@@ -172,7 +186,7 @@ fn Search.draw(self, edit lottery: Lottery, edit rng: Rng) -> List<Size>? {
     and subset.all(server => server < @crowd.inventory.server_names.size)
     and @had.count(server => subset.has(server)) == @kept
   if not is_as_asked { panic("a lottery draws what it's aimed at") }
-  subset
+  if @crowd.admits(subset) { subset } else { none }
 }
 
 fn Search.skip_next(self, edit branch: Branch) {
@@ -236,6 +250,6 @@ fn Search.is_ruled_out(self, branch: Branch) -> Bool {
 // search would find that out again for every choice of the servers that aren't old.
 fn Search.can_keep_enough(self, branch: Branch) -> Bool {
   // With no choice among the old servers, one neighbor at a time is enough to go by.
-  if branch.to_keep == 0 or branch.to_keep == branch.had.size { return true }
+  if not branch.has_choice() { return true }
   can_take(branch.had, branch.to_keep, @crowd.quotas(@size, branch.chosen, branch.had))
 }

@@ -61,6 +61,19 @@ test "the subsets that remain are equally likely, however few they are" {
   expect_equal_chances(best_subsets(zones, crowd, 3, had), () => find(crowd, 3, had, edit rng))
 }
 
+test "the subsets are equally likely when some old servers have to be kept, and others may go" {
+  set_time_limit(120s)
+
+  // Each neighbor can spare one server, so it keeps one of each three, and all of 6, 7 and 8.
+  zones = [11]
+  had = servers_in(0b00_111_111_111)
+  crowd = crowd_of(zones, 2, [[0, 1, 2], [3, 4, 5]])
+  best = best_subsets(zones, crowd, 6, had)
+  var rng = random.new(0)
+  expect best.size == 3 * 3 * 2
+  expect_equal_chances(best, () => find(crowd, 6, had, edit rng))
+}
+
 test "the subsets with no drained server are equally likely" {
   zones = [4, 2, 3]
   had = servers_in(each(0, 0b001_00_1001))
@@ -140,7 +153,7 @@ test "with plenty of room, a tenant keeps all it can beside several neighbors" (
 
 test "a large tenant keeps what each of its neighbors can spare, and all its other servers" {
   var rng = random.new(0)
-  (neighbors, spare, own) = each((2, 2, 0), (2, 8, 0), (5, 2, 0), (3, 3, 3))
+  (neighbors, spare, own) = each((2, 2, 0), (2, 8, 0), (5, 2, 0), (3, 3, 3), (3, 2, 42))
   row = List<Size>.filled_by(999, at => at % 3 * 333 + at / 3)
   others = row.chunks(4 + spare).list().first_items(neighbors).map(servers => copy servers)
   had = row[..neighbors * (4 + spare) + own]
