@@ -200,15 +200,16 @@ fn names_on(line: [u8]) -> List<Str> {
 
   var words = words_on(line)
   comment = words.split_off(words.find_where(word => word.starts_with("#")) else words.size)
-  for word in words {
-    if word.chars.first_where(c => not is_visible(c)) is some(c) { fail BadLine.hidden(word, c) }
-  }
-
-  for word in comment {
-    if word.chars.first_where(may_break_line) is some(c) { fail BadLine.hidden(word, c) }
-  }
+  for word in words { check_characters(word, is_visible) }
+  for word in comment { check_characters(word, c => not may_break_line(c)) }
 
   words
+}
+
+fn check_characters(word: Str, is_allowed: fn(Char) -> Bool) {
+  if word.chars.all(is_allowed) { return }
+  first = word.chars.first_where(c => not is_allowed(c)) else panic("they aren't all allowed")
+  fail BadLine.hidden(word, first)
 }
 
 // Returns a tenant's comment as it's written, from the # to the end of the line.

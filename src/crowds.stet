@@ -1,8 +1,8 @@
 // The tenants whose servers are settled, and what's safe beside them.
 import ./assignments { Inventory, Tenant }
 import ./fleets { Positive }
-import ./quotas { Quota }
-import ./threats { Index, clashes, sharing_is_mutual, working, working_by_way_of }
+import ./quotas { Quota, is_within }
+import ./threats { Index, clashes, no_more_than, sharing_is_mutual, working, working_by_way_of }
 
 // Neither one's overload would take the other down.
 pub spec fn are_apart(a: [Size], b: [Size], need: Int) -> Bool {
@@ -166,14 +166,63 @@ pub fn Crowd.rules_out(self, size: Int, chosen: [Size], pool: [Size], count: Int
 // What the settled tenants allow of `pool` to a subset of `size` that has all of `chosen`. Those
 // that would allow all of it are left out.
 pub fn Crowd.quotas(self, size: Int, chosen: [Size], pool: [Size]) -> List<Quota> {
+  proved require (chosen + pool).all_distinct(server => server)
+  claim every subset: [Size] {
+    if subset.size == size
+        and subset.all_distinct(server => server)
+        and (every server in chosen { subset.has(server) })
+        and @is_clear(subset) {
+      is_within(pool.filter(server => subset.has(server)), pool, result)
+    }
+  }
+
   var quotas = List<Quota>()
   for position in @index.sharers(chosen + pool, min(size, @smallest) - @need + 1) {
     // Besides the servers that a pair shares, the smaller of the two has to have all that it needs.
     theirs = @index.tenants[position].servers
     most = min(size, theirs.size) - @need - chosen.count(server => theirs.has(server))
-    held = pool.filter(server => theirs.has(server))
-    if held.size > most { quotas.push(Quota { servers: Set.of(held), most }) }
+    quota = Quota { servers: Set.of(pool.filter(server => theirs.has(server))), most }
+    prove every subset: [Size] {
+      if subset.size == size
+          and subset.all_distinct(server => server)
+          and (every server in chosen { subset.has(server) })
+          and @is_clear(subset) {
+        pool.filter(server => subset.has(server)).count(server => quota.servers.has(server)) <= most
+      }
+    } by {
+      shares_no_more(subset, theirs, chosen, pool, quota.servers)
+      sharing_is_mutual(subset, theirs)
+      prove are_apart(subset, theirs, @need)
+    }
+
+    if quota.servers.size > most { quotas.push(quota) }
   }
 
   quotas
+}
+
+// What a subset shares with a tenant includes what it takes of theirs from `chosen` and `pool`.
+proof fn shares_no_more(
+  subset: [Size],
+  theirs: [Size],
+  chosen: [Size],
+  pool: [Size],
+  held: Set<Size>,
+) {
+  require (chosen + pool).all_distinct(server => server)
+  require every server in chosen { subset.has(server) }
+  require every server in pool {
+    if held.has(server) { theirs.has(server) }
+  }
+
+  claim chosen.count(server => theirs.has(server))
+      + pool.filter(server => subset.has(server)).count(server => held.has(server))
+    <= subset.size - working(subset, theirs)
+
+  no_more_than(
+    chosen + pool.filter(server => subset.has(server) and held.has(server)),
+    subset,
+    server => theirs.has(server),
+    server => theirs.has(server),
+  )
 }

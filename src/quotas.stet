@@ -1,5 +1,8 @@
 // How many servers can be taken from a pool, when several neighbors each allow only so many of
 // theirs. The pool is one tenant's old servers, so this is a far smaller search than the fleet's.
+part proofs/quotas
+
+import ./threats { no_more_than }
 
 // At most `most` of these servers may be taken.
 pub data Quota { servers: Set<Size>, most: Int }
@@ -13,7 +16,25 @@ fn Quota.after_taking(self, server: Size) -> Quota {
 
 // Says whether `count` of the pool's servers can be taken within all the quotas at once.
 pub fn can_take(pool: [Size], count: Int, quotas: [Quota]) -> Bool {
+  claim result or is_too_many(pool, count, quotas)
+
   tight = quotas.filter(quota => quota.excess(pool) > 0)
+  prove every part: [Size] {
+    if is_within(part, pool, quotas) { part.size <= pool.size and is_within(part, pool, tight) }
+  } by {
+    no_more_than(part, pool, _ => true, _ => true)
+  }
+
+  prove every part: [Size] {
+    if is_within(part, pool, tight) {
+      every quota in tight { part.size <= pool.size - quota.excess(pool) }
+    }
+  } by {
+    prove every quota in tight { part.size <= pool.size - quota.excess(pool) } by {
+      leaves_the_excess(part, pool, quota)
+    }
+  }
+
   if count > pool.size { return false }
   if tight.any(quota => quota.most < 0 or count > pool.size - quota.excess(pool)) { return false }
   if count <= 0 or tight.size <= 1 { return true }
@@ -21,13 +42,15 @@ pub fn can_take(pool: [Size], count: Int, quotas: [Quota]) -> Bool {
   next = pool.min_by(server => tight.count(quota => quota.servers.has(server)))
     else panic("the pool has enough servers")
   rest = pool.filter(server => server != next)
-  if can_take(rest, count - 1, tight.map(quota => quota.after_taking(next))) { return true }
+  reduced = tight.map(quota => quota.after_taking(next))
+  if can_take(rest, count - 1, reduced) { return true }
 
   // If a server that's in all of the same quotas would do, `next` would have done in its place.
   different = rest.filter(server => {
     tight.any(quota => quota.servers.has(next) and not quota.servers.has(server))
   })
 
+  proof taken_or_left(pool, count, tight, next, rest, reduced, different)
   can_take(different, count, tight)
 }
 

@@ -249,7 +249,16 @@ fn Search.is_ruled_out(self, branch: Branch) -> Bool {
 // Several neighbors together may rule out a branch that no one of them does. Without this, the
 // search would find that out again for every choice of the servers that aren't old.
 fn Search.can_keep_enough(self, branch: Branch) -> Bool {
+  proved require @is_ready() and @is_consistent(branch)
+  claim result or @is_barren(branch)
+
   // With no choice among the old servers, one neighbor at a time is enough to go by.
   if not branch.has_choice() { return true }
+  prove every subset: [Size] {
+    if @is_on(branch, subset) and @accepts(subset) { kept_by(subset, branch.had) >= branch.to_keep }
+  } by {
+    takes_the_rest(self, branch, subset)
+  }
+
   can_take(branch.had, branch.to_keep, @crowd.quotas(@size, branch.chosen, branch.had))
 }

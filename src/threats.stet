@@ -319,6 +319,10 @@ pub fn Index.has_clash(self, servers: [Size], need: Int, their_need: Int, smalle
 // Returns the positions of the tenants that hold at least `least` of the servers, and perhaps of a
 // few that hold fewer.
 pub fn Index.sharers(self, servers: [Size], least: Int) -> List<Size> {
+  claim every position in result {
+    position < @tenants.size and not @tenants[position].servers.is_empty()
+  }
+
   // Of any `spare + 1` of the servers, such a tenant holds at least one.
   spare = servers.size - least
   quietest = servers.sorted_by(server => @holders_of(server).size)
