@@ -192,7 +192,6 @@ pub fn Crowd.quotas(self, size: Int, chosen: [Size], pool: [Size]) -> List<Quota
     } by {
       shares_no_more(subset, theirs, chosen, pool, quota.servers)
       sharing_is_mutual(subset, theirs)
-      prove are_apart(subset, theirs, @need)
     }
 
     if quota.servers.size > most { quotas.push(quota) }

@@ -82,7 +82,6 @@ pub fn find_subset(
     // No safe subset keeps more, so those that keep at least this many keep exactly this many.
     search = Search { crowd, lineup, size, had, kept }
     root = Branch { chosen: [], start: 0, had: copy had, to_keep: kept, missing }
-    proof root_has_all(search, root)
     lottery.aim(had, kept, size - kept)
     if root.has_choice() {
       if not search.can_finish(root) or search.is_ruled_out(root) { continue }

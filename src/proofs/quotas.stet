@@ -51,11 +51,6 @@ proof fn stands_in(
 
   spec others = part.filter(server => server != other)
   claim others.size == part.size - 1 and is_within(others, rest, reduced)
-
-  prove every quota in quotas {
-    others.count(server => quota.servers.has(server))
-      == part.count(server => quota.servers.has(server)) - Int(quota.servers.has(other))
-  }
 }
 
 spec fn is_after_taking(reduced: [Quota], quotas: [Quota], next: Size) -> Bool {

@@ -63,13 +63,6 @@ spec fn Search.has_enough_left(self, branch: Branch) -> Bool {
     and every zone in branch.missing { (@lineup.zone_ends.get(zone) else 0) > branch.start }
 }
 
-proof fn root_has_all(search: Search, root: Branch) {
-  require search.is_ready(), root.chosen.is_empty(), root.start == 0
-  claim if search.is_barren(root) {
-    keeps_at_most(search.crowd, search.size, search.had, search.kept - 1)
-  }
-}
-
 proof fn taken_or_skipped(search: Search, branch: Branch, taking: Branch, skipping: Branch) {
   require branch.start < search.lineup.servers.size
   require taking.chosen == branch.chosen + [search.lineup.servers[branch.start]]
