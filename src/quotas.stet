@@ -14,9 +14,14 @@ fn Quota.after_taking(self, server: Size) -> Quota {
   Quota { servers: @servers, most: @most - Int(@servers.has(server)) }
 }
 
-// Says whether `count` of the pool's servers can be taken within all the quotas at once.
-pub fn can_take(pool: [Size], count: Int, quotas: [Quota]) -> Bool {
+// Says whether `count` of the pool's servers can be taken within all the quotas at once. That can
+// be hard to tell, so it also says yes once its effort is spent, at one for each server in each
+// quota.
+pub fn can_take(pool: [Size], count: Int, quotas: [Quota], edit effort: Int) -> Bool {
   claim result or is_too_many(pool, count, quotas)
+
+  if effort <= 0 { return true }
+  effort -= pool.size * quotas.size
 
   tight = quotas.filter(quota => quota.excess(pool) > 0)
   prove every part: [Size] {
@@ -43,7 +48,7 @@ pub fn can_take(pool: [Size], count: Int, quotas: [Quota]) -> Bool {
     else panic("the pool has enough servers")
   rest = pool.filter(server => server != next)
   reduced = tight.map(quota => quota.after_taking(next))
-  if can_take(rest, count - 1, reduced) { return true }
+  if can_take(rest, count - 1, reduced, edit effort) { return true }
 
   // If a server that's in all of the same quotas would do, `next` would have done in its place.
   different = rest.filter(server => {
@@ -51,10 +56,13 @@ pub fn can_take(pool: [Size], count: Int, quotas: [Quota]) -> Bool {
   })
 
   proof taken_or_left(pool, count, tight, next, rest, reduced, different)
-  can_take(different, count, tight)
+  can_take(different, count, tight, edit effort)
 }
 
-// The servers without which `count` can't be taken.
-pub fn indispensable(pool: [Size], count: Int, quotas: [Quota]) -> List<Size> {
-  pool.filter(server => not can_take(pool.filter(other => other != server), count, quotas))
+// The servers without which `count` can't be taken, or those that this much effort shows to be so.
+pub fn indispensable(pool: [Size], count: Int, quotas: [Quota], effort: Int) -> List<Size> {
+  pool.filter(server => {
+    var share = effort / pool.size
+    not can_take(pool.filter(other => other != server), count, quotas, edit share)
+  })
 }

@@ -81,22 +81,9 @@ pub fn find_subset(
 
     // No safe subset keeps more, so those that keep at least this many keep exactly this many.
     search = Search { crowd, lineup, size, had, kept }
-    root = Branch { chosen: [], start: 0, had: copy had, to_keep: kept, missing }
     lottery.aim(had, kept, size - kept)
-    if root.has_choice() {
-      if not search.can_finish(root) or search.is_ruled_out(root) { continue }
-
-      // Few draws are safe if most of them drop a server that has to be kept. Finding those servers
-      // takes a search for each old one, so try as many draws first.
-      for _ in had {
-        if search.draw_safe(edit lottery, edit rng) is some(servers) { return servers }
-      }
-
-      if not search.can_keep_enough(root) { continue }
-      lottery.aim(had, kept, size - kept, indispensable(had, kept, crowd.quotas(size, [], had)))
-    }
-
     var pick = Pick {}
+    root = Branch { chosen: [], start: 0, had: copy had, to_keep: kept, missing }
     search.visit(root, edit pick, edit lottery, edit rng)
     if pick.servers is not none { return pick.servers }
   }
@@ -116,14 +103,15 @@ data Branch {
   missing: List<Size>,  // the zones that it hasn't reached
 }
 
-// It has to keep some of the old servers that are to come, but not all of them.
-fn Branch.has_choice(self) -> Bool { 0 < @to_keep < @had.size }
-
 // The answer so far. It's final if it was drawn, and otherwise it's one of the safe subsets seen.
 data Pick { servers: List<Size>? = none, is_drawn: Bool = false, seen: Size = 0, steps: Size = 0 }
 
-// Asking `can_keep_enough` at every step would double the time that a crowded fleet takes.
-const steps_between_checks = 32
+// Quotas can spare the search almost all of its steps, but may also take far longer than drawing
+// would. So they only get about as much time as the steps have taken.
+const effort_per_step = 32
+
+// Just finding the quotas takes about this long.
+fn Search.steps_between_checks(self) -> Int { 32 + @had.size * @had.size }
 
 fn Search.visit(self, take branch: Branch, edit pick: Pick, edit lottery: Lottery, edit rng: Rng) {
   proved require @is_ready() and @is_consistent(branch)
@@ -159,8 +147,14 @@ fn Search.visit(self, take branch: Branch, edit pick: Pick, edit lottery: Lotter
     }
 
     pick.steps += 1
-    if pick.steps - checked_at >= steps_between_checks {
-      if not @can_keep_enough(branch) { return }
+
+    // Each try has twice the effort of the last.
+    if pick.steps >= @steps_between_checks() and pick.steps.count_ones() == 1 {
+      @narrow(edit lottery, pick.steps * effort_per_step)
+    }
+
+    if pick.steps - checked_at >= @steps_between_checks() {
+      if not @can_keep_enough(branch, (pick.steps - checked_at) * effort_per_step) { return }
       checked_at = pick.steps
     }
 
@@ -247,17 +241,26 @@ fn Search.is_ruled_out(self, branch: Branch) -> Bool {
 
 // Several neighbors together may rule out a branch that no one of them does. Without this, the
 // search would find that out again for every choice of the servers that aren't old.
-fn Search.can_keep_enough(self, branch: Branch) -> Bool {
+fn Search.can_keep_enough(self, branch: Branch, take effort: Int) -> Bool {
   proved require @is_ready() and @is_consistent(branch)
   claim result or @is_barren(branch)
 
   // With no choice among the old servers, one neighbor at a time is enough to go by.
-  if not branch.has_choice() { return true }
+  if branch.to_keep == 0 or branch.to_keep == branch.had.size { return true }
   prove every subset: [Size] {
     if @is_on(branch, subset) and @accepts(subset) { kept_by(subset, branch.had) >= branch.to_keep }
   } by {
     takes_the_rest(self, branch, subset)
   }
 
-  can_take(branch.had, branch.to_keep, @crowd.quotas(@size, branch.chosen, branch.had))
+  can_take(branch.had, branch.to_keep, @crowd.quotas(@size, branch.chosen, branch.had), edit effort)
+}
+
+// Few draws are safe if most of them drop an old server that every safe subset has.
+fn Search.narrow(self, edit lottery: Lottery, effort: Int) {
+  proved require @is_ready()
+
+  if @kept == 0 or @kept == @had.size { return }
+  sure = indispensable(@had, @kept, @crowd.quotas(@size, [], @had), effort)
+  lottery.aim(@had, @kept, @size - @kept, sure)
 }

@@ -72,6 +72,17 @@ test "the subsets are equally likely when some old servers have to be kept, and 
   var rng = random.new(0)
   expect best.size == 3 * 3 * 2
   expect_equal_chances(best, () => find(crowd, 6, had, edit rng))
+
+  // So small a search is over before it narrows its draws.
+  lineup = Lineup.of(crowd.inventory, crowd.drained)
+  search = Search { crowd, lineup, size: 6, had, kept: 5 }
+  var lottery = Lottery.new(lineup.servers, lineup.zones)
+  search.narrow(edit lottery, 1_000_000)
+  expect_equal_chances(best, () => {
+    loop {
+      if search.draw_safe(edit lottery, edit rng) is some(servers) { return servers }
+    }
+  })
 }
 
 test "the subsets with no drained server are equally likely" {
@@ -159,4 +170,15 @@ test "a large tenant keeps what each of its neighbors can spare, and all its oth
   had = row[..neighbors * (4 + spare) + own]
   servers = try find(crowd_of([333, 333, 333], 4, others), had.size, had, edit rng)
   expect servers.count(server => had.has(server)) == neighbors * spare + own
+}
+
+// Every neighbor sets a quota here, and drawing is far quicker than weighing them all.
+test "a tenant that has nearly the whole fleet is cut down at once" {
+  var rng = random.new(0)
+  everything = List<Size>.filled_by(60, server => server)
+  others = List.filled_by(200, _ => rng.sample(everything, 20))
+  crowd = crowd_of([20, 20, 20], 7, others)
+  for _ in 0..20 {
+    expect find(crowd, 30, everything[1..], edit rng)?.has(0) == false
+  }
 }
