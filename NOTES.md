@@ -1,8 +1,8 @@
 # Notes
 
 ## Open questions about the spec
-- Should `--drain` be able to retire a whole zone? Today it can't. The zone is still in the fleet's file,
-  so rule 12 wants every tenant to have a server there, and `assign --mend` says that there's no room.
+- Should `# #1 east/1` be refused? Its second and third words are like those of `Store #1 east/1`. Today
+  it's a comment, since a space after the first `#` is how any line is commented out.
 
 ## Rules that must always hold
 1. Only subsets with a server in every zone are counted, and each of them once.
@@ -23,6 +23,7 @@
     beside those that stay or were placed before it.
 15. No tenant in what `assign` writes has a drained server.
 16. Every subset that's allowed for a tenant is equally likely, also over runs that share a seed.
+17. A tenant that moves keeps as many of its servers as it safely can.
 
 ## Other rules
 - To span the zones is to have at least one server in every zone, however unevenly they're spread.
@@ -78,6 +79,7 @@
 - `--drain` takes the fleet's servers, used or not, joined by commas in any order. Spaces around a name
   are ignored, as in `--zones`. An empty list or entry is refused, and so is a server that the fleet
   doesn't list or that's given twice, which the error names.
+- `--drain` doesn't retire a zone. With all of a zone's servers drained, there's no room for anybody.
 - A tenant with no servers is new. Any other stays, whatever its size, if it has no drained server, spans
   the fleet's zones, has the servers that it needs, and is in no dangerous pair with an earlier one that
   stays. The rest move.

@@ -66,6 +66,9 @@ to it, and whose third is `ZONE/NAME`. In `Store #1 east/1 west/1` those could b
 write `Store#1` if they are, or `Store # 1` if that's a comment. A comment that follows a server may have
 any words.
 
+A name can't have a character that doesn't show, such as a zero-width space. The error names the word and
+the first such character, as `U+200B`, and so does one for the fleet or `--drain`.
+
 List the real servers in another file, any number to a line, and give that as `--fleet`. Either file
 may be `-` for standard input, but not both.
 
@@ -197,14 +200,21 @@ and a need of 2 on 99 servers, adding or mending 100,000 tenants takes about a s
 500,000 takes 25 s. Adding 1,000 of size 40 to forty zones of two takes well under a second.
 Draining a server takes about as long as adding all the tenants did.
 
+Mending is quick while the fleet has plenty of room, even if several neighbors limit what a tenant can
+keep. On those 99 servers, mending 200 such tenants to a size of 12 and a need of 4 takes a few
+hundredths of a second.
+
 **Assigning is slow when only a tiny share of a great many subsets is safe**, as in a fleet that's
 nearly full, or with a need that's close to the size. It draws until a subset is safe, and can only
 say that there's no room once it has ruled them all out. Filling 30 servers with tenants that have 6
 and need 2 takes 10 s, and filling 99 with those that have 6 and need 5 takes 20 s. With a need of 4
 there, or of 13 for those forty zones, it takes over a minute, and perhaps far longer. The same goes
-for a tenant that moves, if few of the subsets near its old one are safe. Draining many servers can
-leave a fleet nearly full: with 32 of one zone's 33 drained, those 100,000 tenants take about a minute.
-As with a plan, there's no limit on the work.
+for mending: that mend takes 3 s for 500 tenants and minutes or more for 1,000, and about 25 s for the
+200 with a need of 5. Draining many servers can leave a fleet nearly full: with 32 of one zone's 33
+drained, those 100,000 tenants take a minute or two.
+
+Even with room, a tenant that had more than about 20 servers, most of them shared with several neighbors,
+can take seconds or far longer to mend. As with a plan, there's no limit on the work.
 
 ## What's proved, and what's tested
 
@@ -269,7 +279,8 @@ Only tested:
 - Reading the options and passing them on, splitting `--drain` into names, and refusing a bad list or a
   size that can't work.
 - Splitting the files into lines and names, reading every line, and refusing a stray line break, a
-  control character in a comment, or a comment that looks like a tenant or the rest of its line.
+  control character in a comment, or a comment that looks like a tenant or the rest of its line. So is
+  which word and character a refusal names.
 - Turning the results into text, including the audit's first two lines, its total of pairs and the
   order of its ranking. The whole of an audit's output and a plan's results are compared with plain
   models, on small generated inputs.
