@@ -1,4 +1,4 @@
-fn chance(hits: Int, cases: Int) -> Chance {
+pub fn chance(hits: Int, cases: Int) -> Chance {
   Chance { hits: Integer.from_int(hits), cases: Integer.from_int(cases) }
 }
 
