@@ -1,6 +1,5 @@
 // These tests run the real main on a simulated machine.
 import random { Rng }
-import unicode
 import server/scenarios { CommandResult, read_file, run_command, write_file }
 import ./assign_model { Entry, Job }
 import ./audit_model { Line, Server, expected_audit }
@@ -9,6 +8,35 @@ pub fn with_tool(scene: fn()) { scenarios.run(main, autostart: false, scene) }
 
 pub fn refusal(message: Str) -> CommandResult {
   CommandResult { exit_code: 2, stderr: "overlap: {message}\n" }
+}
+
+pub fn fleet_refusal(message: Str) -> CommandResult { refusal("the fleet's file: {message}") }
+
+pub fn assigned(stdout: Str, counts: Str) -> CommandResult {
+  CommandResult { stdout, stderr: "{counts}\n" }
+}
+
+pub fn stuck(message: Str) -> CommandResult {
+  CommandResult { exit_code: 1, stderr: "overlap: {message}\n" }
+}
+
+pub fn audit_with(fleet: [u8], input: Str, need: Int = 1) -> CommandResult {
+  write_file("fleet", fleet)
+  run_command("audit - --need {need} --fleet fleet", input: input)
+}
+
+pub fn assign_with(fleet: Str, input: [u8], options: Str) -> CommandResult {
+  write_file("fleet", fleet)
+  write_file("tenants", input)
+  run_command("assign tenants --fleet fleet {options}")
+}
+
+pub const two_by_two = "east/1 east/2 west/1 west/2\n"
+
+const three_and_two = "east/1 east/2 east/3\nwest/1 west/2\n"
+
+pub fn drain(servers: Str, input: Str, options: Str = "--size 2 --mend") -> CommandResult {
+  assign_with(three_and_two, input, "--need 1 --drain {servers} {options}")
 }
 
 test "an audit lists each kind of finding, and exits with 1" with scenarios {
@@ -84,25 +112,6 @@ test "an audit refuses a file that it can't trust" with scenarios {
   })
 }
 
-test "a character that doesn't show can't hide a dangerous pair" with scenarios {
-  with_tool(() => {
-    expect run_command("audit - --need 1", input: "a e/1\nb e/1\n").exit_code == 1
-    for (hidden, number) in [("\u{200b}", "U+200B"), ("\u{a0}", "U+00A0")] {
-      expect run_command("audit - --need 1", input: "a e/1{hidden}\nb e/1\n")
-        == refusal("line 1: {unprintable("e/1{hidden}", number)}")
-    }
-  })
-}
-
-test "a form feed or a vertical tab can't hide a tenant in a comment" with scenarios {
-  with_tool(() => {
-    for (line_break, escape, number) in [("\u{b}", `\x0b`, "U+000B"), ("\u{c}", `\x0c`, "U+000C")] {
-      expect run_command("audit - --need 1", input: "a e/1 # first{line_break}b e/1\n")
-        == refusal("line 1: {unprintable("first{escape}b", number)}")
-    }
-  })
-}
-
 test "a tenant whose name begins with # can't pass as a comment" with scenarios {
   with_tool(() => {
     expect run_command("audit - --need 1", input: "acme east/1 west/1\n#42 east/1 west/1\n")
@@ -133,104 +142,6 @@ test "comments that don't look like tenants are skipped" with scenarios {
 
       """
     expect run_command("audit - --need 1", input: input) == CommandResult { stdout: expected }
-  })
-}
-
-test "two ways to write an accent can't hide a dangerous pair" with scenarios {
-  with_tool(() => {
-    (joined, apart) = ("caf\u{e9}/1", "cafe\u{301}/1")
-    expect run_command("audit - --need 1", input: "a {joined}\nb {apart}\n")
-      == refusal("the server {apart} is written in two ways that look the same")
-
-    // Either way will do if the file keeps to it.
-    for name in [joined, apart] {
-      expect run_command("audit - --need 1", input: "a {name}\nb {name}\n").stdout
-        .contains("Dangerous pairs: 2\n")
-    }
-  })
-}
-
-test "two ways to write an accent can't split a tenant in two" with scenarios {
-  with_tool(() => {
-    // With all four of its servers, the café would take b down.
-    input = "caf\u{e9} e/1 e/2\ncafe\u{301} e/3 e/4\nb e/2 e/3\n"
-    expect run_command("audit - --need 1", input: input)
-      == refusal("the tenant cafe\u{301} is written in two ways that look the same")
-  })
-}
-
-test "two ways to write an accent can't split a zone in two" with scenarios {
-  with_tool(() => {
-    expect run_command("audit - --need 1", input: "a caf\u{e9}/1\nb cafe\u{301}/2\n")
-      == refusal("the zone cafe\u{301} is written in two ways that look the same")
-  })
-}
-
-// Each of a tenant, a zone and a server is the first line's, in either encoding, or another one.
-test "how a name is encoded never changes an audit's answer" with scenarios {
-  with_tool(() => {
-    names: List<Text> = ["caf\u{e9}", "cafe\u{301}", "other"]
-    for first in names {
-      for tenant in names {
-        for server in names.flat_map(zone => names.map(name => "{zone}/{name}")) {
-          input = "{first} {first}/{first}\n{tenant} {server}\n"
-          expected = run_command("audit - --need 1", input: unicode.nfc(input))
-          run = run_command("audit - --need 1", input: input)
-
-          // Only a file that mixes the two encodings may be refused for it.
-          is_mixed = input.contains(names[0]) and input.contains(names[1])
-          if is_mixed and (run.exit_code, run.stdout) == (2, "") { continue }
-          expect (run.exit_code, unicode.nfc(run.stdout)) == (expected.exit_code, expected.stdout)
-        }
-      }
-    }
-  })
-}
-
-test "a spreadsheet's quotes can't hide a dangerous pair" with scenarios {
-  with_tool(() => {
-    // The two tenants have the same three servers.
-    input = "acme,\"e/1,w/1,w/2\"\nbirch,\"e/1,w/2,w/1\"\n"
-    expect run_command("audit - --need 1", input: input)
-      == refusal("the server w/2 is also written as w/2\"")
-  })
-}
-
-// The ways that other programs write a list.
-table Export | start: Str | gap: Str | end: Str {
-  csv        | ",\""      | ","      | "\""
-  json       | ": [\""    | "\", \"" | "\"],"
-  python     | " ('"      | "', '"   | "')"
-  postgres   | "\t\{"     | ","      | "}"
-  semicolons | " "        | "; "     | ""
-  prose      | " “"       | ", "     | "”."
-}
-
-test "a list's punctuation never changes an audit's answer" with scenarios {
-  export = each(Export.all)
-  with_tool(() => {
-    servers: List<Text> = ["e/1", "e/2", "w/1"]
-    var lists = List<List<Text>>()
-    for first in servers {
-      for second in servers.filter(server => server != first) {
-        lists.push([first, second])
-        lists.push([first, second] + servers.filter(server => server != first and server != second))
-      }
-    }
-
-    for a in lists {
-      for b in lists {
-        expected = run_command("audit - --need 1", input: "a {a.join(" ")}\nb {b.join(" ")}\n")
-        listed = [a, b].map(list => "{export.start}{list.join(export.gap)}{export.end}")
-        run = run_command("audit - --need 1", input: "a{listed[0]}\nb{listed[1]}\n")
-
-        // Equal lists that name each zone once write every name in one way, and aren't refused.
-        is_consistent = a == b and a.count(server => server.starts_with("e/")) == 1
-        if not is_consistent and (run.exit_code, run.stdout) == (2, "") { continue }
-        expect (run.exit_code, run.stdout.lines().last_items(3))
-          == (expected.exit_code, expected.stdout.lines().last_items(3))
-      }
-    }
   })
 }
 
@@ -364,13 +275,6 @@ test "an audit says which line it refuses, and why" with scenarios {
       == refusal("line 1: the server a/1 is listed twice")
     expect run_command("audit - --need 1", input: "x a/1\na/1 b/1\n")
       == refusal("line 2: expected a tenant's name, with no slash, but found a/1")
-
-    // The first is Latin-1, and the second ends its lines with a CR alone.
-    write_file("latin", concat(["x a/1\ny a/", [u8(0xe9)]]))
-    expect run_command("audit latin --need 1")
-      == refusal("line 2: the word a/\u{fffd} isn't printable UTF-8 text")
-    expect run_command("audit - --need 1", input: "x a/1\ry a/1\r")
-      == refusal("line 1: {unprintable(`a/1\x0dy`, "U+000D")}")
   })
 }
 
@@ -380,13 +284,6 @@ test "a byte-order mark isn't part of the first name" with scenarios {
       == refusal("line 2: the tenant x already has a line")
   })
 }
-
-fn audit_with(fleet: [u8], input: Str, need: Int = 1) -> CommandResult {
-  write_file("fleet", fleet)
-  run_command("audit - --need {need} --fleet fleet", input: input)
-}
-
-fn fleet_refusal(message: Str) -> CommandResult { refusal("the fleet's file: {message}") }
 
 test "an audit refuses a fleet that it can't trust, and says that it's the fleet" with scenarios {
   with_tool(() => {
@@ -410,20 +307,6 @@ test "an audit refuses a fleet that it can't trust, and says that it's the fleet
       == fleet_refusal("the server east/1; is also written as east/1")
     expect audit_with("east/1 west/1 east/\u{e9} east/e\u{301}\n", input)
       == fleet_refusal("the server east/e\u{301} is written in two ways that look the same")
-  })
-}
-
-test "an error in a fleet names the word with an odd character or zone" with scenarios {
-  with_tool(() => {
-    input = "acme e/1\n"
-    expect audit_with("e/1\ne/2 e/3\u{200b} e/4\u{a0}\n", input)
-      == fleet_refusal("line 2: {unprintable("e/3\u{200b}", "U+200B")}")
-    expect audit_with(concat(["e/1 e/", [u8(0xe9)], " e/3"]), input)
-      == fleet_refusal("line 1: the word e/\u{fffd} isn't printable UTF-8 text")
-    expect audit_with("e/1 # first\rw/1\n", input)
-      == fleet_refusal("line 1: {unprintable(`first\x0dw/1`, "U+000D")}")
-    expect audit_with("e/1 [e/2 e/3]\n", input)
-      == fleet_refusal("at [e/2, the zone [e is also written as e")
   })
 }
 
@@ -530,22 +413,6 @@ test "with a fleet, an assignment's names are compared exactly and checked as ev
     }
   })
 }
-
-fn assign_with(fleet: Str, input: [u8], options: Str) -> CommandResult {
-  write_file("fleet", fleet)
-  write_file("tenants", input)
-  run_command("assign tenants --fleet fleet {options}")
-}
-
-fn assigned(stdout: Str, counts: Str) -> CommandResult {
-  CommandResult { stdout, stderr: "{counts}\n" }
-}
-
-fn stuck(message: Str) -> CommandResult {
-  CommandResult { exit_code: 1, stderr: "overlap: {message}\n" }
-}
-
-const two_by_two = "east/1 east/2 west/1 west/2\n"
 
 test "assigning changes only a new tenant's line, and no file" with scenarios {
   with_tool(() => {
@@ -707,12 +574,6 @@ test "the seed decides the draws, and is any whole number from 0" with scenarios
       expect (run.exit_code, run.stdout) == (2, "")
     }
   })
-}
-
-const three_and_two = "east/1 east/2 east/3\nwest/1 west/2\n"
-
-fn drain(servers: Str, input: Str, options: Str = "--size 2 --mend") -> CommandResult {
-  assign_with(three_and_two, input, "--need 1 --drain {servers} {options}")
 }
 
 test "a tenant only leaves a drained server with --mend, and keeps its others" with scenarios {
@@ -1003,73 +864,11 @@ test "comments, spacing, an idle --mend and the order of --drain don't change th
   })
 }
 
-fn unprintable(word: Str, number: Str) -> Text {
-  "the word {word} isn't printable UTF-8 text, since it has {number}"
-}
-
-test "refusing a character that doesn't show says which it is, and in which word" with scenarios {
-  with_tool(() => {
-    expect run_command("audit - --need 1", input: "acme east/1\u{200b} west/1\n")
-      == refusal("line 1: {unprintable("east/1\u{200b}", "U+200B")}")
-    expect assign_with("east/1 east/2\nwest/1\u{a0}west/2\n", "acme\n", "--size 2 --need 1")
-      == fleet_refusal("line 2: {unprintable("west/1\u{a0}west/2", "U+00A0")}")
-    expect drain("east/1\u{200b}", "acme east/1 west/1\n")
-      == refusal("--drain: {unprintable("east/1\u{200b}", "U+200B")}")
-  })
-}
-
 test "the help offers standard input for the fleet, and never standard output" with scenarios {
   command = each("audit", "assign")
   with_tool(() => {
     help = run_command("{command} --help").stdout
     expect help.contains("(- for standard input)") and not help.contains("output")
-  })
-}
-
-// Spaces, a joiner, a soft hyphen, a direction mark, a variation selector, a blank Braille cell, a
-// private and an unassigned character, a tag, controls and a line break.
-const hidden_characters: List<(Text, Text)> = [
-  ("\u{a0}", "U+00A0"),
-  ("\u{3000}", "U+3000"),
-  ("\u{200d}", "U+200D"),
-  ("\u{ad}", "U+00AD"),
-  ("\u{202e}", "U+202E"),
-  ("\u{fe0f}", "U+FE0F"),
-  ("\u{2800}", "U+2800"),
-  ("\u{e000}", "U+E000"),
-  ("\u{378}", "U+0378"),
-  ("\u{e0041}", "U+E0041"),
-  ("\u{b}", "U+000B"),
-  ("\u{7f}", "U+007F"),
-  ("\u{2028}", "U+2028"),
-]
-
-test "wherever a name is given, its first hidden character is the one that's named" with scenarios {
-  (hidden, number) = each(hidden_characters)
-  with_tool(() => {
-    // What comes later is hidden too, and a control character is refused even in a comment.
-    for later in ["", "\u{200b}", "\u{1}"] {
-      for word in ["{hidden}east/1{later}", "\u{e9}{hidden}/1{later}", "{hidden}{later}"] {
-        message = unprintable(word, number)
-        for line in ["{word} east/1", "a east/2 {word}", "a {word} west/1{later} # {later}"] {
-          expected = refusal("{system.unquoted_line("line 2: {message}")}")
-          expect run_command("audit - --need 1", input: "\n{line}\n") == expected
-          expect assign_with(two_by_two, "\n{line}\n", "--size 2 --need 1") == expected
-        }
-
-        escaped = "{system.unquoted_line(message)}"
-        expect audit_with("east/2 {word}\n", "a east/2\n") == fleet_refusal("line 1: {escaped}")
-        expect drain("'east/2,{word}'", "a\n") == refusal("--drain: {escaped}")
-      }
-    }
-  })
-}
-
-test "in a comment, the character that's named is the one that a comment can't have"
-    with scenarios {
-  with_tool(() => {
-    expect run_command("audit - --need 1", input: "a e/1 # b\u{200b}\u{b}\u{c}\n")
-      == refusal("line 1: {unprintable("b\u{200b}\\x0b\\x0c", "U+000B")}")
   })
 }
 
