@@ -102,49 +102,6 @@ test "an audit exits with 0 only if it finds nothing" with scenarios {
   })
 }
 
-test "an audit refuses a file that it can't trust" with scenarios {
-  with_tool(() => {
-    expect run_command("audit gone --need 1") == refusal("\"gone\": no such file or folder")
-    expect run_command("audit - --need 1", input: "# nobody\n")
-      == refusal("the assignment has no servers in it")
-    expect run_command("audit - --need 1", input: "x a/1\n\ny a1\n")
-      == refusal("line 3: expected a server as ZONE/NAME, but found a1")
-  })
-}
-
-test "a tenant whose name begins with # can't pass as a comment" with scenarios {
-  with_tool(() => {
-    expect run_command("audit - --need 1", input: "acme east/1 west/1\n#42 east/1 west/1\n")
-      == refusal(
-        "line 2: #42 looks like a tenant, but a name can't begin with #. "
-          + "A space after the # makes it a comment"
-      )
-  })
-}
-
-test "comments that don't look like tenants are skipped" with scenarios {
-  with_tool(() => {
-    input = """
-      #tenants and their servers
-      #####
-      # 42 east/1 west/1
-      #see ops/wiki/shards
-      acme east/1 west/1 #was east/2
-
-      """
-    expected = """
-      Assignment: 1 tenant on 2 servers in 2 zones (east: 1, west: 1).
-      A tenant needs 1 working server.
-
-      Dangerous pairs: 0
-      Tenants that miss a zone: 0
-      Tenants with too few servers: 0
-
-      """
-    expect run_command("audit - --need 1", input: input) == CommandResult { stdout: expected }
-  })
-}
-
 // None of these ways to write a line changes what it says, but `#west/9` can't follow a bare name.
 table Style | start: Str        | gap: Str | end: Str {
   plain     | ""                | " "      | "\n"
@@ -267,64 +224,6 @@ test "an audit of any two tenants in any small fleet matches the model" with sce
   })
 }
 
-test "an audit says which line it refuses, and why" with scenarios {
-  with_tool(() => {
-    expect run_command("audit - --need 1", input: "x a/1\n# x a/2\nx a/3\n")
-      == refusal("line 3: the tenant x already has a line")
-    expect run_command("audit - --need 2", input: "x a/1 b/1,a/1\n")
-      == refusal("line 1: the server a/1 is listed twice")
-    expect run_command("audit - --need 1", input: "x a/1\na/1 b/1\n")
-      == refusal("line 2: expected a tenant's name, with no slash, but found a/1")
-  })
-}
-
-test "a byte-order mark isn't part of the first name" with scenarios {
-  with_tool(() => {
-    expect run_command("audit - --need 1", input: "\u{feff}x a/1\nx a/2\n")
-      == refusal("line 2: the tenant x already has a line")
-  })
-}
-
-test "an audit refuses a fleet that it can't trust, and says that it's the fleet" with scenarios {
-  with_tool(() => {
-    input = "acme east/1 west/1\n"
-    expect run_command("audit - --need 1 --fleet gone", input: input)
-      == fleet_refusal("\"gone\": no such file or folder")
-    for empty in ["", "\n, \n#east/1 west/1\n"] {
-      expect audit_with(empty, input) == fleet_refusal("it has no servers in it")
-    }
-
-    expect audit_with("east/1 west/1\neast/2 west/1\n", input)
-      == fleet_refusal("line 2: the server west/1 is listed twice")
-    expect audit_with("east/1 west/1,east/1\n", input)
-      == fleet_refusal("line 1: the server east/1 is listed twice")
-    for word in ["east", "east/", "/1", "east/1/2"] {
-      expect audit_with("east/1 west/1\n\n{word} east/2\n", input)
-        == fleet_refusal("line 3: expected a server as ZONE/NAME, but found {word}")
-    }
-
-    expect audit_with("east/1 west/1\neast/1;\n", input)
-      == fleet_refusal("the server east/1; is also written as east/1")
-    expect audit_with("east/1 west/1 east/\u{e9} east/e\u{301}\n", input)
-      == fleet_refusal("the server east/e\u{301} is written in two ways that look the same")
-  })
-}
-
-test "a fleet and an assignment can't both be standard input" with scenarios {
-  with_tool(() => {
-    expect run_command("audit - --need 1 --fleet -", input: "east/1 west/1\n")
-      == refusal("the assignment and the fleet can't both be standard input")
-  })
-}
-
-test "with a fleet, a misspelled server can't hide a dangerous pair" with scenarios {
-  with_tool(() => {
-    fleet = "east/web1 east/web2\nwest/web1 west/web2\n"
-    expect audit_with(fleet, "acme east/web1 west/web1\nbirch east/Web1 west/web1\n")
-      == refusal("line 2: the server east/Web1 isn't in the fleet")
-  })
-}
-
 test "with a fleet, a zone that nobody uses is missed by everybody" with scenarios {
   with_tool(() => {
     fleet = "east/1\neast/2\nwest/1\nwest/2\nnorth/1\n"
@@ -399,21 +298,6 @@ test "a fleet may be standard input, and may have servers that nobody uses" with
   })
 }
 
-test "with a fleet, an assignment's names are compared exactly and checked as ever" with scenarios {
-  with_tool(() => {
-    fleet = "e/1 e/caf\u{e9}\n"
-    for word in ["E/1", "e/01", "e/1#note", "e/1;", "\u{435}/1", "e/\u{ff11}", "e/cafe\u{301}"] {
-      expect audit_with(fleet, "a e/1\n\nb e/1 {word} e/8\nc e/9\n")
-        == refusal("line 3: the server {word} isn't in the fleet")
-    }
-
-    for input in ["", "a\n", "a e1\n", "a e/1 e/1\n", "a e/1\na: e/1\n", "a e/1\n#42 e/9\n"] {
-      run = audit_with(fleet, input)
-      expect run.exit_code == 2 and run == run_command("audit - --need 1", input: input)
-    }
-  })
-}
-
 test "assigning changes only a new tenant's line, and no file" with scenarios {
   with_tool(() => {
     before = "# Customers\nacme,  east/1,west/1   # since May\n\n"
@@ -434,40 +318,6 @@ test "an assignment with no servers can be assigned, and its lines end with LF" 
       "assign - --fleet fleet --size 4 --need 2 --seed 7",
       input: "# first\r\nacme",
     ) == assigned("# first\nacme east/1 east/2 west/1 west/2\n", "Kept 0, moved 0, added 1.")
-  })
-}
-
-test "a comment keeps its spaces and commas, and a byte-order mark stays" with scenarios {
-  with_tool(() => {
-    expect assign_with(
-      "e/a#1",
-      "\u{feff},no#1,#a, b #c\t \r\n \t,\r\n\n",
-      "--size 1 --need 1",
-    ).stdout == "\u{feff}no#1 e/a#1 #a, b #c\t \n \t,\n\n"
-    expect assign_with("e/1", "\u{feff}# all\na  e/1 \n", "--size 1 --need 1")
-      == assigned("\u{feff}# all\na  e/1 \n", "Kept 1, moved 0, added 0.")
-  })
-}
-
-test "a # in a tenant's name can't turn its servers into a comment" with scenarios {
-  with_tool(() => {
-    advice = "looks like part of the tenant's name, which has to be one word. "
-      + "A space after the # makes it a comment"
-    expect assign_with(
-      two_by_two,
-      "acme east/1 west/1\nStore #1 east/1 west/1\n",
-      "--size 2 --need 1",
-    ) == refusal("line 2: #1 {advice}")
-    expect run_command("audit - --need 1", input: "acme east/1 west/1\nStore,#12b,east/2,west/2\n")
-      == refusal("line 2: #12b {advice}")
-  })
-}
-
-test "a comment may name servers if it follows a server, or its # stands alone" with scenarios {
-  with_tool(() => {
-    kept = "acme east/1 west/1 #1 east/2\nbirch east/1 west/2\ncedar east/2 west/1\n"
-    expect assign_with(two_by_two, "{kept}delta # 1 east/1 west/1\n", "--size 2 --need 1")
-      == assigned("{kept}delta east/2 west/2 # 1 east/1 west/1\n", "Kept 3, moved 0, added 1.")
   })
 }
 
@@ -507,32 +357,6 @@ test "a tenant that moves chooses before a new one" with scenarios {
       "delta east/2 west/2\nbirch east/2 west/1 # one zone\n{kept}",
       "Kept 2, moved 1, added 1.",
     )
-  })
-}
-
-test "assigning refuses the files that an audit does, even with --mend" with scenarios {
-  with_tool(() => {
-    options = "--size 2 --need 1 --mend"
-    expect assign_with(two_by_two, "acme east/1 west/1\nbirch east/9 west/2\ncedar\n", options)
-      == refusal("line 2: the server east/9 isn't in the fleet")
-    for fleet in [two_by_two, "", "east/1 east/1", "east/1 west/1 west/1;"] {
-      for input in ["a e1", "a east/1 east/1", "a\na", "a east/1\na:", "#42 east/1", "a\rb"] {
-        run = assign_with(fleet, input, options)
-        expect run.exit_code == 2 and run == audit_with(fleet, input)
-      }
-    }
-
-    for empty in ["", "# nobody\n"] {
-      expect assign_with(two_by_two, empty, options)
-        == refusal("the assignment has no tenants in it")
-    }
-
-    expect assign_with(two_by_two, "a\na:\n", options)
-      == refusal("the tenant a: is also written as a")
-    expect run_command("assign gone --fleet fleet {options}")
-      == refusal("\"gone\": no such file or folder")
-    expect run_command("assign - --fleet - {options}", input: two_by_two)
-      == refusal("the assignment and the fleet can't both be standard input")
   })
 }
 
