@@ -46,6 +46,17 @@ test "assigning names the first tenant that there's no room for" with scenarios 
   })
 }
 
+test "there may be no room for the size that a plan recommends" with scenarios {
+  with_tool(() => {
+    expect run_command("plan --zones 4,4,4 --sizes 3-6 --need 1 --noisy 2 --tenants 300").stdout
+      .contains("Recommended size: 4,")
+    fleet = three_zones(4).join(" ")
+    input = List.filled_by(300, at => "t{at + 1}\n").join("")
+    expect assign_with(fleet, input, "--size 4 --need 1") == stuck("there's no room for t289")
+    expect assign_with(fleet, input, "--size 5 --need 1").exit_code == 0
+  })
+}
+
 test "a tenant only moves with --mend, and then keeps what it can" with scenarios {
   with_tool(() => {
     fleet = "east/1 east/2 east/3\nwest/1 west/2 west/3\n"
@@ -65,6 +76,17 @@ test "a tenant that moves chooses before a new one" with scenarios {
     expect assign_with(two_by_two, input, "--size 2 --need 1 --mend --seed 3") == assigned(
       "delta east/2 west/2\nbirch east/2 west/1 # one zone\n{kept}",
       "Kept 2, moved 1, added 1.",
+    )
+  })
+}
+
+test "a misspelled zone is a zone of its own, and --mend moves every tenant onto it"
+    with scenarios {
+  with_tool(() => {
+    input = "acme east/1 west/1\nbirch east/2 west/2\n"
+    expect assign_with(two_by_two + "esat/3\n", input, "--size 3 --need 1 --mend") == assigned(
+      "acme east/1 west/1 esat/3\nbirch east/2 west/2 esat/3\n",
+      "Kept 0, moved 2, added 0.",
     )
   })
 }

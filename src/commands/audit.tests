@@ -40,6 +40,39 @@ test "an audit lists each kind of finding, and exits with 1" with scenarios {
   })
 }
 
+test "a tenant that's down already is nobody's victim, but can take another down" with scenarios {
+  with_tool(() => {
+    input = """
+      acme east/1 west/1
+      birch east/1
+      cedar east/1 east/2 west/1 west/2
+      delta east/2 west/3
+
+      """
+    expected = """
+      Assignment: 4 tenants on 5 servers in 2 zones (east: 2, west: 3).
+      A tenant needs 2 working servers.
+
+      dangerous pair: birch takes down acme, leaving it 1 of 2 servers
+      dangerous pair: cedar takes down acme, leaving it 0 of 2 servers
+      zone rule: birch has no server in west
+      too few servers: birch has 1, so it's down already
+      dangerous pair: cedar takes down delta, leaving it 1 of 2 servers
+
+      neighbors down  if this tenant overloads
+                   2  cedar
+                   1  birch
+
+      Dangerous pairs: 3
+      Tenants that miss a zone: 1
+      Tenants with too few servers: 1
+
+      """
+    expect run_command("audit - --need 2", input: input)
+      == CommandResult { exit_code: 1, stdout: expected }
+  })
+}
+
 test "the tenant that takes down the most is ranked first" with scenarios {
   with_tool(() => {
     report = run_command("audit - --need 1", input: "x a/1\ny a/1 a/2\nz a/1 a/2 a/3\n").stdout

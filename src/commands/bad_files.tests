@@ -7,6 +7,8 @@ test "an audit refuses a file that it can't trust" with scenarios {
     expect run_command("audit gone --need 1") == refusal("\"gone\": no such file or folder")
     expect run_command("audit - --need 1", input: "# nobody\n")
       == refusal("the assignment has no servers in it")
+    expect run_command("audit - --need 1", input: "acme\nbirch # signed today\n")
+      == refusal("the assignment has no servers in it")
     expect run_command("audit - --need 1", input: "x a/1\n\ny a1\n")
       == refusal("line 3: expected a server as ZONE/NAME, but found a1")
   })
@@ -104,6 +106,8 @@ test "assigning refuses the files that an audit does, even with --mend" with sce
 
     expect assign_with(two_by_two, "a\na:\n", options)
       == refusal("the tenant a: is also written as a")
+    expect assign_with(two_by_two, "acme east/1 west/1\nacme:\n", "--size 2 --need 1")
+      == refusal("the tenant acme: is also written as acme")
     expect run_command("assign gone --fleet fleet {options}")
       == refusal("\"gone\": no such file or folder")
     expect run_command("assign - --fleet - {options}", input: two_by_two)

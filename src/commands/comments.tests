@@ -45,6 +45,25 @@ test "a comment keeps its spaces and commas, and a byte-order mark stays" with s
   })
 }
 
+test "a line that begins with a lone # is a comment, whatever its other words" with scenarios {
+  with_tool(() => {
+    expect assign_with(two_by_two, "\u{feff}# #1 east/1\r\nno#1,#a,  b\r\n", "--size 4 --need 1")
+      == assigned(
+        "\u{feff}# #1 east/1\nno#1 east/1 east/2 west/1 west/2 #a,  b\n",
+        "Kept 0, moved 0, added 1.",
+      )
+  })
+}
+
+test "a # begins a comment even in a name, if the next word isn't a server" with scenarios {
+  with_tool(() => {
+    expect assign_with(two_by_two, "#42\nStore #1 Main east/1\n", "--size 4 --need 1") == assigned(
+      "#42\nStore east/1 east/2 west/1 west/2 #1 Main east/1\n",
+      "Kept 0, moved 0, added 1.",
+    )
+  })
+}
+
 test "a tenant whose name begins with # can't pass as a comment" with scenarios {
   with_tool(() => {
     expect run_command("audit - --need 1", input: "acme east/1 west/1\n#42 east/1 west/1\n")

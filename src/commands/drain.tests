@@ -14,6 +14,13 @@ test "a tenant only leaves a drained server with --mend, and keeps its others" w
   })
 }
 
+test "a larger tenant is cut to the size when it leaves a drained server" with scenarios {
+  with_tool(() => {
+    expect drain("east/3", "acme east/1 east/2 east/3 west/1\nbirch east/1 west/1\n")
+      == assigned("acme east/2 west/1\nbirch east/1 west/1\n", "Kept 1, moved 1, added 0.")
+  })
+}
+
 test "the drained server that's named is the first on the tenant's line" with scenarios {
   with_tool(() => {
     expect drain(each("east/1,west/2", "west/2,east/1"), "a east/2 west/2 east/1\n", "--size 2")
@@ -43,6 +50,7 @@ test "there's no room if every safe subset has a drained server" with scenarios 
     full = "acme east/1 west/1\nbirch east/1 west/2\ncedar east/2 west/1\ndelta east/2 west/2\n"
     expect drain("east/3", "{full}elm east/3 west/1\n") == stuck("there's no room for elm")
     expect drain("west/1,west/2", full) == stuck("there's no room for acme")
+    expect drain("west/1,west/2", "acme east/1 west/1\n") == stuck("there's no room for acme")
   })
 }
 

@@ -106,6 +106,77 @@ test "a plan says when no size helps" with scenarios {
   })
 }
 
+test "a plan warns if every bystander goes down" with scenarios {
+  with_tool(() => {
+    expected = """
+      Fleet: 4 servers in 2 zones (1 + 3).
+      A tenant has a server in every zone, and needs 2 working servers.
+      Overloaded at once: 3 tenants.
+
+      Size 2
+      A bystander's outage chance is exactly 1/1.
+      The worst single tenant (1 + 1) takes down 3 of 3 subsets:
+      overlap  subsets  neighbor
+            0        0  up
+            1        2  down
+            2        1  down
+        total        3
+
+      size  subsets  outage chance  odds
+         2        3           100%  always
+
+      Recommended size: 2, with a bystander's outage chance of 100%.
+      No candidate protects a bystander at all.
+
+      """
+    expect run_command("plan --zones 1,3 --sizes 2 --need 2 --noisy 3")
+      == CommandResult { stdout: expected }
+  })
+}
+
+test "a plan lists its sizes in rising order, and a tie goes to the smaller" with scenarios {
+  with_tool(() => {
+    expected = """
+      Fleet: 8 servers in 1 zone (8).
+      A tenant has a server in every zone, and needs 1 working server.
+      Overloaded at once: 1 tenant.
+
+      Some candidates were left out. A size has to be from 1 (what a tenant needs) to 8 (every server).
+
+      Size 3
+      A bystander's outage chance is exactly 1/56.
+      The worst single tenant (3) takes down 1 of 56 subsets:
+      overlap  subsets  neighbor
+            0       10  up
+            1       30  up
+            2       15  up
+            3        1  down
+        total       56
+
+      Size 5
+      A bystander's outage chance is exactly 1/56.
+      The worst single tenant (5) takes down 1 of 56 subsets:
+      overlap  subsets  neighbor
+            0        0  up
+            1        0  up
+            2       10  up
+            3       30  up
+            4       15  up
+            5        1  down
+        total       56
+
+      size  subsets  outage chance  odds
+         3       56         1.786%  1 in 56
+         5       56         1.786%  1 in 56
+
+      Recommended size: 3, with a bystander's outage chance of 1.786%.
+
+      """
+    expect run_command("plan --zones 8 --sizes 9,5,3 --need 1 --noisy 1")
+      == CommandResult { stdout: expected }
+  })
+}
+
 test "a plan refuses input that makes no sense" with scenarios {
   with_tool(() => {
     expect run_command("plan --zones 4,0 --sizes 3 --need 1 --noisy 1")
