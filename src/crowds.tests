@@ -1,16 +1,10 @@
-import ./small_fleets {
-  Holding, Need, are_safe_together, inventory_of, servers_in, spans_zones, tenant_on,
+import ./placing_helpers {
+  Holding, Need, are_safe_together, crowd_of, inventory_of, servers_in, spans_zones, tenant_on,
 }
 
-// Settles each of these tenants that it can, in a fleet of 3 + 2 + 1 servers.
-fn crowd_of(holdings: [Holding], need: Need, drained: Holding = 0) -> Crowd {
-  tenants = holdings.map(holding => tenant_on(servers_in(holding)))
-  var crowd = Crowd.new(inventory_of([3, 2, 1]), Set.of(servers_in(drained)), need, tenants, 3)
-  for position, tenant in tenants {
-    if crowd.admits(tenant.servers) { crowd.settle(position, tenant) }
-  }
-
-  crowd
+// A crowd in a fleet of 3 + 2 + 1 servers.
+fn small_crowd(holdings: [Holding], need: Need, drained: Holding = 0) -> Crowd {
+  crowd_of([3, 2, 1], need, holdings.map(holding => servers_in(holding)), servers_in(drained))
 }
 
 fn Crowd.settled(self) -> List<List<Size>> {
@@ -19,7 +13,7 @@ fn Crowd.settled(self) -> List<List<Size>> {
 
 test "the danger may run either way" {
   // A larger tenant would take the settled one down, and the settled one would take a smaller.
-  crowd = crowd_of([0b101_011], 1)
+  crowd = small_crowd([0b101_011], 1)
   expect not crowd.admits([0, 1, 2, 3, 5])
   expect not crowd.admits([0, 3, 5])
   expect crowd.admits([2, 3, 5])
@@ -27,14 +21,14 @@ test "the danger may run either way" {
 
 test "nobody is settled on a drained server" {
   // Had the first been settled, the second would take it down.
-  crowd = crowd_of([0b101_011, 0b101_001], 1, drained: 0b000_010)
+  crowd = small_crowd([0b101_011, 0b101_001], 1, drained: 0b000_010)
   expect crowd.settled() == [[0, 3, 5]]
   expect not crowd.admits([1, 4, 5])
   expect crowd.admits([2, 4, 5])
 }
 
 test "a subset is admitted just if it's safe" (holdings: List<Holding>, need: Need) {
-  crowd = crowd_of(holdings.map(holding => holding | 0b100_000), need)
+  crowd = small_crowd(holdings.map(holding => holding | 0b100_000), need)
   for holding in 0..64 {
     servers = servers_in(holding)
     expect crowd.admits(servers)
@@ -50,7 +44,7 @@ test "subsets are ruled out just if one tenant clashes with them all" (
   chosen: Holding,
   others: Holding,
 ) {
-  crowd = crowd_of(holdings.map(holding => holding | 0b100_000), need)
+  crowd = small_crowd(holdings.map(holding => holding | 0b100_000), need)
   pool = others & ~chosen
   for count in 0..=pool.count_ones() {
     size = chosen.count_ones() + count
@@ -72,7 +66,7 @@ test "a subset is within its quotas just if it's in no dangerous pair" (
   chosen: Holding,
   others: Holding,
 ) {
-  crowd = crowd_of(holdings.map(holding => holding | 0b100_000), need)
+  crowd = small_crowd(holdings.map(holding => holding | 0b100_000), need)
   pool = others & ~chosen
   for bits in 0..64 {
     servers = servers_in(chosen | (u8(bits) & pool))

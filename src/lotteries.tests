@@ -1,4 +1,4 @@
-import ./small_fleets {
+import ./placing_helpers {
   expect_equal_chances, servers_by_zone, servers_in, spanning_subsets, spans_zones,
 }
 

@@ -1,5 +1,5 @@
 import random
-import ./small_fleets { servers_in }
+import ./placing_helpers { servers_in }
 
 fn quota_on(servers: [Size], most: Int) -> Quota { Quota { servers: Set.of(servers), most } }
 

@@ -1,17 +1,5 @@
-import ./small_fleets {
-  Need, are_safe_together, expect_equal_chances, inventory_of, servers_in, spanning_subsets,
-  tenant_on,
-}
-
-// Settles each of the tenants that it can.
-fn crowd_of(zones: [Int], need: Int, others: [List<Size>], drained: [Size] = []) -> Crowd {
-  tenants = others.map(servers => tenant_on(servers))
-  var crowd = Crowd.new(inventory_of(zones), Set.of(drained), need, tenants, 1)
-  for position, tenant in tenants {
-    if crowd.admits(tenant.servers) { crowd.settle(position, tenant) }
-  }
-
-  crowd
+import ./placing_helpers {
+  Need, are_safe_together, crowd_of, expect_equal_chances, servers_in, spanning_subsets,
 }
 
 fn find(crowd: Crowd, size: Int, had: [Size], edit rng: Rng) -> List<Size>? {

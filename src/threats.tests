@@ -1,3 +1,5 @@
+import ./placing_helpers { servers_in, tenant_on }
+
 // With five servers, generated tenants often overlap.
 type Holding = u8 where it < 32
 type Need = Int where 1 <= it <= 5
@@ -5,10 +7,7 @@ type Need = Int where 1 <= it <= 5
 fn tenant_with(holding: Holding) -> Tenant {
   // Some of these share a bit in a sketch.
   servers: List<Size> = [64, 0, 63, 1, 129]
-  held = List.filled_by(5, bit => bit).filter(bit => ((holding >> bit) & 1) == 1)
-  var tenant = Tenant.new("")
-  for bit in held { _ = tenant.add_server(servers[bit]) }
-  tenant
+  tenant_on(servers_in(holding).map(bit => servers[bit]))
 }
 
 fn threats(holdings: [Holding], need: Need) -> Text {
@@ -40,16 +39,13 @@ test "the threats match trying every pair" (holdings: List<Holding>, need: Need)
 }
 
 // Each bit of a holding is now 40 servers, so a wide sketch has several words, with shared bits.
+fn large_tenant_with(holding: Holding) -> Tenant {
+  held = List.filled_by(200, at => at).filter(at => ((holding >> (at % 5)) & 1) == 1)
+  tenant_on(held.map(at => Size(at * 37)))
+}
+
 test "the threats to large tenants match trying every pair" (holdings: List<Holding>, need: Need) {
-  index = Index.of(holdings.map(holding => {
-    var tenant = Tenant.new("")
-    for server in 0..200 {
-      if ((holding >> (server % 5)) & 1) == 1 { _ = tenant.add_server(server * 37) }
-    }
-
-    tenant
-  }))
-
+  index = Index.of(holdings.map(large_tenant_with))
   for victim, held in holdings {
     expected = List<Size>
       .filled_by(holdings.size, noisy => noisy)

@@ -1,5 +1,7 @@
-// Helpers for tests that try every subset of a small fleet. Its servers are numbered zone by zone.
+// Helpers for the tests of finding threats and placing tenants. They make fleets, whose servers are
+// numbered zone by zone, and tenants, and check subsets the slow way.
 import ./assignments { Inventory, Tenant }
+import ./crowds { Crowd }
 
 // A bit for each of six servers.
 pub type Holding = u8 where it < 64
@@ -22,6 +24,17 @@ pub fn tenant_on(servers: [Size]) -> Tenant {
   var tenant = Tenant.new("")
   for server in servers { _ = tenant.add_server(server) }
   tenant
+}
+
+// Settles each of the tenants that it can.
+pub fn crowd_of(zones: [Int], need: Int, others: [List<Size>], drained: [Size] = []) -> Crowd {
+  tenants = others.map(servers => tenant_on(servers))
+  var crowd = Crowd.new(inventory_of(zones), Set.of(drained), need, tenants, 1)
+  for position, tenant in tenants {
+    if crowd.admits(tenant.servers) { crowd.settle(position, tenant) }
+  }
+
+  crowd
 }
 
 pub fn spans_zones(zones: [Int], servers: [Size]) -> Bool {
