@@ -1,6 +1,7 @@
 #!/bin/sh
 # Tries the built program's `assign` on large inputs. It runs in an empty folder.
 set -eu
+. "$(dirname "$0")/helpers.sh"
 
 # Writes a fleet of $1 zones with $2 servers each.
 make_fleet() {
@@ -17,13 +18,9 @@ make_tenants() {
 # Mends the tenants with the size $1 and the need $2, and expects the exit code $3 and the message $4.
 # It drains the servers $5, if given. The limit is ten times what any of these should take, or more.
 expect_assign() {
-  code=0
-  timeout 30 "$PROGRAM" assign tenants --fleet fleet --size "$1" --need "$2" --mend ${5:+--drain "$5"} \
-    > out 2> err || code=$?
-  if [ "$code" != "$3" ] || ! grep -qx -- "$4" err; then
-    echo "size $1, need $2: expected exit code $3 and '$4', but got $code: $(cat err)"
-    exit 1
-  fi
+  expect_code "$3" timeout 30 "$PROGRAM" assign tenants --fleet fleet --size "$1" --need "$2" --mend \
+    ${5:+--drain "$5"} > out
+  expect_line err "$4"
 }
 
 # The same for a run that succeeds, which has to keep every tenant and pass its audit.
@@ -87,12 +84,7 @@ make_tenants 1000 ''
 expect_safe 40 2 'Kept 0, moved 0, added 1,000.'
 expect_safe 40 10 'Kept 0, moved 0, added 1,000.'
 
-# Output that couldn't be written mustn't look like a result.
 if [ -w /dev/full ]; then
-  code=0
-  "$PROGRAM" assign tenants --fleet fleet --size 40 --need 2 > /dev/full 2> err || code=$?
-  if [ "$code" != 3 ] || grep -q Kept err; then
-    echo "lost output: exit code $code: $(cat err)"
-    exit 1
-  fi
+  expect_lost_output assign tenants --fleet fleet --size 40 --need 2
+  if grep -q Kept err; then echo "Lost output was counted: $(cat err)"; exit 1; fi
 fi

@@ -1,21 +1,13 @@
 #!/bin/sh
 # Tries the built program, $PROGRAM, on small inputs and on large ones. It runs in an empty folder.
 set -eu
+. "$(dirname "$0")/helpers.sh"
 
 # Runs the program, saves what it prints in the files out and err, and checks its exit code.
 expect_exit() {
-  expected_code=$1
+  wanted=$1
   shift
-  code=0
-  "$PROGRAM" "$@" > out 2> err || code=$?
-  if [ "$code" != "$expected_code" ]; then
-    echo "$*: expected exit code $expected_code, but got $code: $(cat err)"
-    exit 1
-  fi
-}
-
-expect_text() {
-  grep -qF -- "$2" "$1" || { echo "expected '$2' in $1, but it ends: $(tail "$1")"; exit 1; }
+  expect_code "$wanted" "$PROGRAM" "$@" > out
 }
 
 expect_exit 0 --help
@@ -66,14 +58,19 @@ draw_tenants() {
   }' > drawn
 }
 
-# Only the twins share enough to be dangerous. The limit is ten times what this should take, or more.
+# Runs an audit that has to find $1 dangerous pairs. The limit is ten times what this should take, or more.
+expect_pairs_quickly() {
+  pairs=$1
+  shift
+  expect_code 1 timeout 20 "$PROGRAM" audit "$@" > out
+  expect_line out "Dangerous pairs: $pairs"
+}
+
+# Only the twins share enough to be dangerous.
 expect_quick_audit() {
   draw_tenants "$1" "$2"
-  code=0
-  timeout 20 "$PROGRAM" audit drawn --need "$3" > out || code=$?
-  [ "$code" = 1 ] || { echo "$1 tenants of $2 servers, need $3: exit code $code"; exit 1; }
+  expect_pairs_quickly 2 drawn --need "$3"
   expect_text out 'twin takes down t0,'
-  grep -qx 'Dangerous pairs: 2' out || { echo "expected 2 pairs: $(tail -n 3 out)"; exit 1; }
 }
 
 # A tenant's number of servers mustn't make an audit slow, whether it needs few of them or many.
@@ -88,27 +85,13 @@ awk 'BEGIN {
   for (s = 0; s < 1000; s++) line = line " a/" s
   for (t = 0; t < 60; t++) print "t" t line
 }' > twins
-code=0
-timeout 20 "$PROGRAM" audit twins --need 900 > out || code=$?
-[ "$code" = 1 ] || { echo "60 twins of 1,000 servers: exit code $code"; exit 1; }
-expect_text out 'Dangerous pairs: 3,540'
+expect_pairs_quickly 3,540 twins --need 900
 
 # Nor must a fleet's order. Here the tenants have only the first server of each rack of 64.
 awk 'BEGIN { for (s = 0; s < 300 * 64; s++) print "a/" int(s / 64) (s % 64 ? "-" s % 64 : "") }' > racks
 draw_tenants 10000 30
-code=0
-timeout 20 "$PROGRAM" audit drawn --need 10 --fleet racks > out || code=$?
-[ "$code" = 1 ] || { echo "a fleet of racks: exit code $code"; exit 1; }
+expect_pairs_quickly 2 drawn --need 10 --fleet racks
 expect_text out 'on 19,200 servers in 1 zone'
-grep -qx 'Dangerous pairs: 2' out || { echo "expected 2 pairs: $(tail -n 3 out)"; exit 1; }
-
-# A report that couldn't be written mustn't look like a result.
-expect_lost_output() {
-  code=0
-  "$PROGRAM" "$@" > /dev/full 2> err || code=$?
-  [ "$code" = 3 ] || { echo "$*: expected exit code 3, but got $code: $(cat err)"; exit 1; }
-  expect_text err 'the output is incomplete'
-}
 
 if [ -w /dev/full ]; then
   echo 'alone a/1' > clean
