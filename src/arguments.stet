@@ -1,5 +1,6 @@
 // The lists that the command line takes.
-import ./fleets { Fleet, Positive }
+import ./fleets { Fleet }
+import ./numbers { Positive }
 import ./plans { SizeRange }
 
 fn parse_positive(text: Str) -> Positive? { Positive.of(try text.trim().to_int()) }

@@ -5,7 +5,7 @@ import ./assignments { Assignment, Tenant }
 import ./audits {
   Findings, Totals, are_findings, are_totals, clean_means_safe, findings_of, is_safe,
 }
-import ./fleets { Positive }
+import ./numbers { Positive }
 import ./threats { Index }
 
 // Returns true if there was nothing wrong.

@@ -1,6 +1,6 @@
 // What an audit finds about each tenant, and its totals.
 import ./assignments { Assignment, Inventory, Tenant, zone_in }
-import ./fleets { Positive }
+import ./numbers { Positive }
 import ./threats { Index, servers_left, takes_down, working }
 
 // A tenant whose overload takes another down, and how many servers it leaves that one.

@@ -7,10 +7,9 @@ part proofs/fleets
 import big { Integer }
 import ./binomials { Binomials }
 import ./draws { spread, tenant_has_its_layout, tenant_with }
+import ./numbers { Positive }
 import ./subsets { Count, Split, are_splits_of }
 import ./symmetry { alike, alike_have_its_layout, alike_with_next_zone, layout_of, rank, sets_like }
-
-pub type Positive = Int where it >= 1, "has to be at least 1"
 
 pub type Fleet {
   pub readonly zones: List<Count>,

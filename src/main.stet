@@ -8,7 +8,7 @@ import ./assignments { Assignment, BadLine, Inventory }
 import ./audit_report
 import ./audits { fits_fleet, is_safe, safe_means_fit }
 import ./documents { Document, byte_order_mark }
-import ./fleets { Positive }
+import ./numbers { Positive }
 import ./placements { Request, Stuck, passes_audit }
 import ./plan_report
 import ./plans

@@ -5,8 +5,8 @@ import random
 import xxh
 import ./assignments { Inventory, Tenant }
 import ./crowds { Crowd, are_apart, are_servers, avoids, is_enough }
-import ./fleets { Positive }
 import ./lotteries { Lottery }
+import ./numbers { Positive }
 import ./searches { Lineup, find_subset, has_room, keeps_at_most, kept_by }
 import ./threats { no_more_than, takes_down }
 

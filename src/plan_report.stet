@@ -1,7 +1,7 @@
 // Writes a plan for a person to read.
 import big { Integer }
 import unicode
-import ./fleets { Positive }
+import ./numbers { Positive }
 import ./plans { Candidate, Plan, SizeRange }
 import ./risks { Scenario }
 import ./subsets { Count }

@@ -1,6 +1,6 @@
 // Weighs the candidate sizes, and recommends one.
 import ./chances { Chance, is_at_most }
-import ./fleets { Positive }
+import ./numbers { Positive }
 import ./risks { Blast, Scenario, is_outage_chance, is_worst, outage_chance, worst_blast }
 import ./subsets { Count }
 

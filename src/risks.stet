@@ -8,7 +8,8 @@ import ./draws {
   spread_adds_up, spread_decides_overlaps, takes_down_its_twin, tenant_has_its_layout,
   tenant_is_drawable, tenant_with, victims, victims_by_overlap,
 }
-import ./fleets { Fleet, Positive, is_standard, is_visited, no_zone_is_missed, precedes }
+import ./fleets { Fleet, is_standard, is_visited, no_zone_is_missed, precedes }
+import ./numbers { Positive }
 import ./subsets {
   Count, Split, are_splits_of, count_by_overlap, count_spanning, overlapping, overlaps_add_up,
   sharing_all, sharing_none, spanning, spare_in, unreached_in,

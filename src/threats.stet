@@ -2,7 +2,7 @@
 part proofs/threats
 
 import ./assignments { Tenant }
-import ./fleets { Positive }
+import ./numbers { Positive }
 
 pub spec fn working(servers: [Size], swamped: [Size]) -> Int {
   servers.count(server => not swamped.has(server))
