@@ -1,15 +1,15 @@
 // The lists that the command line takes.
-import ./fleets { Fleet }
 import ./numbers { Positive }
 import ./plans { SizeRange }
+import ./topologies { Topology }
 
 fn parse_positive(text: Str) -> Positive? { Positive.of(try text.trim().to_int()) }
 
 // Reads each zone's number of servers, as in "4,4,3".
-pub fn parse_fleet(text: Str) -> Fleet? {
+pub fn parse_zones(text: Str) -> Topology? {
   var zones = List<Positive>()
   for part in text.split(',') { zones.push(try parse_positive(part)) }
-  Fleet.of(zones)
+  Topology.of(zones)
 }
 
 // Reads sizes and ranges of them, as in "3-6,9".
@@ -38,8 +38,8 @@ pub fn parse_servers(text: Str) -> List<Text>? {
   names
 }
 
-expect parse_fleet("4, 4,3")?.servers == 11
-expect parse_fleet(each("", "4,", "4,0", "4,-1", "4.5", "9223372036854775807,1")) is none
+expect parse_zones("4, 4,3")?.servers == 11
+expect parse_zones(each("", "4,", "4,0", "4,-1", "4.5", "9223372036854775807,1")) is none
 
 expect parse_sizes("3-6,9") == [SizeRange { first: 3, last: 6 }, SizeRange { first: 9, last: 9 }]
 expect parse_sizes(each("", "0", "-3", "3-", "6-3", "1-2-3", "3,,4", "x")) is none

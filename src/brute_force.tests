@@ -38,15 +38,22 @@ pub fn spanning_subsets(zones: [Int], size: Int) -> List<u64> {
 pub fn small(number: Integer) -> Int { number.to_int() else panic("the model's counts fit an Int") }
 
 // Every fleet of one to three zones of one to three servers, and some with other shapes.
-pub fn small_fleets() -> List<List<Int>> {
-  var fleets: List<List<Int>> = [[7], [1, 6], [5, 3], [2, 2, 2, 2], [2, 1, 2, 1, 2], [1, 4, 2, 1]]
+pub fn small_topologies() -> List<List<Int>> {
+  var topologies: List<List<Int>> = [
+    [7],
+    [1, 6],
+    [5, 3],
+    [2, 2, 2, 2],
+    [2, 1, 2, 1, 2],
+    [1, 4, 2, 1],
+  ]
   for a in 1..=3 {
-    fleets.push([a])
+    topologies.push([a])
     for b in 1..=3 {
-      fleets.push([a, b])
-      for c in 1..=3 { fleets.push([a, b, c]) }
+      topologies.push([a, b])
+      for c in 1..=3 { topologies.push([a, b, c]) }
     }
   }
 
-  fleets
+  topologies
 }

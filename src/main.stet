@@ -57,15 +57,15 @@ const exit_bad_input: u8 = 2
 const exit_lost_output: u8 = 3
 
 fn run_plan(options: PlanOptions) -> u8 {
-  fleet = arguments.parse_fleet(options.zones) else fail BadInput {
+  topology = arguments.parse_zones(options.zones) else fail BadInput {
     message: "--zones has to give each zone's number of servers, such as 4,4,4",
   }
 
   ranges = arguments.parse_sizes(options.sizes)
     else fail BadInput { message: "--sizes has to give sizes or rising ranges, such as 3-6,9" }
-  scenario = Scenario { fleet, need: options.need, noisy: options.noisy }
-  if scenario.need > fleet.servers {
-    fail BadInput { message: "--need is above the fleet's number of servers, {fleet.servers}" }
+  scenario = Scenario { topology, need: options.need, noisy: options.noisy }
+  if scenario.need > topology.servers {
+    fail BadInput { message: "--need is above the fleet's number of servers, {topology.servers}" }
   }
 
   if options.tenants is some(tenants) and tenants <= scenario.noisy {

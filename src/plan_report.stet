@@ -22,15 +22,15 @@ pub fn report(scenario: Scenario, ranges: [SizeRange], plan: Plan, tenants: Posi
 pub fn size_limits(scenario: Scenario) -> Text {
   least = scenario.smallest_size()
   reason = if least == scenario.need { "what a tenant needs" } else { "one for each zone" }
-  "A size has to be from {least} ({reason}) to {scenario.fleet.servers} (every server)."
+  "A size has to be from {least} ({reason}) to {scenario.topology.servers} (every server)."
 }
 
 fn assumptions(scenario: Scenario) -> Text {
-  fleet = scenario.fleet
-  servers = fleet.servers.with_noun("server", "servers")
-  zones = fleet.zones.size.with_noun("zone", "zones")
+  topology = scenario.topology
+  servers = topology.servers.with_noun("server", "servers")
+  zones = topology.zones.size.with_noun("zone", "zones")
   needed = scenario.need.with_noun("working server", "working servers")
-  "Fleet: {servers} in {zones} ({per_zone(fleet.zones)}).\n"
+  "Fleet: {servers} in {zones} ({per_zone(topology.zones)}).\n"
     + "A tenant has a server in every zone, and needs {needed}.\n"
     + "Overloaded at once: {scenario.noisy.with_noun("tenant", "tenants")}.\n"
 }

@@ -14,9 +14,9 @@ pub data Plan { candidates: List<Candidate>, recommended: Candidate }
 // The engineer asked about this size, and it spans the zones, meets the need and fits the fleet.
 pub spec fn is_eligible(scenario: Scenario, ranges: [SizeRange], size: Int) -> Bool {
   (any range in ranges { range.first <= size <= range.last })
-    and size >= scenario.fleet.zones.size
+    and size >= scenario.topology.zones.size
     and size >= scenario.need
-    and size <= scenario.fleet.servers
+    and size <= scenario.topology.servers
 }
 
 // Returns none if the scenario allows none of the sizes.
@@ -35,7 +35,7 @@ pub fn make_plan(scenario: Scenario, ranges: [SizeRange]) -> Plan? {
   claim if result is some(plan) {
     every candidate in plan.candidates {
       is_outage_chance(candidate.outage, scenario, candidate.size)
-        and is_worst(candidate.blast, scenario.fleet.zones, candidate.size, scenario.need)
+        and is_worst(candidate.blast, scenario.topology.zones, candidate.size, scenario.need)
     }
   }
 
@@ -54,7 +54,7 @@ pub fn make_plan(scenario: Scenario, ranges: [SizeRange]) -> Plan? {
 
   // Nobody is told to hand out subsets that can't span the zones, or that are down from the start.
   claim if result is some(plan) {
-    plan.recommended.size >= scenario.need and plan.recommended.size >= scenario.fleet.zones.size
+    plan.recommended.size >= scenario.need and plan.recommended.size >= scenario.topology.zones.size
   }
 
   candidates = allowed_sizes(scenario, ranges).map(size => Candidate {
@@ -79,7 +79,7 @@ fn allowed_sizes(scenario: Scenario, ranges: [SizeRange]) -> List<Count> {
     invariant sizes.all_distinct(size => size)
 
     first = max(range.first, scenario.smallest_size())
-    last = min(range.last, scenario.fleet.servers)
+    last = min(range.last, scenario.topology.servers)
     for added in first..=last {
       invariant every size: Count {
         sizes.has(size) == (is_eligible(scenario, ranges[..at], size) or first <= size < added)

@@ -1,10 +1,10 @@
-import ./fleets { Fleet }
 import ./risks { Noisy }
+import ./topologies { Topology }
 
 // Returns the sizes that were weighed, and the one that's recommended.
 fn sizes(zones: [Positive], ranges: [(Positive, Positive)], need: Positive, noisy: Noisy) -> Text {
-  fleet = Fleet.of(zones) else panic("it's a fleet")
-  plan = make_plan(Scenario { fleet, need, noisy }, ranges.map(((first, last)) => SizeRange {
+  topology = Topology.of(zones) else panic("it's a topology")
+  plan = make_plan(Scenario { topology, need, noisy }, ranges.map(((first, last)) => SizeRange {
     first,
     last,
   })) else return "no plan"

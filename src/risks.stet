@@ -8,7 +8,6 @@ import ./draws {
   spread_adds_up, spread_decides_overlaps, takes_down_its_twin, tenant_has_its_layout,
   tenant_is_drawable, tenant_with, victims, victims_by_overlap,
 }
-import ./fleets { Fleet, is_standard, is_visited, no_zone_is_missed, precedes }
 import ./numbers { Positive }
 import ./subsets {
   Count, Split, are_splits_of, count_by_overlap, count_spanning, overlapping, overlaps_add_up,
@@ -19,25 +18,26 @@ import ./survivals {
   terms_up_to,
 }
 import ./symmetry { sets_like, standard_layout, standard_tenant_is_as_bad }
+import ./topologies { Topology, is_standard, is_visited, no_zone_is_missed, precedes }
 
 // This is an exponent, and `pow` takes a Size.
 pub type Noisy = Int where 1 <= it <= 1 << 56, "has to be from 1 to 2^56"
 
 pub data Scenario {
-  fleet: Fleet,
+  topology: Topology,
   need: Positive,  // working servers that a tenant needs
   noisy: Noisy,    // tenants that overload at once
 }
 
 // A smaller subset would miss a zone, or leave its tenant down even when nobody overloads.
-pub fn Scenario.smallest_size(self) -> Positive { max(@fleet.zones.size, @need) }
+pub fn Scenario.smallest_size(self) -> Positive { max(@topology.zones.size, @need) }
 
-pub fn Scenario.allows(self, size: Int) -> Bool { @smallest_size() <= size <= @fleet.servers }
+pub fn Scenario.allows(self, size: Int) -> Bool { @smallest_size() <= size <= @topology.servers }
 
 // Its cases are the ways that a bystander and the noisy tenants can all draw a subset, and its hits
 // are those in which the bystander goes down.
 pub spec fn is_outage_chance(chance: Chance, scenario: Scenario, size: Int) -> Bool {
-  zones = scenario.fleet.zones
+  zones = scenario.topology.zones
   chance.cases.value() == power(drawable(zones, size).size, scenario.noisy + 1)
     and chance.hits.value() == outages(zones, size, scenario.noisy, scenario.need)
 }
@@ -56,31 +56,31 @@ pub fn outage_chance(scenario: Scenario, size: Count) -> Chance {
   // Nobody is promised that they're safe, since a noisy tenant may draw the bystander's very
   // subset.
   claim result.hits.value() > 0 by {
-    can_draw(scenario.fleet.zones, size)
-    can_go_down(scenario.fleet.zones, size, scenario.noisy, scenario.need)
+    can_draw(scenario.topology.zones, size)
+    can_go_down(scenario.topology.zones, size, scenario.noisy, scenario.need)
   }
 
-  fleet = scenario.fleet
+  topology = scenario.topology
   var binomials = Binomials.new()
   var survivals = Integer.from_int(0)
-  var working = fleet.empty_layout()
+  var working = topology.empty_layout()
   spec var previous = working
-  proof begins_with_no_terms(fleet.zones, size, scenario.noisy, scenario.need, working)
-  while fleet.advance(edit working, size) {
-    invariant is_visited(fleet.zones, size, working) and previous == working
+  proof begins_with_no_terms(topology.zones, size, scenario.noisy, scenario.need, working)
+  while topology.advance(edit working, size) {
+    invariant is_visited(topology.zones, size, working) and previous == working
     invariant survivals.value()
-      == terms_up_to(fleet.zones, size, scenario.noisy, scenario.need, working)
+      == terms_up_to(topology.zones, size, scenario.noisy, scenario.need, working)
 
-    proof adds_next_terms(fleet.zones, size, scenario.noisy, scenario.need, previous, working)
+    proof adds_next_terms(topology.zones, size, scenario.noisy, scenario.need, previous, working)
     spec previous = working
     if working.sum() < scenario.need { continue }
     survivals = survivals.add(survival_terms(scenario, size, working, edit binomials))
   }
 
-  proof ends_with_all_terms(fleet.zones, size, scenario.noisy, scenario.need, previous)
-  proof terms_count_survivals(fleet.zones, size, scenario.noisy, scenario.need)
-  proof spanning_counts_the_list(fleet.zones, size)
-  subsets = count_spanning(fleet.zones, 0, size, edit binomials)
+  proof ends_with_all_terms(topology.zones, size, scenario.noisy, scenario.need, previous)
+  proof terms_count_survivals(topology.zones, size, scenario.noisy, scenario.need)
+  proof spanning_counts_the_list(topology.zones, size)
+  subsets = count_spanning(topology.zones, 0, size, edit binomials)
   cases = subsets.mul(subsets.pow(scenario.noisy))
 
   // allow(slow-guard): One comparison for each size checks that the signed sum is a probability.
@@ -94,63 +94,64 @@ fn survival_terms(
   working: [Count],
   edit binomials: Binomials,
 ) -> Integer {
-  spec zones = scenario.fleet.zones
+  spec zones = scenario.topology.zones
   proved require is_standard(zones, working) and working.sum() >= scenario.need
   claim result.value()
     == sets_like(zones, working)
       * term(zones, size, scenario.noisy, scenario.need, tenant_with(zones, working))
 
-  fleet = scenario.fleet
+  topology = scenario.topology
   count = working.sum()
   proof tenant_has_its_layout(zones, working)
-  terms = fleet.count_sets(working, edit binomials)
-    .mul(count_containing(fleet, working, size, edit binomials))
+  terms = topology.count_sets(working, edit binomials)
+    .mul(count_containing(topology, working, size, edit binomials))
     .mul(binomials.choose(count - 1, scenario.need - 1))
-    .mul(count_avoiding(fleet, working, size, edit binomials).pow(scenario.noisy))
+    .mul(count_avoiding(topology, working, size, edit binomials).pow(scenario.noisy))
   if (count - scenario.need) % 2 == 0 { terms } else { terms.neg() }
 }
 
 // Counts the spanning subsets that contain a given set of servers, which has this layout.
 fn count_containing(
-  fleet: Fleet,
+  topology: Topology,
   layout: [Count],
   size: Count,
   edit binomials: Binomials,
 ) -> Integer {
-  proved require is_standard(fleet.zones, layout)
-  claim result.value() == sharing(fleet.zones, size, tenant_with(fleet.zones, layout), layout.sum())
+  proved require is_standard(topology.zones, layout)
+  claim result.value()
+    == sharing(topology.zones, size, tenant_with(topology.zones, layout), layout.sum())
 
-  spec set = tenant_with(fleet.zones, layout)
-  spec held = spread(fleet.zones, set)
-  proof tenant_has_its_layout(fleet.zones, layout)
+  spec set = tenant_with(topology.zones, layout)
+  spec held = spread(topology.zones, set)
+  proof tenant_has_its_layout(topology.zones, layout)
   var unreached = List<Count>(), spare = 0
-  for at, servers in fleet.zones {
+  for at, servers in topology.zones {
     invariant unreached == unreached_in(held[..at]) and spare == spare_in(held[..at])
 
     if layout[at] == 0 { unreached.push(servers) } else { spare += servers - layout[at] }
   }
 
-  proof spread_adds_up(fleet.zones, set)
-  proof spread_decides_overlaps(fleet.zones, size, set, layout.sum())
+  proof spread_adds_up(topology.zones, set)
+  proof spread_decides_overlaps(topology.zones, size, set, layout.sum())
   proof sharing_all(held, size)
   count_spanning(unreached, spare, size - layout.sum(), edit binomials)
 }
 
 // Counts the spanning subsets that have none of a given set of servers, which has this layout.
 fn count_avoiding(
-  fleet: Fleet,
+  topology: Topology,
   layout: [Count],
   size: Count,
   edit binomials: Binomials,
 ) -> Integer {
-  proved require is_standard(fleet.zones, layout)
-  claim result.value() == sharing(fleet.zones, size, tenant_with(fleet.zones, layout), 0)
+  proved require is_standard(topology.zones, layout)
+  claim result.value() == sharing(topology.zones, size, tenant_with(topology.zones, layout), 0)
 
-  remaining = List<Count>.filled_by(layout.size, at => fleet.zones[at] - layout[at])
-  spec set = tenant_with(fleet.zones, layout)
-  proof tenant_has_its_layout(fleet.zones, layout)
-  proof spread_decides_overlaps(fleet.zones, size, set, 0)
-  proof sharing_none(remaining, spread(fleet.zones, set), 0, 0, true, size)
+  remaining = List<Count>.filled_by(layout.size, at => topology.zones[at] - layout[at])
+  spec set = tenant_with(topology.zones, layout)
+  proof tenant_has_its_layout(topology.zones, layout)
+  proof spread_decides_overlaps(topology.zones, size, set, 0)
+  proof sharing_none(remaining, spread(topology.zones, set), 0, 0, true, size)
   count_spanning(remaining, 0, size, edit binomials)
 }
 
@@ -190,29 +191,30 @@ pub spec fn is_whole(layout: [Count], zones: [Count], size: Int) -> Bool {
 // The overlaps with the tenant whose overload takes down the most subsets.
 pub fn worst_blast(scenario: Scenario, size: Count) -> Blast {
   require scenario.allows(size)
-  claim result.taken_down.cases.value() == spanning(scenario.fleet.zones, 0, true, size)
+  claim result.taken_down.cases.value() == spanning(scenario.topology.zones, 0, true, size)
   claim result.by_overlap.size == size + 1
   claim every overlap, count in result.by_overlap {
-    count.value() == overlapping(splits(scenario.fleet, result.layout), 0, 0, true, size, overlap)
+    count.value()
+      == overlapping(splits(scenario.topology, result.layout), 0, 0, true, size, overlap)
   }
 
-  claim is_worst(result, scenario.fleet.zones, size, scenario.need)
+  claim is_worst(result, scenario.topology.zones, size, scenario.need)
   claim result.by_overlap.sum(count => count.value()) == result.taken_down.cases.value()
   claim result.taken_down.hits.value()
     == result.by_overlap[size - scenario.need + 1..].sum(count => count.value())
 
-  fleet = scenario.fleet
+  topology = scenario.topology
   var binomials = Binomials.new()
   layout = worst_layout(scenario, size, edit binomials)
-  zones = splits(fleet, layout)
+  zones = splits(topology, layout)
   by_overlap = count_by_overlap(zones, size, 0, edit binomials)
-  proof overlaps_add_up(by_overlap, zones, fleet.zones, size)
-  proof spanning_counts_the_list(fleet.zones, size)
-  spec tenant = tenant_with(fleet.zones, layout)
-  proof tenant_is_drawable(fleet.zones, layout)
-  proof victims_by_overlap(by_overlap[size - scenario.need + 1..], fleet.zones, size, tenant)
+  proof overlaps_add_up(by_overlap, zones, topology.zones, size)
+  proof spanning_counts_the_list(topology.zones, size)
+  spec tenant = tenant_with(topology.zones, layout)
+  proof tenant_is_drawable(topology.zones, layout)
+  proof victims_by_overlap(by_overlap[size - scenario.need + 1..], topology.zones, size, tenant)
   hits = total(by_overlap[scenario.fatal_overlap(size)..])
-  cases = count_spanning(fleet.zones, 0, size, edit binomials)
+  cases = count_spanning(topology.zones, 0, size, edit binomials)
 
   // allow(slow-guard): It's one comparison for each size.
   Blast { layout, by_overlap, taken_down: Chance { hits, cases } }
@@ -221,17 +223,17 @@ pub fn worst_blast(scenario: Scenario, size: Count) -> Blast {
 // The overlaps depend on how a tenant's servers are spread, so this tries each way.
 fn worst_layout(scenario: Scenario, size: Count, edit binomials: Binomials) -> List<Count> {
   require scenario.allows(size)
-  spec zones = scenario.fleet.zones
+  spec zones = scenario.topology.zones
   spec need = scenario.need
   claim is_whole(result, zones, size)
   claim every other in drawable(zones, size) {
     victims(zones, size, other, need) <= victims(zones, size, tenant_with(zones, result), need)
   }
 
-  fleet = scenario.fleet
+  topology = scenario.topology
   fatal = scenario.fatal_overlap(size)
   var worst = List<Count>(), most = Integer.from_int(0)
-  var layout = fleet.empty_layout()
+  var layout = topology.empty_layout()
   prove every other in drawable(zones, size) {
     spec standard = standard_layout(zones, other)
     is_visited(zones, size, standard)
@@ -242,7 +244,7 @@ fn worst_layout(scenario: Scenario, size: Count, edit binomials: Binomials) -> L
     standard_tenant_is_as_bad(zones, size, other, need)
   }
 
-  while fleet.advance(edit layout, size) {
+  while topology.advance(edit layout, size) {
     invariant is_visited(zones, size, layout)
     invariant most.value() == 0
       or (is_whole(worst, zones, size)
@@ -254,7 +256,7 @@ fn worst_layout(scenario: Scenario, size: Count, edit binomials: Binomials) -> L
 
     if layout.sum() < size { continue }
     proof no_zone_is_missed(layout)
-    counts = count_by_overlap(splits(fleet, layout), size, fatal, edit binomials)
+    counts = count_by_overlap(splits(topology, layout), size, fatal, edit binomials)
     proof victims_by_overlap(counts, zones, size, tenant_with(zones, layout))
     taken_down = total(counts)
     if taken_down.compare(most) > 0 {
@@ -268,17 +270,17 @@ fn worst_layout(scenario: Scenario, size: Count, edit binomials: Binomials) -> L
   worst
 }
 
-pub fn splits(fleet: Fleet, layout: [Count]) -> List<Split> {
-  require layout.size == fleet.zones.size
-  claim are_splits_of(result, fleet.zones)
+pub fn splits(topology: Topology, layout: [Count]) -> List<Split> {
+  require layout.size == topology.zones.size
+  claim are_splits_of(result, topology.zones)
   claim every at, split in result { split.held == layout[at] }
-  claim result == spread(fleet.zones, tenant_with(fleet.zones, layout)) by {
-    tenant_has_its_layout(fleet.zones, layout)
+  claim result == spread(topology.zones, tenant_with(topology.zones, layout)) by {
+    tenant_has_its_layout(topology.zones, layout)
   }
 
   List.filled_by(layout.size, at => Split {
     held: layout[at],
-    others: fleet.zones[at] - layout[at],
+    others: topology.zones[at] - layout[at],
   })
 }
 

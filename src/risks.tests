@@ -1,8 +1,8 @@
-import ./brute_force { first_servers, size_of, small, small_fleets, spanning_subsets }
+import ./brute_force { first_servers, size_of, small, small_topologies, spanning_subsets }
 
 fn scenario_of(zones: [Int], need: Positive, noisy: Noisy) -> Scenario {
-  fleet = Fleet.of(zones.map(servers => Positive(servers))) else panic("it's a fleet")
-  Scenario { fleet, need, noisy }
+  topology = Topology.of(zones.map(servers => Positive(servers))) else panic("it's a topology")
+  Scenario { topology, need, noisy }
 }
 
 fn outage(zones: [Int], size: Count, need: Positive, noisy: Noisy) -> Text {
@@ -33,7 +33,7 @@ fn with_another_tenant(swamped: Map<u64, Int>, subsets: [u64]) -> Map<u64, Int> 
 }
 
 test "the outage chance matches trying every draw of subsets" {
-  for zones in small_fleets() {
+  for zones in small_topologies() {
     for size in zones.size..=zones.sum() {
       subsets = spanning_subsets(zones, size)
       var swamped = Map.of_pairs([(u64(0), 1)])
@@ -84,8 +84,8 @@ fn draws_by_left(zones: [Int], working: [Int], size: Int) -> Map<List<Int>, i128
 }
 
 test "on large fleets, the outage chance matches following the working servers" {
-  fleets: List<List<Int>> = [[40], [12, 20, 12], [9, 2, 30], [5, 8, 5, 5]]
-  zones = fleets[each(0..4)]
+  topologies: List<List<Int>> = [[40], [12, 20, 12], [9, 2, 30], [5, 8, 5, 5]]
+  zones = topologies[each(0..4)]
   size = 6
 
   // What a subset leaves of the whole fleet tells how many servers it has in each zone.
@@ -117,7 +117,7 @@ test "on large fleets, the outage chance matches following the working servers" 
 }
 
 test "no tenant takes down more subsets than the worst one" {
-  for zones in small_fleets() {
+  for zones in small_topologies() {
     for size in zones.size..=zones.sum() {
       subsets = spanning_subsets(zones, size)
       for need in 1..=size {
@@ -142,13 +142,14 @@ test "on a large fleet, the overlaps agree with the outage chance" {
   need = each(1..13)
   var binomials = Binomials.new(), outages = Integer.from_int(0)
   scenario = scenario_of([700, 3, 700, 90], need, 1)
-  fleet = scenario.fleet
-  var layout = fleet.empty_layout()
-  while fleet.advance(edit layout, 12) {
+  topology = scenario.topology
+  var layout = topology.empty_layout()
+  while topology.advance(edit layout, 12) {
     if layout.sum() < 12 { continue }
-    counts = count_by_overlap(splits(fleet, layout), 12, 0, edit binomials)
-    expect total(counts) == count_spanning(fleet.zones, 0, 12, edit binomials)
-    outages = outages.add(fleet.count_sets(layout, edit binomials).mul(total(counts[13 - need..])))
+    counts = count_by_overlap(splits(topology, layout), 12, 0, edit binomials)
+    expect total(counts) == count_spanning(topology.zones, 0, 12, edit binomials)
+    outages =
+      outages.add(topology.count_sets(layout, edit binomials).mul(total(counts[13 - need..])))
   }
 
   expect outage_chance(scenario, 12).hits == outages

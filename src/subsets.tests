@@ -1,4 +1,4 @@
-import ./brute_force { first_servers, size_of, small, small_fleets, spanning_subsets }
+import ./brute_force { first_servers, size_of, small, small_topologies, spanning_subsets }
 
 fn spanning(zones: [Count], spare: Count, size: Count) -> Text {
   var binomials = Binomials.new()
@@ -18,7 +18,7 @@ expect spanning(List<Count>.filled(100, 2), 0, 100) == "126765060022822940149670
 
 test "the counts by overlap match a list of every subset" {
   var binomials = Binomials.new()
-  for zones in small_fleets() {
+  for zones in small_topologies() {
     for size in 0..=zones.sum() + 1 {
       subsets = spanning_subsets(zones, size)
       expect spanning(zones.map(servers => Count(servers)), 0, size) == "{subsets.size}"

@@ -8,12 +8,12 @@ import ./draws {
   all_sets, drawable, outages, shared_by, sharing, size_of, spread, spread_adds_up,
   spread_decides_overlaps, still_working, tenant_has_its_layout, tenant_with, ways_to_lose,
 }
-import ./fleets { is_standard, is_visited, precedes, spanning_size }
 import ./subsets { Count, Split, held_in, sharing_all, spare_in, too_small_to_span, unreached_in }
 import ./symmetry {
   alike_share_as_much, has_standard_layout, layout_of, sets_like, standard_layout,
   standard_set_is_alike,
 }
+import ./topologies { is_standard, is_visited, precedes, spanning_size }
 
 // How many times a set of `count` working servers counts toward having at least `need`.
 pub spec fn weight(count: Int, need: Int) -> Int {

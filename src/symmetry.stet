@@ -6,8 +6,8 @@ import ./draws {
   all_sets, count_by_last_server, drawable, one_more_overlap, sharing, size_of, spread,
   spread_adds_up, spread_decides_overlaps, tenant_has_its_layout, tenant_with, victims,
 }
-import ./fleets { is_standard, is_visited, spanning_size }
 import ./subsets { Count, Split, are_splits_of, overlaps_ignore_order, removed_from_both }
+import ./topologies { is_standard, is_visited, spanning_size }
 
 pub spec fn layout_of(splits: [Split]) -> List<Count> { splits.map(split => split.held) }
 

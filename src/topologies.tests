@@ -1,13 +1,13 @@
-import ./brute_force { all_subsets, per_zone, size_of, small, small_fleets, spanning_subsets }
+import ./brute_force { all_subsets, per_zone, size_of, small, small_topologies, spanning_subsets }
 
-expect Fleet.of([4, 4, 2])?.servers == 10
-expect Fleet.of([]) is none
-expect Fleet.of([Int.max_value(), 1]) is none
+expect Topology.of([4, 4, 2])?.servers == 10
+expect Topology.of([]) is none
+expect Topology.of([Int.max_value(), 1]) is none
 
 test "equal zones share a layout" {
-  fleet = Fleet.of([2, 1, 2]) else panic("it's a fleet")
-  var whole = List<Text>(), layout = fleet.empty_layout()
-  while fleet.advance(edit layout, 4) {
+  topology = Topology.of([2, 1, 2]) else panic("it's a topology")
+  var whole = List<Text>(), layout = topology.empty_layout()
+  while topology.advance(edit layout, 4) {
     if layout.sum() == 4 { whole.push("{layout}") }
   }
 
@@ -21,8 +21,8 @@ fn unordered(zones: [Int], counts: [Int]) -> List<(Int, Int)> {
 
 test "the layouts stand for each part of a spanning subset once" {
   var binomials = Binomials.new()
-  for zones in small_fleets() {
-    fleet = Fleet.of(zones.map(servers => Positive(servers))) else panic("it's a fleet")
+  for zones in small_topologies() {
+    topology = Topology.of(zones.map(servers => Positive(servers))) else panic("it's a topology")
     for size in zones.size..=zones.sum() {
       subsets = spanning_subsets(zones, size)
       var expected = Map<List<(Int, Int)>, Int>(), found = Map<List<(Int, Int)>, Int>()
@@ -32,12 +32,12 @@ test "the layouts stand for each part of a spanning subset once" {
         }
       }
 
-      var layout = fleet.empty_layout()
+      var layout = topology.empty_layout()
       loop {
         key = unordered(zones, layout.map(count => Int(count)))
         expect not found.has(key)
-        found[key] = small(fleet.count_sets(layout, edit binomials))
-        if not fleet.advance(edit layout, size) { break }
+        found[key] = small(topology.count_sets(layout, edit binomials))
+        if not topology.advance(edit layout, size) { break }
       }
 
       expect found == expected

@@ -1,5 +1,5 @@
 // Why `advance` reaches each standard layout once, and why `count_sets` can go by twins.
-part of fleets
+part of topologies
 
 // Every later layout differs from this one in its first `end` zones.
 spec fn is_last_with(zones: [Count], size: Int, layout: [Count], end: Int) -> Bool {

@@ -1,8 +1,9 @@
-// The vendor's servers, and the ways that some of them can be spread over the zones.
+// How many servers each zone has, which is all that a plan knows of them, and the ways that some of
+// them can be spread over the zones.
 //
 // A *layout* is a number of servers for each zone. Servers in one zone are interchangeable, and so
 // are zones of one size, so a single layout stands for a great many sets of servers.
-part proofs/fleets
+part proofs/topologies
 
 import big { Integer }
 import ./binomials { Binomials }
@@ -11,7 +12,7 @@ import ./numbers { Positive }
 import ./subsets { Count, Split, are_splits_of }
 import ./symmetry { alike, alike_have_its_layout, alike_with_next_zone, layout_of, rank, sets_like }
 
-pub type Fleet {
+pub type Topology {
   pub readonly zones: List<Count>,
   pub readonly servers: Count,
   twins: List<Int?>,  // For each zone, the nearest earlier one of the same size.
@@ -32,9 +33,9 @@ spec fn are_twins(twins: [Int?], zones: [Count]) -> Bool {
 }
 
 // Returns none if there's no zone, or if the servers add up to more than an Int holds.
-pub fn Fleet.of(zones: [Positive]) -> Fleet? {
+pub fn Topology.of(zones: [Positive]) -> Topology? {
   claim (result is none) == (zones.is_empty() or zones.sum() > Int.max_value())
-  claim if result is some(fleet) { fleet.zones == zones }
+  claim if result is some(topology) { topology.zones == zones }
 
   if zones.is_empty() { return none }
   var servers = 0, twins = List<Int?>(), latest = Map<Int, Int>()
@@ -50,7 +51,7 @@ pub fn Fleet.of(zones: [Positive]) -> Fleet? {
     latest[zone] = at
   }
 
-  Fleet { zones: zones.map(zone => Count(zone)), servers, twins }
+  Topology { zones: zones.map(zone => Count(zone)), servers, twins }
 }
 
 // Of the layouts that differ only by swapping equal zones, the *standard* one has its larger
@@ -70,7 +71,7 @@ pub spec fn is_visited(zones: [Count], size: Int, layout: [Count]) -> Bool {
   is_standard(zones, layout) and spanning_size(layout) <= size
 }
 
-// The order of a dictionary, for two layouts of one fleet.
+// The order of a dictionary, for two layouts of one topology.
 pub spec fn precedes(a: [Count], b: [Count]) -> Bool {
   claim if a == b { not result }
 
@@ -80,7 +81,7 @@ pub spec fn precedes(a: [Count], b: [Count]) -> Bool {
 }
 
 // The layout that has no servers, from which `advance` reaches all the others.
-pub fn Fleet.empty_layout(self) -> List<Count> {
+pub fn Topology.empty_layout(self) -> List<Count> {
   claim is_visited(@zones, @zones.size, result) and result.sum() == 0
   claim every other: [Count] {
     if other.size == result.size { precedes(result, other) == (other != result) }
@@ -93,7 +94,7 @@ pub fn Fleet.empty_layout(self) -> List<Count> {
 
 // Steps to the next standard layout of a set of servers that's part of a spanning subset of `size`.
 // Returns false if there are no more.
-pub fn Fleet.advance(self, edit layout: [Count], size: Count) -> Bool {
+pub fn Topology.advance(self, edit layout: [Count], size: Count) -> Bool {
   proved require is_visited(@zones, size, layout)
   claim is_visited(@zones, size, layout)
 
@@ -130,7 +131,7 @@ pub fn Fleet.advance(self, edit layout: [Count], size: Count) -> Bool {
 }
 
 // Counts the sets of servers that a layout from `advance` stands for.
-pub fn Fleet.count_sets(self, layout: [Count], edit binomials: Binomials) -> Integer {
+pub fn Topology.count_sets(self, layout: [Count], edit binomials: Binomials) -> Integer {
   proved require is_standard(@zones, layout)
   claim result.value() == sets_like(@zones, layout)
 
