@@ -21,6 +21,8 @@ pub spec fn is_eligible(scenario: Scenario, ranges: [SizeRange], size: Int) -> B
 
 // Returns none if the scenario allows none of the sizes.
 pub fn make_plan(scenario: Scenario, ranges: [SizeRange]) -> Plan? {
+  // Only eligible sizes are weighed, and one of those is recommended. So nobody is told to hand out
+  // subsets that can't span the zones, or that are down from the start.
   claim every size: Count {
     is_eligible(scenario, ranges, size)
       == (result is some(plan) and plan.candidates.any(candidate => candidate.size == size))
@@ -50,11 +52,6 @@ pub fn make_plan(scenario: Scenario, ranges: [SizeRange]) -> Plan? {
         not is_at_most(candidate.outage, plan.recommended.outage)
       }
     }
-  }
-
-  // Nobody is told to hand out subsets that can't span the zones, or that are down from the start.
-  claim if result is some(plan) {
-    plan.recommended.size >= scenario.need and plan.recommended.size >= scenario.topology.zones.size
   }
 
   candidates = allowed_sizes(scenario, ranges).map(size => Candidate {

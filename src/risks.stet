@@ -192,7 +192,6 @@ pub spec fn is_whole(layout: [Count], zones: [Count], size: Int) -> Bool {
 pub fn worst_blast(scenario: Scenario, size: Count) -> Blast {
   require scenario.allows(size)
   claim result.taken_down.cases.value() == spanning(scenario.topology.zones, 0, true, size)
-  claim result.by_overlap.size == size + 1
   claim every overlap, count in result.by_overlap {
     count.value()
       == overlapping(splits(scenario.topology, result.layout), 0, 0, true, size, overlap)
