@@ -3,6 +3,7 @@
 //
 // A name that's spelled in two ways could hide a dangerous pair, so anything odd is refused.
 import unicode
+import ./words { BadWord, Line }
 
 // Servers are numbered in the order that they first appear, and so are zones.
 pub type Tenant { pub readonly name: Text, pub readonly servers: List<Size> }
@@ -88,91 +89,38 @@ pub spec fn Assignment.has_servers(self, tenant: Tenant, words: [Str]) -> Bool {
   }
 }
 
-pub type BadLine =
-  | not_text(Text)
-  | hidden(word: Text, character: Char)
-  | no_name(Text)
-  | bad_server(Text)
-  | unknown_server(Text)
-  | repeated_server(Text)
-  | repeated_tenant(Text)
-  | tenant_or_comment(Text)
-  | name_or_comment(Text)
-
-pub fn BadLine.message(self) -> Text {
-  match self {
-    :not_text(word) => "the word {word} isn't printable UTF-8 text"
-    :hidden(word, character) => "the word {word} isn't printable UTF-8 text, "
-      + "since it has U+{Int(character).hex(4).upper_ascii()}"
-    :no_name(word) => "expected a tenant's name, with no slash, but found {word}"
-    :bad_server(word) => "expected a server as ZONE/NAME, but found {word}"
-    :unknown_server(word) => "the server {word} isn't in the fleet"
-    :repeated_server(word) => "the server {word} is listed twice"
-    :repeated_tenant(word) => "the tenant {word} already has a line"
-    :tenant_or_comment(word) => "{word} looks like a tenant, but a name can't begin with #. "
-      + "A space after the # makes it a comment"
-    :name_or_comment(word) =>
-      "{word} looks like part of the tenant's name, which has to be one word. "
-        + "A space after the # makes it a comment"
-  }
-}
-
-// Why a name from the command line isn't one of the fleet's. It may have a space, which does show.
-pub fn why_unknown(name: Str) -> BadLine {
-  character =
-    name.chars.first_where(c => c != ' ' and not is_visible(c)) else return :unknown_server(name)
-  :hidden(name, character)
-}
-
-const separators = ascii_set(" \t,")
-
-// A Braille cell with no dots counts as a symbol, but looks like a space.
-const blank_braille: Char = '\u{2800}'
-
-fn is_visible(c: Char) -> Bool {
-  if Int(c) < 128 { return c is '!'..='~' }
-  unicode.is_printable(c) and not unicode.is_default_ignorable(c) and c != blank_braille
-}
-
-// An editor or a terminal may show what follows as a new line, which a comment would then swallow.
-fn may_break_line(c: Char) -> Bool {
-  c != '\t' and c is '\u{0}'..='\u{1f}' | '\u{7f}'..='\u{9f}' | '\u{2028}' | '\u{2029}'
-}
-
 pub fn Assignment.new(take fleet: Inventory? = none) -> Assignment { Assignment { fleet } }
 
 // Without a fleet, all that's known is what the tenants name.
 pub fn Assignment.known(self) -> read Inventory { @fleet else @inventory }
 
-pub fn Assignment.add_line(edit self, line: [u8]) {
+pub fn Assignment.add_line(edit self, line: Line) {
   // A line's first name is its tenant, and all the others are that tenant's servers.
   claim if succeeds {
-    any names_on(read_from) returned words {
-      read_from == line
-        and if words.is_empty() {
-          @tenants == old @tenants
-        } else {
-          @tenants.last() is some(added)
-            and @tenants == old @tenants + [added]
-            and added.name == words[0]
-            and @has_servers(added, words[1..])
-        }
+    if line.names.is_empty() {
+      @tenants == old @tenants
+    } else {
+      @tenants.last() is some(added)
+        and @tenants == old @tenants + [added]
+        and added.name == line.names[0]
+        and @has_servers(added, line.names[1..])
     }
   }
 
   claim (old @inventory.server_names).is_prefix_of(@inventory.server_names)
 
-  words = names_on(line)
-  if words.size <= 1 { check_comment(words_on(line)) }
-  if words.first() is some(name) { @add_tenant(name, words[1..]) }
+  check_comment(line)
+  if line.names.first() is some(name) { @add_tenant(name, line.names[1..]) }
 }
 
 // Skipping `#42 east/1` could lose a tenant, and skipping the end of `Store #1 east/1` its servers.
-fn check_comment(words: [Str]) {
-  first = words.first() else return
-  if may_hide_servers(words) { fail BadLine.tenant_or_comment(first) }
-  if first != "#" and not first.has('/') and may_hide_servers(words[1..]) {
-    fail BadLine.name_or_comment(words[1])
+fn check_comment(line: Line) {
+  if line.comment.is_empty() or line.names.size > 1 { return }
+
+  words = line.names + line.comment_words()
+  if may_hide_servers(words) { fail BadWord.tenant_or_comment(words[0]) }
+  if words[0] != "#" and not words[0].has('/') and may_hide_servers(words[1..]) {
+    fail BadWord.name_or_comment(words[1])
   }
 }
 
@@ -180,45 +128,6 @@ fn check_comment(words: [Str]) {
 fn may_hide_servers(words: [Str]) -> Bool {
   [first, second, ..] = words else return false
   first.starts_with("#") and first != "#" and zone_of(second) is not none
-}
-
-fn words_on(line: [u8]) -> List<Str> {
-  var words = List<Str>()
-  for bytes in line.split_in(separators) {
-    word = bytes.utf8() else fail BadLine.not_text(bytes.utf8_lossy())
-    if not word.is_empty() { words.push(word) }
-  }
-
-  words
-}
-
-// Returns the words before any comment.
-fn names_on(line: [u8]) -> List<Str> {
-  claim if succeeds {
-    every word in result { word.chars.all(is_visible) }
-  }
-
-  var words = words_on(line)
-  comment = words.split_off(words.find_where(word => word.starts_with("#")) else words.size)
-  for word in words { check_characters(word, is_visible) }
-  for word in comment { check_characters(word, c => not may_break_line(c)) }
-
-  words
-}
-
-fn check_characters(word: Str, is_allowed: fn(Char) -> Bool) {
-  if word.chars.all(is_allowed) { return }
-  first = word.chars.first_where(c => not is_allowed(c)) else panic("they aren't all allowed")
-  fail BadLine.hidden(word, first)
-}
-
-// Returns a tenant's comment as it's written, from the # to the end of the line.
-pub fn comment_on(line: [u8]) -> [u8]? {
-  for at in 1..line.size {
-    if line[at] == '#' and separators.has(line[at - 1]) { return line[at..] }
-  }
-
-  none
 }
 
 spec fn Assignment.allows(self, word: Str) -> Bool {
@@ -248,15 +157,15 @@ fn Assignment.add_tenant(edit self, name: Str, words: [Str]) {
     words.any(word => word == known)
   }
 
-  if name.has('/') { fail BadLine.no_name(name) }
-  if @tenant_names.has(name) { fail BadLine.repeated_tenant(name) }
+  if name.has('/') { fail BadWord.no_name(name) }
+  if @tenant_names.has(name) { fail BadWord.repeated_tenant(name) }
 
   var tenant = Tenant.new(name)
   for at, word in words {
     invariant tenant.name == name and @has_servers(tenant, words[..at])
 
     if @fleet is some(fleet) { fleet.check_listed(word) }
-    if not tenant.add_server(@inventory.number_server(word)) { fail BadLine.repeated_server(word) }
+    if not tenant.add_server(@inventory.number_server(word)) { fail BadWord.repeated_server(word) }
   }
 
   @tenant_names.add(name)
@@ -266,17 +175,14 @@ fn Assignment.add_tenant(edit self, name: Str, words: [Str]) {
 pub fn Inventory.new() -> Inventory { Inventory {} }
 
 // Adds a line of a fleet's file.
-pub fn Inventory.add_line(edit self, line: [u8]) {
+pub fn Inventory.add_line(edit self, line: Line) {
   claim if succeeds {
-    any names_on(read_from) returned words {
-      read_from == line and @server_names == old @server_names + words.map(word => "{word}")
-    }
+    @server_names == old @server_names + line.names.map(name => "{name}")
   }
 
-  words = names_on(line)
-  for word in words {
-    if @server_numbers.has(word) { fail BadLine.repeated_server(word) }
-    _ = @number_server(word)
+  for name in line.names {
+    if @server_numbers.has(name) { fail BadWord.repeated_server(name) }
+    _ = @number_server(name)
   }
 }
 
@@ -302,8 +208,8 @@ fn Inventory.check_listed(self, word: Str) {
   claim succeeds == @server_names.any(name => name == word)
 
   if @server_numbers.has(word) { return }
-  if zone_of(word) is none { fail BadLine.bad_server(word) }
-  fail BadLine.unknown_server(word)
+  if zone_of(word) is none { fail BadWord.bad_server(word) }
+  fail BadWord.unknown_server(word)
 }
 
 fn Inventory.number_server(edit self, word: Str) -> Size {
@@ -316,7 +222,7 @@ fn Inventory.number_server(edit self, word: Str) -> Size {
   claim every known in @server_names[(old @server_names).size..] { known == word }
 
   if @server_numbers.get(word) is some(server) { return server }
-  zone = zone_of(word) else fail BadLine.bad_server(word)
+  zone = zone_of(word) else fail BadWord.bad_server(word)
 
   zone_number = @zones.find_where(known => known == zone) else @zones.size
   if zone_number == @zones.size { @zones.push(zone) }

@@ -1,6 +1,6 @@
 fn parse(text: Str) -> Assignment {
   var assignment = Assignment.new()
-  for line in text.lines() { assignment.add_line(line) }
+  for line in text.lines() { assignment.add_line(Line.of(line)) }
   assignment
 }
 
@@ -22,51 +22,11 @@ expect parse("acme a/1 a/1") fails :repeated_server("a/1")
 expect parse("acme a/1\nacme a/2") fails :repeated_tenant("acme")
 expect parse("acme\u{1b}[2J a/1") fails :hidden(_, _)
 
-test "a name can't hide a character that doesn't show" {
-  // These are spaces, joiners, a soft hyphen, a byte-order mark, a variation selector, a Hangul
-  // filler, a blank Braille cell, and a private and an unassigned character.
-  hidden = each(
-    "\u{200b}",
-    "\u{a0}",
-    "\u{3000}",
-    "\u{200d}",
-    "\u{2060}",
-    "\u{ad}",
-    "\u{feff}",
-    "\u{fe0f}",
-    "\u{3164}",
-    "\u{2800}",
-    "\u{e000}",
-    "\u{378}",
-  )
-  expect parse(
-    each("a e/1{hidden}", "a e{hidden}/1", "a{hidden} e/1", "a e/1 {hidden}")
-  ) fails :hidden(_, _)
-  expect parse("a e/1 # {hidden}").tenants.size == 1
-}
-
-// A comment mustn't swallow a tenant that looks as if it's on the next line.
-expect parse(
-  "a e/1 # first" + each("\r", "\u{85}", "\u{2028}", "\u{2029}") + "b e/1"
-) fails :hidden(_, _)
-
-// A control character can also begin a terminal's command to move to the next line.
-test "a comment may have any character but a control or a line break" {
-  for code in 0..=0x10ffff {
-    c = Char.of(u32(code)) else continue
-    line = "a # {c}"
-    if c != '\t' and unicode.category(c) is :control | :line_separator | :paragraph_separator {
-      expect names_on(line) fails :hidden(_, _)
-      expect names_on("a{c}") fails :hidden(_, _)
-    } else {
-      expect names_on(line).join(" ") == "a"
-    }
-  }
-}
+const blanks = ascii_set(" \t,")
 
 fn is_skipped(line: Str) -> Bool {
   var assignment = Assignment.new()
-  assignment.add_line(line) catch _ { return false }
+  assignment.add_line(Line.of(line)) catch _ { return false }
   assignment.tenants.is_empty()
 }
 
@@ -77,7 +37,7 @@ test "a name and a server are read or refused, and never skipped, whatever the n
     name = "{start}{c}{end}"
 
     // Only a # that stands alone says that this is a comment.
-    expect is_skipped("{name} e/1") == (name.trim_chars(separators) == "#")
+    expect is_skipped("{name} e/1") == (name.trim_chars(blanks) == "#")
   }
 }
 
@@ -107,7 +67,7 @@ test "servers after a name of two words are never lost to a comment, whatever th
     word = "{start}{c}{end}"
 
     // Only a # that stands alone says that the rest is a comment.
-    expect (servers_read("Store {word} e/1") == 0) == (word.trim_chars(separators) == "#")
+    expect (servers_read("Store {word} e/1") == 0) == (word.trim_chars(blanks) == "#")
   }
 }
 
@@ -132,12 +92,6 @@ test "a comment is refused just if it may hide a name's end and its servers" {
   }
 }
 
-test "what's visible is safe to print" {
-  for code in 0..=0x10ffff {
-    if Char.of(u32(code)) is some(c) and c.is_unsafe_to_print() { expect not is_visible(c) }
-  }
-}
-
 expect parse("株式会社 東京/一 zürich/№1 दिल्ली/१").inventory.zones == ["東京", "zürich", "दिल्ली"]
 
 expect parse("a e/1\nb e/1" + each("\"", "'", "`", "\\\"", ">", ".", ":", ";", "|", ")", "»"))
@@ -153,13 +107,13 @@ expect parse("a e/1.1 e/11 e/1:1 e/c e/c++ e/c# e/c-\n_a e/1").ambiguity() is no
 test "any bytes are read or refused, without a panic" (lines: List<List<u8>>) {
   var assignment = Assignment.new()
   for line in lines {
-    assignment.add_line(line) catch _ { return }
+    assignment.add_line(Line.of(line)) catch _ { return }
   }
 }
 
 fn parse_fleet(text: Str) -> Inventory {
   var fleet = Inventory.new()
-  for line in text.lines() { fleet.add_line(line) }
+  for line in text.lines() { fleet.add_line(Line.of(line)) }
   fleet
 }
 
@@ -172,6 +126,6 @@ test "a fleet has any number of servers to a line, and every comment in it is sk
 test "any bytes are read as a fleet or refused, without a panic" (lines: List<List<u8>>) {
   var fleet = Inventory.new()
   for line in lines {
-    fleet.add_line(line) catch _ { return }
+    fleet.add_line(Line.of(line)) catch _ { return }
   }
 }

@@ -1,34 +1,37 @@
 // An assignment's file with its lines as they were, so that only placed tenants' lines change.
-import ./assignments { Assignment, Inventory, comment_on }
+import ./assignments { Assignment, Inventory }
 import ./placements { Placement }
+import ./words { Line }
 
 pub const byte_order_mark = "\u{feff}"
 
-data Line { text: List<u8>, position: Size? }  // the position of its tenant, if it has one
+// What's kept of a line, with the position of its tenant if it has one.
+data Entry { text: Text, comment: Text, position: Size? }
 
 pub type Document {
   pub readonly assignment: Assignment,
   pub is_marked: Bool = false,  // whether it begins with a byte-order mark
-  lines: List<Line> = [],
+  entries: List<Entry> = [],
 }
 
 pub fn Document.new(fleet: Inventory) -> Document { Document { assignment: Assignment.new(fleet) } }
 
-pub fn Document.add_line(edit self, text: [u8]) {
+pub fn Document.add_line(edit self, line: Line) {
   next = @assignment.tenants.size
-  @assignment.add_line(text)
-  @lines.push(Line { text, position: if @assignment.tenants.size > next { next } else { none } })
+  @assignment.add_line(line)
+  position = if @assignment.tenants.size > next { next } else { none }
+  @entries.push(Entry { text: line.text, comment: line.comment, position })
 }
 
 pub fn Document.rewritten(self, placement: Placement) -> List<u8> {
   var output = List<u8>()
   if @is_marked { output.extend(byte_order_mark) }
-  for line in @lines {
-    if line.position is some(position) and placement.fates[position] != :kept {
+  for entry in @entries {
+    if entry.position is some(position) and placement.fates[position] != :kept {
       output.extend(@words_for(placement, position).join(" "))
-      if comment_on(line.text) is some(comment) { output.extend(concat([" ", comment])) }
+      if not entry.comment.is_empty() { output.extend(" {entry.comment}") }
     } else {
-      output.extend(line.text)
+      output.extend(entry.text)
     }
 
     output.push('\n')

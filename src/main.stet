@@ -4,7 +4,7 @@ import cli
 import io
 import system
 import ./arguments
-import ./assignments { Assignment, BadLine, Inventory }
+import ./assignments { Assignment, Inventory }
 import ./audit_report
 import ./audits { fits_fleet, is_safe, safe_means_fit }
 import ./documents { Document, byte_order_mark }
@@ -13,6 +13,7 @@ import ./placements { Request, Stuck, passes_audit }
 import ./plan_report
 import ./plans
 import ./risks { Noisy, Scenario }
+import ./words { BadWord, Line, check_argument }
 
 // Sizes tenants' random server subsets, so that one tenant's overload rarely takes down another.
 type Command =
@@ -79,21 +80,21 @@ fn run_plan(options: PlanOptions) -> u8 {
 }
 
 // Reads standard input if there's no path. Returns true if a byte-order mark came before the lines.
-fn read_lines(path: Path?, add_line: fn([u8]) fails BadLine) -> Bool {
+fn read_lines(path: Path?, add_line: fn(Line) fails BadWord) -> Bool {
   var line_number = 0
   {
     var reader = io.reader_or_stdin(path)
     _ = reader.fill(byte_order_mark.size)
     is_marked = reader.buffered().starts_with(byte_order_mark)
-    reader.each_line(line => {
+    reader.each_line(bytes => {
       line_number += 1
-      add_line(line)
+      add_line(Line.of(bytes))
     })
 
     is_marked
   } catch failure {
     message = match failure {
-      BadLine(bad) => "line {line_number}: {bad.message()}"
+      BadWord(bad) => "line {line_number}: {bad.message()}"
       io.Error(e) => "{e}"
     }
 
@@ -195,26 +196,28 @@ fn read_drained(list: Str, inventory: Inventory) -> Set<Size> {
     message: "--drain has to give servers joined by commas, such as east/3,west/1",
   }
 
-  var drained = Set<Size>()
-  for at, name in names {
-    invariant every number, known in inventory.server_names {
-      drained.has(number) == names[..at].has(known)
-    }
+  look_up(names, inventory) catch bad { fail BadInput { message: "--drain: {bad.message()}" } }
+}
 
-    server = inventory.number_of(name) else fail unknown_drain(name)
-    if not drained.add(server) { fail bad_drain(:repeated_server(name)) }
+// Returns the servers' numbers, and refuses a name that's unknown or is there twice.
+fn look_up(names: [Text], inventory: Inventory) -> Set<Size> {
+  claim if succeeds {
+    every server, name in inventory.server_names { result.has(server) == names.has(name) }
   }
 
-  drained
-}
+  var servers = Set<Size>()
+  for at, name in names {
+    invariant every server, known in inventory.server_names {
+      servers.has(server) == names[..at].has(known)
+    }
 
-fn unknown_drain(name: Str) -> BadInput {
-  // An argument's stray bytes arrive as private characters, which nobody typed.
-  is_text = system.raw_name_bytes(name).utf8() is not none
-  bad_drain(if is_text { assignments.why_unknown(name) } else { :not_text(name) })
-}
+    check_argument(name)
+    server = inventory.number_of(name) else fail BadWord.unknown_server(name)
+    if not servers.add(server) { fail BadWord.repeated_server(name) }
+  }
 
-fn bad_drain(bad: BadLine) -> BadInput { BadInput { message: "--drain: {bad.message()}" } }
+  servers
+}
 
 fn checked_size(size: Positive, need: Positive, fleet: Inventory, drained: Size) -> Size {
   if size < need { fail BadInput { message: "--size is below --need" } }

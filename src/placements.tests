@@ -1,4 +1,5 @@
 import ./assignments { Assignment }
+import ./words { Line }
 
 // Gives each tenant's fate and its servers in order of their names.
 fn assigned(
@@ -10,9 +11,9 @@ fn assigned(
   drain: [Str] = [],
 ) -> List<Text> {
   var fleet = Inventory.new()
-  fleet.add_line(servers)
+  fleet.add_line(Line.of(servers))
   var assignment = Assignment.new(fleet)
-  for line in lines { assignment.add_line(line) }
+  for line in lines { assignment.add_line(Line.of(line)) }
 
   inventory = assignment.inventory.completed_by(fleet)
   drained = Set.of(drain.filter_map(name => inventory.number_of(name)))

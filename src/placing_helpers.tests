@@ -2,6 +2,7 @@
 // numbered zone by zone, and tenants, and check subsets the slow way.
 import ./assignments { Inventory, Tenant }
 import ./crowds { Crowd }
+import ./words { Line }
 
 // A bit for each of six servers.
 pub type Holding = u8 where it < 64
@@ -14,7 +15,7 @@ pub fn servers_in(bits: Int) -> List<Size> {
 pub fn inventory_of(zones: [Int]) -> Inventory {
   var inventory = Inventory.new()
   for zone, servers in zones {
-    for server in 0..servers { inventory.add_line("z{zone}/{server}") }
+    for server in 0..servers { inventory.add_line(Line.of("z{zone}/{server}")) }
   }
 
   inventory
