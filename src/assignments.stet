@@ -1,8 +1,5 @@
 // Reads an existing assignment, which has a line such as `acme east/1 west/3` for each tenant, and
 // a fleet's file, which lists the real servers.
-//
-// A name that's spelled in two ways could hide a dangerous pair, so anything odd is refused.
-import unicode
 import ./words { BadWord, Line }
 
 // Servers are numbered in the order that they first appear, and so are zones.
@@ -231,72 +228,4 @@ fn Inventory.number_server(edit self, word: Str) -> Size {
   @zone_of_server.push(zone_number)
   @server_numbers[word] = server
   server
-}
-
-// Two names that probably mean one server, zone or tenant.
-pub data Ambiguity { kind: Text, first: Text, second: Text }
-
-pub fn Ambiguity.message(self) -> Text {
-  if unicode.nfc(@first) == unicode.nfc(@second) {
-    return "the {@kind} {@second} is written in two ways that look the same"
-  }
-
-  "the {@kind} {@second} is also written as {@first}"
-}
-
-// A zone is only part of a word, so this also names the first word that has it.
-pub fn Ambiguity.fleet_message(self, fleet: Inventory) -> Text {
-  match fleet.server_names.first_where(name => name.starts_with("{@second}/")) {
-    some(word) => "at {word}, {@message()}"
-    none => @message()
-  }
-}
-
-pub spec fn Inventory.is_unambiguous(self) -> Bool {
-  @server_names.all_distinct(name => bare_name(name))
-    and @zones.all_distinct(name => bare_name(name))
-}
-
-pub spec fn Assignment.is_unambiguous(self) -> Bool {
-  @inventory.is_unambiguous() and @tenants.all_distinct(tenant => bare_name(tenant.name))
-}
-
-pub fn Inventory.ambiguity(self) -> Ambiguity? {
-  claim (result is none) == @is_unambiguous()
-
-  ambiguity_among("server", @server_names) else ambiguity_among("zone", @zones)
-}
-
-pub fn Assignment.ambiguity(self) -> Ambiguity? {
-  claim (result is none) == @is_unambiguous()
-
-  @inventory.ambiguity() else ambiguity_among("tenant", @tenants.map(tenant => tenant.name))
-}
-
-fn ambiguity_among(kind: Str, names: [Text]) -> Ambiguity? {
-  claim (result is none) == names.all_distinct(name => bare_name(name))
-
-  var seen = Map<Text, Text>()
-  for at, name in names {
-    invariant every key, _ in seen {
-      any earlier in 0..at { bare_name(names[earlier]) == key }
-    }
-
-    bare = bare_name(name)
-    if seen.get(bare) is some(first) { return Ambiguity { kind, first, second: name } }
-    seen[bare] = name
-  }
-
-  none
-}
-
-// What's left of a name without the choice of encoding, as an é is one character or two, and
-// without the punctuation that sticks to an item of a list.
-fn bare_name(name: Str) -> Text { unicode.trim_where(unicode.nfc(name), is_list_punctuation) }
-
-fn is_list_punctuation(c: Char) -> Bool {
-  match unicode.category(c) {
-    :open_punctuation | :close_punctuation | :initial_punctuation | :final_punctuation => true
-    else => c is '"' | '\'' | '`' | '\\' | '<' | '>' | '.' | ':' | ';' | '|'
-  }
 }

@@ -1,4 +1,4 @@
-fn parse(text: Str) -> Assignment {
+pub fn parse(text: Str) -> Assignment {
   var assignment = Assignment.new()
   for line in text.lines() { assignment.add_line(Line.of(line)) }
   assignment
@@ -93,16 +93,6 @@ test "a comment is refused just if it may hide a name's end and its servers" {
 }
 
 expect parse("株式会社 東京/一 zürich/№1 दिल्ली/१").inventory.zones == ["東京", "zürich", "दिल्ली"]
-
-expect parse("a e/1\nb e/1" + each("\"", "'", "`", "\\\"", ">", ".", ":", ";", "|", ")", "»"))
-    .ambiguity()?.kind
-  == "server"
-
-expect parse("a e/1\nb " + each("[", "<", "“") + "e/2").ambiguity()?.kind == "zone"
-expect parse("a: e/1\na e/2").ambiguity()?.kind == "tenant"
-
-// Punctuation inside a name is part of it, and so are marks that don't belong to lists.
-expect parse("a e/1.1 e/11 e/1:1 e/c e/c++ e/c# e/c-\n_a e/1").ambiguity() is none
 
 test "any bytes are read or refused, without a panic" (lines: List<List<u8>>) {
   var assignment = Assignment.new()

@@ -3,6 +3,7 @@ import big { Nat }
 import cli
 import io
 import system
+import ./ambiguities { is_unambiguous, servers_are_unambiguous }
 import ./arguments
 import ./assignments { Assignment, Inventory }
 import ./audit_report
@@ -104,14 +105,17 @@ fn read_lines(path: Path?, add_line: fn(Line) fails BadWord) -> Bool {
 
 fn read_fleet(path: Path?) -> Inventory {
   claim if succeeds {
-    not result.server_names.is_empty() and result.is_unambiguous()
+    not result.server_names.is_empty() and servers_are_unambiguous(result)
   }
 
   var fleet = Inventory.new()
   _ = read_lines(path, line => fleet.add_line(line)) catch bad { fail bad_fleet(bad.message) }
 
   if fleet.server_names.is_empty() { fail bad_fleet("it has no servers in it") }
-  if fleet.ambiguity() is some(ambiguity) { fail bad_fleet(ambiguity.fleet_message(fleet)) }
+  if ambiguities.in_inventory(fleet) is some(ambiguity) {
+    fail bad_fleet(ambiguity.fleet_message(fleet))
+  }
+
   fleet
 }
 
@@ -119,7 +123,7 @@ fn bad_fleet(message: Str) -> BadInput { BadInput { message: "the fleet's file: 
 
 fn read_assignment(path: Path?, fleet: Inventory?) -> Assignment {
   claim if succeeds {
-    not result.inventory.server_names.is_empty() and result.is_unambiguous()
+    not result.inventory.server_names.is_empty() and is_unambiguous(result)
   }
 
   claim if succeeds { identical(result.fleet, fleet) }
@@ -132,7 +136,9 @@ fn read_assignment(path: Path?, fleet: Inventory?) -> Assignment {
     fail BadInput { message: "the assignment has no servers in it" }
   }
 
-  if assignment.ambiguity() is some(ambiguity) { fail BadInput { message: ambiguity.message() } }
+  if ambiguities.in_assignment(assignment) is some(ambiguity) {
+    fail BadInput { message: ambiguity.message() }
+  }
 
   assignment
 }
@@ -180,7 +186,10 @@ fn read_document(path: Path?, fleet: Inventory) -> Document {
     fail BadInput { message: "the assignment has no tenants in it" }
   }
 
-  if assignment.ambiguity() is some(ambiguity) { fail BadInput { message: ambiguity.message() } }
+  if ambiguities.in_assignment(assignment) is some(ambiguity) {
+    fail BadInput { message: ambiguity.message() }
+  }
+
   document
 }
 
