@@ -1,6 +1,7 @@
 // Finds a name that's written in two ways, which could hide a dangerous pair.
 import unicode
-import ./assignments { Assignment, Inventory }
+import ./assignments { Assignment }
+import ./inventories { Inventory }
 
 // Two names that probably mean one server, zone or tenant.
 pub data Ambiguity { kind: Text, first: Text, second: Text }

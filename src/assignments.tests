@@ -1,3 +1,5 @@
+import ./inventories { parse_fleet }
+
 pub fn parse(text: Str) -> Assignment {
   var assignment = Assignment.new()
   for line in text.lines() { assignment.add_line(Line.of(line)) }
@@ -98,24 +100,5 @@ test "any bytes are read or refused, without a panic" (lines: List<List<u8>>) {
   var assignment = Assignment.new()
   for line in lines {
     assignment.add_line(Line.of(line)) catch _ { return }
-  }
-}
-
-fn parse_fleet(text: Str) -> Inventory {
-  var fleet = Inventory.new()
-  for line in text.lines() { fleet.add_line(Line.of(line)) }
-  fleet
-}
-
-test "a fleet has any number of servers to a line, and every comment in it is skipped" {
-  fleet = parse_fleet("# ours\nw/1,e/1,\te/2 # e/3\n\n#42 n/1\n#s/1 s/2\n w/2")
-  expect fleet.server_names == ["w/1", "e/1", "e/2", "w/2"]
-  expect fleet.zones == ["w", "e"]
-}
-
-test "any bytes are read as a fleet or refused, without a panic" (lines: List<List<u8>>) {
-  var fleet = Inventory.new()
-  for line in lines {
-    fleet.add_line(Line.of(line)) catch _ { return }
   }
 }

@@ -1,5 +1,6 @@
 // What an audit finds about each tenant, and its totals.
-import ./assignments { Assignment, Inventory, Tenant, zone_in }
+import ./assignments { Assignment, Tenant }
+import ./inventories { Inventory, zone_in }
 import ./numbers { Positive }
 import ./threats { Index, servers_left, takes_down, working }
 

@@ -1,5 +1,6 @@
 // The tenants whose servers are settled, and what's safe beside them.
-import ./assignments { Inventory, Tenant }
+import ./assignments { Tenant }
+import ./inventories { Inventory }
 import ./numbers { Positive }
 import ./quotas { Quota, is_within }
 import ./threats { Index, clashes, no_more_than, sharing_is_mutual, working, working_by_way_of }

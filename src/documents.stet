@@ -1,5 +1,6 @@
 // An assignment's file with its lines as they were, so that only placed tenants' lines change.
-import ./assignments { Assignment, Inventory }
+import ./assignments { Assignment }
+import ./inventories { Inventory }
 import ./placements { Placement }
 import ./words { Line }
 

@@ -5,16 +5,17 @@ import io
 import system
 import ./ambiguities { is_unambiguous, servers_are_unambiguous }
 import ./arguments
-import ./assignments { Assignment, Inventory }
+import ./assignments { Assignment }
 import ./audit_report
 import ./audits { fits_fleet, is_safe, safe_means_fit }
 import ./documents { Document, byte_order_mark }
+import ./inventories { Inventory }
 import ./numbers { Positive }
 import ./placements { Request, Stuck, passes_audit }
 import ./plan_report
 import ./plans
 import ./risks { Noisy, Scenario }
-import ./words { BadWord, Line, check_argument }
+import ./words { BadWord, Line }
 
 // Sizes tenants' random server subsets, so that one tenant's overload rarely takes down another.
 type Command =
@@ -205,27 +206,7 @@ fn read_drained(list: Str, inventory: Inventory) -> Set<Size> {
     message: "--drain has to give servers joined by commas, such as east/3,west/1",
   }
 
-  look_up(names, inventory) catch bad { fail BadInput { message: "--drain: {bad.message()}" } }
-}
-
-// Returns the servers' numbers, and refuses a name that's unknown or is there twice.
-fn look_up(names: [Text], inventory: Inventory) -> Set<Size> {
-  claim if succeeds {
-    every server, name in inventory.server_names { result.has(server) == names.has(name) }
-  }
-
-  var servers = Set<Size>()
-  for at, name in names {
-    invariant every server, known in inventory.server_names {
-      servers.has(server) == names[..at].has(known)
-    }
-
-    check_argument(name)
-    server = inventory.number_of(name) else fail BadWord.unknown_server(name)
-    if not servers.add(server) { fail BadWord.repeated_server(name) }
-  }
-
-  servers
+  inventory.look_up(names) catch bad { fail BadInput { message: "--drain: {bad.message()}" } }
 }
 
 fn checked_size(size: Positive, need: Positive, fleet: Inventory, drained: Size) -> Size {

@@ -3,8 +3,9 @@ part proofs/placements
 
 import random
 import xxh
-import ./assignments { Inventory, Tenant }
+import ./assignments { Tenant }
 import ./crowds { Crowd, are_apart, are_servers, avoids, is_enough }
+import ./inventories { Inventory }
 import ./lotteries { Lottery }
 import ./numbers { Positive }
 import ./searches { Lineup, find_subset, has_room, keeps_at_most, kept_by }

@@ -1,7 +1,8 @@
 // Helpers for the tests of finding threats and placing tenants. They make fleets, whose servers are
 // numbered zone by zone, and tenants, and check subsets the slow way.
-import ./assignments { Inventory, Tenant }
+import ./assignments { Tenant }
 import ./crowds { Crowd }
+import ./inventories { Inventory }
 import ./words { Line }
 
 // A bit for each of six servers.

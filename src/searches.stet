@@ -7,8 +7,8 @@
 part proofs/searches
 
 import random { Rng }
-import ./assignments { Inventory }
 import ./crowds { Crowd, are_servers, avoids, reaches }
+import ./inventories { Inventory }
 import ./lotteries { Lottery }
 import ./quotas { can_take, indispensable }
 import ./threats { no_more_than, sharing_is_mutual, working }
