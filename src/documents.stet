@@ -11,11 +11,13 @@ data Entry { text: Text, comment: Text, position: Size? }
 
 pub type Document {
   pub readonly assignment: Assignment,
-  pub is_marked: Bool = false,  // whether it begins with a byte-order mark
+  has_byte_order_mark: Bool,
   entries: List<Entry> = [],
 }
 
-pub fn Document.new(fleet: Inventory) -> Document { Document { assignment: Assignment.new(fleet) } }
+pub fn Document.new(fleet: Inventory, has_byte_order_mark: Bool) -> Document {
+  Document { assignment: Assignment.new(fleet), has_byte_order_mark }
+}
 
 pub fn Document.add_line(edit self, line: Line) {
   next = @assignment.tenants.size
@@ -26,7 +28,7 @@ pub fn Document.add_line(edit self, line: Line) {
 
 pub fn Document.rewritten(self, placement: Placement) -> List<u8> {
   var output = List<u8>()
-  if @is_marked { output.extend(byte_order_mark) }
+  if @has_byte_order_mark { output.extend(byte_order_mark) }
   for entry in @entries {
     if entry.position is some(position) and placement.fates[position] != :kept {
       output.extend(@words_for(placement, position).join(" "))

@@ -81,20 +81,27 @@ fn run_plan(options: PlanOptions) -> u8 {
   0
 }
 
-// Reads standard input if there's no path. Returns true if a byte-order mark came before the lines.
-fn read_lines(path: Path?, add_line: fn(Line) fails BadWord) -> Bool {
-  var line_number = 0
+// A file that's open for reading. Its lines come without the byte-order mark, if it has one.
+type Input { reader: io.Reader, has_byte_order_mark: Bool }
+
+// Opens standard input if there's no path.
+fn Input.open(path: Path?) -> Input {
   {
     var reader = io.reader_or_stdin(path)
     _ = reader.fill(byte_order_mark.size)
-    is_marked = reader.buffered().starts_with(byte_order_mark)
-    reader.each_line(bytes => {
-      line_number += 1
-      add_line(Line.of(bytes))
-    })
+    has_byte_order_mark = reader.buffered().starts_with(byte_order_mark)
+    Input { reader, has_byte_order_mark }
+  } catch e {
+    fail BadInput { message: "{e}" }
+  }
+}
 
-    is_marked
-  } catch failure {
+fn Input.each_line(take self, add_line: fn(Line) fails BadWord) {
+  var line_number = 0
+  @reader.each_line(bytes => {
+    line_number += 1
+    add_line(Line.of(bytes))
+  }) catch failure {
     message = match failure {
       BadWord(bad) => "line {line_number}: {bad.message()}"
       io.Error(e) => "{e}"
@@ -110,7 +117,7 @@ fn read_fleet(path: Path?) -> Inventory {
   }
 
   var fleet = Inventory.new()
-  _ = read_lines(path, line => fleet.add_line(line)) catch bad { fail bad_fleet(bad.message) }
+  Input.open(path).each_line(line => fleet.add_line(line)) catch bad { fail bad_fleet(bad.message) }
 
   if fleet.server_names.is_empty() { fail bad_fleet("it has no servers in it") }
   if ambiguities.in_inventory(fleet) is some(ambiguity) {
@@ -130,18 +137,40 @@ fn read_assignment(path: Path?, fleet: Inventory?) -> Assignment {
   claim if succeeds { identical(result.fleet, fleet) }
 
   var assignment = Assignment.new(fleet)
-  _ = read_lines(path, line => assignment.add_line(line))
+  Input.open(path).each_line(line => assignment.add_line(line))
+  check_assignment(assignment, required: :servers)
+  assignment
+}
 
-  // An export that failed shouldn't pass its audit.
-  if assignment.inventory.zones.is_empty() {
-    fail BadInput { message: "the assignment has no servers in it" }
+// Reads an assignment for `assign`, which needs the lines too, to write them back.
+fn read_document(path: Path?, fleet: Inventory) -> Document {
+  claim if succeeds { identical(result.assignment.fleet, some(fleet)) }
+
+  input = Input.open(path)
+  var document = Document.new(fleet, input.has_byte_order_mark)
+  input.each_line(line => document.add_line(line))
+  check_assignment(document.assignment, required: :tenants)
+  document
+}
+
+// What an assignment has to have, which is the one rule for it that differs between the commands.
+type Required =
+  | servers  // for `audit`, since an export that failed shouldn't pass
+  | tenants  // for `assign`, where all of them may be new, and so have no servers
+
+fn check_assignment(assignment: Assignment, required: Required) {
+  is_missing = match required {
+    :servers => assignment.inventory.server_names.is_empty()
+    :tenants => assignment.tenants.is_empty()
+  }
+
+  if is_missing {
+    fail BadInput { message: "the assignment has no {required.name} in it" }
   }
 
   if ambiguities.in_assignment(assignment) is some(ambiguity) {
     fail BadInput { message: ambiguity.message() }
   }
-
-  assignment
 }
 
 fn check_inputs_differ(assignment: Path?, fleet: Path?) {
@@ -173,25 +202,6 @@ fn run_audit(path: Path?, options: AuditOptions) -> u8 {
   })
 
   if is_clean { 0 } else { exit_findings }
-}
-
-fn read_document(path: Path?, fleet: Inventory) -> Document {
-  claim if succeeds { identical(result.assignment.fleet, some(fleet)) }
-
-  var document = Document.new(fleet)
-  is_marked = read_lines(path, line => document.add_line(line))
-  document.is_marked = is_marked
-
-  assignment = document.assignment
-  if assignment.tenants.is_empty() {
-    fail BadInput { message: "the assignment has no tenants in it" }
-  }
-
-  if ambiguities.in_assignment(assignment) is some(ambiguity) {
-    fail BadInput { message: ambiguity.message() }
-  }
-
-  document
 }
 
 // The inventory has the whole fleet.
