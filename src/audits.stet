@@ -1,8 +1,9 @@
 // What an audit finds about each tenant, and its totals.
 import ./assignments { Assignment, Tenant }
+import ./counting { working }
 import ./inventories { Inventory, zone_in }
 import ./numbers { Positive }
-import ./threats { Index, servers_left, takes_down, working }
+import ./threats { Index, servers_left, takes_down }
 
 // A tenant whose overload takes another down, and how many servers it leaves that one.
 pub data Threat { position: Size, servers_left: Size }

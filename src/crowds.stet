@@ -1,9 +1,10 @@
 // The tenants whose servers are settled, and what's safe beside them.
 import ./assignments { Tenant }
+import ./counting { no_more_than, sharing_is_mutual, working, working_by_way_of }
 import ./inventories { Inventory }
 import ./numbers { Positive }
 import ./quotas { Quota, is_within }
-import ./threats { Index, clashes, no_more_than, sharing_is_mutual, working, working_by_way_of }
+import ./threats { Index, clashes }
 
 // Neither one's overload would take the other down.
 pub spec fn are_apart(a: [Size], b: [Size], need: Int) -> Bool {

@@ -4,12 +4,13 @@ part proofs/placements
 import random
 import xxh
 import ./assignments { Tenant }
+import ./counting { no_more_than }
 import ./crowds { Crowd, are_apart, are_servers, avoids, is_enough }
 import ./inventories { Inventory }
 import ./lotteries { Lottery }
 import ./numbers { Positive }
 import ./searches { Lineup, find_subset, has_room, keeps_at_most, kept_by }
-import ./threats { no_more_than, takes_down }
+import ./threats { takes_down }
 
 pub data Request { size: Size, need: Positive, seed: u64, may_move: Bool, drained: Set<Size> }
 

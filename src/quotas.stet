@@ -2,7 +2,7 @@
 // theirs. The pool is one tenant's old servers, so this is a far smaller search than the fleet's.
 part proofs/quotas
 
-import ./threats { no_more_than }
+import ./counting { no_more_than }
 
 // At most `most` of these servers may be taken.
 pub data Quota { servers: Set<Size>, most: Int }

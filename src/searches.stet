@@ -7,11 +7,11 @@
 part proofs/searches
 
 import random { Rng }
+import ./counting { no_more_than, sharing_is_mutual, working }
 import ./crowds { Crowd, are_servers, avoids, reaches }
 import ./inventories { Inventory }
 import ./lotteries { Lottery }
 import ./quotas { can_take, indispensable }
-import ./threats { no_more_than, sharing_is_mutual, working }
 
 // The servers that aren't drained, in the order that they're tried. That's zone by zone, and the
 // small zones come first, since they leave the least choice.

@@ -2,11 +2,8 @@
 part proofs/threats
 
 import ./assignments { Tenant }
+import ./counting { sharing_is_mutual, working }
 import ./numbers { Positive }
-
-pub spec fn working(servers: [Size], swamped: [Size]) -> Int {
-  servers.count(server => not swamped.has(server))
-}
 
 // The victim has enough servers, but not while the other tenant overloads.
 pub spec fn takes_down(tenants: [Tenant], noisy: Int, victim: Int, need: Int) -> Bool {

@@ -1,4 +1,4 @@
-// Why the shortcuts in `threats_to` never skip a threat.
+// Why neither the sketches nor trying only the quietest servers can hide a tenant from a search.
 part of threats
 
 spec fn sketched(servers: [Size]) -> u64 {
@@ -55,31 +55,4 @@ proof fn a_threat_holds_one(servers: [Size], reordered: [Size], swamped: [Size],
 
   count_join(reordered[..need], reordered[need..], server => not swamped.has(server))
   prove reordered[..need] + reordered[need..] == reordered
-}
-
-pub proof fn no_more_than(part: [Size], whole: [Size], f: fn(Size) -> Bool, g: fn(Size) -> Bool) {
-  require part.all_distinct(server => server)
-  require every server in part {
-    if f(server) { whole.has(server) and g(server) }
-  }
-
-  claim part.count(f) <= whole.count(g)
-
-  pigeonhole(part.filter(f), server => server, whole.filter(g))
-}
-
-pub proof fn sharing_is_mutual(a: [Size], b: [Size]) {
-  require a.all_distinct(server => server), b.all_distinct(server => server)
-  claim a.size - working(a, b) == b.size - working(b, a)
-
-  no_more_than(a, b, server => b.has(server), server => a.has(server))
-  no_more_than(b, a, server => a.has(server), server => b.has(server))
-}
-
-// What `a` has and `c` doesn't is either missing from `b` too, or is what `b` has and `c` doesn't.
-pub proof fn working_by_way_of(a: [Size], b: [Size], c: [Size]) {
-  require a.all_distinct(server => server)
-  claim working(a, c) <= working(a, b) + working(b, c)
-
-  no_more_than(a, b, server => b.has(server) and not c.has(server), server => not c.has(server))
 }
