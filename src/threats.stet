@@ -35,6 +35,9 @@ fn sketch_of(servers: [Size]) -> u64 {
   sketch
 }
 
+// How many servers the sketches show to be working, which may be fewer than really are.
+fn bits_left(sketch: u64, swamped: u64) -> Int { (sketch & ~swamped).count_ones() }
+
 // Many servers would set nearly all of 64 bits, so a wide sketch deals them out to several words.
 type Width = Size where it >= 1
 
@@ -50,6 +53,20 @@ fn wide_sketch_of(servers: [Size], width: Width) -> List<u64> {
   for server in servers { words[word_of(server, width)] |= bit_of(server) }
 
   words
+}
+
+fn wide_bits_left(words: [u64], swamped_words: [u64]) -> Int {
+  proved require words.size == swamped_words.size
+  claim result == bits_left_before(words, swamped_words, words.size)
+
+  var left = 0
+  for word, bits in words {
+    invariant left == bits_left_before(words, swamped_words, word)
+
+    left += bits_left(bits, swamped_words[word])
+  }
+
+  left
 }
 
 // With its sketch here, most tenants can be ruled out without fetching their servers from memory.
@@ -93,33 +110,24 @@ spec fn lists_only_holders(holders: Map<Size, List<Holder>>, tenants: [Tenant]) 
   }
 }
 
-pub fn Index.of(take tenants: List<Tenant>) -> Index {
-  claim result.tenants == old tenants
+pub fn Index.of(tenants: [Tenant]) -> Index {
+  claim result.tenants == tenants
 
-  var holders = Map<Size, List<Holder>>()
+  held = tenants.sum(tenant => tenant.servers.size)
+  var index = Index.vacant(tenants, held / max(tenants.size, 1))
   for position, tenant in tenants {
-    invariant lists_only_holders(holders, tenants)
-
-    holder = Holder { position, sketch: sketch_of(tenant.servers) }
-    for at, server in tenant.servers {
-      invariant lists_holders(holders, tenants[..position]) and lists_only_holders(holders, tenants)
-      invariant every earlier in tenant.servers[..at] {
-        is_listed(holders, earlier, position, holder.sketch)
-      }
-
-      add_holder(edit holders, server, holder)
-    }
+    if not tenant.servers.is_empty() { index.put(position, tenant) }
   }
 
-  width = width_for(tenants.sum(tenant => tenant.servers.size) / max(tenants.size, 1))
-  wide_sketches = tenants.map(tenant => wide_sketch_of(tenant.servers, width))
-  Index { tenants, holders, width, wide_sketches }
+  index
 }
 
 // These tenants without their servers, which `put` then gives them, about `typical_size` each.
 pub fn Index.vacant(tenants: [Tenant], typical_size: Size) -> Index {
   claim result.tenants.size == tenants.size
-  claim every tenant in result.tenants { tenant.servers.is_empty() }
+  claim every position, tenant in result.tenants {
+    tenant.name == tenants[position].name and tenant.servers.is_empty()
+  }
 
   width = width_for(typical_size)
   Index {
@@ -183,6 +191,7 @@ pub fn Index.threats_to(self, victim: Size, need: Positive) -> List<Size> {
   // holders of those that have the fewest.
   quietest = servers.sorted_by(server => @holders_of(server).size)
   sketch = sketch_of(servers)
+  words = @wide_sketches[victim]
   var threats = Set<Size>()
   for at, server in quietest[..need] {
     invariant every other in threats { takes_down(@tenants, other, victim, need) }
@@ -205,12 +214,14 @@ pub fn Index.threats_to(self, victim: Size, need: Positive) -> List<Size> {
       }
 
       proof if noisy.position < @tenants.size {
-        sketches_undercount(servers, @tenants[noisy.position].servers)
+        spec swamped = @tenants[noisy.position].servers
+        sketches_undercount(servers, swamped)
+        wide_sketches_undercount(servers, words, swamped, @wide_sketches[noisy.position], @width)
       }
 
-      surely_left = (sketch & ~noisy.sketch).count_ones()
-      if surely_left >= need or noisy.position == victim { continue }
-      if @left_at_least(victim, noisy.position) >= need or threats.has(noisy.position) { continue }
+      if bits_left(sketch, noisy.sketch) >= need or noisy.position == victim { continue }
+      if wide_bits_left(words, @wide_sketches[noisy.position]) >= need { continue }
+      if threats.has(noisy.position) { continue }
       if servers_left(@tenants[victim], @tenants[noisy.position]) < need {
         threats.add(noisy.position)
       }
@@ -224,24 +235,6 @@ pub fn Index.threats_to(self, victim: Size, need: Positive) -> List<Size> {
   }
 
   threats.keys().sorted()
-}
-
-// Counts the victim's servers that the wide sketches show to be working.
-fn Index.left_at_least(self, victim: Size, noisy: Size) -> Int {
-  require victim < @tenants.size, noisy < @tenants.size
-  claim result <= working(@tenants[victim].servers, @tenants[noisy].servers)
-
-  spec servers = @tenants[victim].servers
-  spec swamped = @tenants[noisy].servers
-  var left = 0
-  for word, bits in @wide_sketches[victim] {
-    invariant left <= working_before(servers, swamped, word, @width)
-
-    proof words_undercount(servers, swamped, word, @width)
-    left += (bits & ~@wide_sketches[noisy][word]).count_ones()
-  }
-
-  left
 }
 
 // Their overload would leave fewer than `need` of these servers working, or they would be left with
@@ -334,8 +327,6 @@ pub fn Index.sharers(self, servers: [Size], least: Int) -> List<Size> {
   sharers.keys()
 }
 
-fn bits_left(sketch: u64, swamped: u64) -> Int { (sketch & ~swamped).count_ones() }
-
 // The wide sketches nearly always settle this, without comparing the servers.
 fn leaves_fewer(
   need: Int,
@@ -349,15 +340,9 @@ fn leaves_fewer(
   proved require is_wide_sketch(swamped_words, swamped, words.size)
   claim result == (working(servers, swamped) < need)
 
-  var left = 0
-  for word, bits in words {
-    invariant left <= working_before(servers, swamped, word, words.size)
-
-    proof words_undercount(servers, swamped, word, words.size)
-    left += bits_left(bits, swamped_words[word])
-  }
-
-  left < need and servers.count(server => not swamped.has(server)) < need
+  proof wide_sketches_undercount(servers, words, swamped, swamped_words, words.size)
+  wide_bits_left(words, swamped_words) < need
+    and servers.count(server => not swamped.has(server)) < need
 }
 
 fn Index.holders_of(self, server: Size) -> [Holder] { @holders.get(server) else [] }

@@ -45,6 +45,34 @@ proof fn words_undercount(servers: [Size], swamped: [Size], word: Int, width: Wi
   sketches_undercount(dealt_to(servers, word, width), dealt_to(swamped, word, width))
 }
 
+spec fn bits_left_before(words: [u64], swamped_words: [u64], end: Int) -> Int {
+  decreases end
+
+  if not (0 < end <= min(words.size, swamped_words.size)) { return 0 }
+  bits_left_before(words, swamped_words, end - 1)
+    + bits_left(words[end - 1], swamped_words[end - 1])
+}
+
+proof fn wide_sketches_undercount(
+  servers: [Size],
+  words: [u64],
+  swamped: [Size],
+  swamped_words: [u64],
+  end: Int,
+) {
+  require 0 <= end <= words.size, words.size >= 1
+  require is_wide_sketch(words, servers, words.size),
+    is_wide_sketch(swamped_words, swamped, words.size)
+  claim bits_left_before(words, swamped_words, end)
+    <= working_before(servers, swamped, end, words.size)
+  decreases end
+
+  if end > 0 {
+    wide_sketches_undercount(servers, words, swamped, swamped_words, end - 1)
+    words_undercount(servers, swamped, end - 1, words.size)
+  }
+}
+
 proof fn a_threat_holds_one(servers: [Size], reordered: [Size], swamped: [Size], need: Int) {
   require is_permutation(servers, reordered), 0 <= need <= servers.size
   claim if working(servers, swamped) < need {
