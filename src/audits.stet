@@ -48,7 +48,7 @@ pub fn findings_of(assignment: Assignment, index: Index, victim: Size, need: Pos
     is_too_small: tenant.servers.size < need,
     threats: index.threats_to(victim, need).map(position => Threat {
       position,
-      servers_left: servers_left(tenant, assignment.tenants[position]),
+      servers_left: servers_left(tenant.servers, assignment.tenants[position].servers),
     }),
   }
 }

@@ -15,11 +15,11 @@ pub spec fn takes_down(tenants: [Tenant], noisy: Int, victim: Int, need: Int) ->
       <= tenants[victim].servers.size
 }
 
-// How many of the victim's servers still work while the noisy tenant overloads.
-pub fn servers_left(victim: Tenant, noisy: Tenant) -> Size {
-  claim result == working(victim.servers, noisy.servers)
+// How many of the servers still work while the swamped ones are overloaded.
+pub fn servers_left(servers: [Size], swamped: [Size]) -> Size {
+  claim result == working(servers, swamped)
 
-  victim.servers.count(server => not noisy.servers.has(server))
+  servers.count(server => not swamped.has(server))
 }
 
 // A sketch has one of 64 bits set for each of a tenant's servers, so a clear bit rules a server
@@ -77,11 +77,12 @@ pub type Index {
   pub readonly tenants: List<Tenant>,
   holders: Map<Size, List<Holder>>,
   width: Width,
-  wide_sketches: List<List<u64>>,
+  wide_sketches: List<List<u64>>,  // empty for a tenant that has no servers
 }
   claim lists_holders(@holders, @tenants) and lists_only_holders(@holders, @tenants)
   claim @wide_sketches.size == @tenants.size and every position, words in @wide_sketches {
-    is_wide_sketch(words, @tenants[position].servers, @width)
+    @tenants[position].servers.is_empty()
+      or is_wide_sketch(words, @tenants[position].servers, @width)
   }
 
 spec fn is_listed(
@@ -134,7 +135,7 @@ pub fn Index.vacant(tenants: [Tenant], typical_size: Size) -> Index {
     tenants: tenants.map(tenant => Tenant.new(tenant.name)),
     holders: Map(),
     width,
-    wide_sketches: List.filled(tenants.size, wide_sketch_of([], width)),
+    wide_sketches: List.filled(tenants.size, List<u64>()),
   }
 }
 
@@ -174,6 +175,123 @@ fn add_holder(edit holders: Map<Size, List<Holder>>, server: Size, holder: Holde
   holders.get_or_insert(server, []).push(holder)
 }
 
+// Their overload would leave fewer than `need` of these servers working, or they would be left with
+// fewer than `their_need`.
+pub spec fn clashes(servers: [Size], theirs: [Size], need: Int, their_need: Int) -> Bool {
+  not theirs.is_empty()
+    and (working(servers, theirs) < need or working(theirs, servers) < their_need)
+}
+
+// A search for the tenants that clash with these servers, whose wide sketch is `words`.
+data Query {
+  servers: [Size],
+  words: [u64],
+  need: Int,
+  their_need: Int = 0,
+  skipped: Size? = none,  // the position of a tenant to leave out
+}
+
+spec fn Query.asks_for(self, tenants: [Tenant], position: Int) -> Bool {
+  tenants.get(position) is some(tenant)
+    and not (@skipped is some(skipped) and skipped == position)
+    and clashes(@servers, tenant.servers, @need, @their_need)
+}
+
+type Wanted = first | all
+
+// A server with its holders, so that sorting doesn't look them up again.
+data Load { server: Size, holders: [Holder] }
+
+// Returns the positions of the tenants that the query asks for. Each of them leaves fewer than
+// `enough` of the servers working, and so holds at least one of any `enough`. That's why it will do
+// to try the holders of that many of the quietest.
+inline fn Index.find(self, query: Query, enough: Size, wanted: Wanted) -> List<Size> {
+  spec servers = query.servers
+  proved require enough <= servers.size and is_wide_sketch(query.words, servers, @width)
+  proved require every position, tenant in @tenants {
+    if query.asks_for(@tenants, position) { working(servers, tenant.servers) < enough }
+  }
+
+  claim result.all_distinct(position => position)
+  claim every position in result { query.asks_for(@tenants, position) }
+  claim every position in 0..@tenants.size {
+    if query.asks_for(@tenants, position) {
+      if wanted == :all { result.has(position) } else { not result.is_empty() }
+    }
+  }
+
+  var quietest = query.servers.map(server => Load { server, holders: @holders_of(server) })
+  quietest.sort_by_int(load => load.holders.size)
+  sketch = sketch_of(query.servers)
+  var found = Set<Size>()
+  for at, load in quietest[..enough] {
+    invariant every position in found { query.asks_for(@tenants, position) }
+    invariant every position, tenant in @tenants {
+      if query.asks_for(@tenants, position) and not found.has(position) {
+        every tried in quietest[..at] { not tenant.servers.has(tried.server) }
+      }
+    }
+
+    for next, holder in load.holders {
+      invariant every position in found { query.asks_for(@tenants, position) }
+      invariant every position, tenant in @tenants {
+        if query.asks_for(@tenants, position) and not found.has(position) {
+          (every tried in quietest[..at] { not tenant.servers.has(tried.server) })
+            and every tried in load.holders[..next] {
+              tried.position != position or tried.sketch != sketched(tenant.servers)
+            }
+        }
+      }
+
+      proof sketches_undercount(servers, @tenants[holder.position].servers)
+      proof sketches_undercount(@tenants[holder.position].servers, servers)
+
+      // Nearly all holders stop here, so this test decides how long a search takes.
+      if bits_left(sketch, holder.sketch) >= query.need
+          and bits_left(holder.sketch, sketch) >= query.their_need {
+        continue
+      }
+
+      if @is_new_match(query, holder.position, found) {
+        if wanted == :first { return [holder.position] }
+        found.add(holder.position)
+      }
+    }
+  }
+
+  prove every position, tenant in @tenants {
+    if query.asks_for(@tenants, position) { found.has(position) }
+  } by {
+    a_threat_holds_one(servers, quietest.map(load => load.server), tenant.servers, enough)
+  }
+
+  found.keys()
+}
+
+// The wide sketches nearly always settle this. Comparing the servers is slow, so it comes last.
+inline fn Index.is_new_match(self, query: Query, position: Size, found: Set<Size>) -> Bool {
+  proved require position < @tenants.size and not @tenants[position].servers.is_empty()
+  proved require is_wide_sketch(query.words, query.servers, @width)
+  claim result == (query.asks_for(@tenants, position) and not found.has(position))
+
+  if query.skipped == position { return false }
+
+  words = query.words
+  their_words = @wide_sketches[position]
+  spec held = @tenants[position].servers
+  proof wide_sketches_undercount(query.servers, words, held, their_words, @width)
+  proof wide_sketches_undercount(held, their_words, query.servers, words, @width)
+  may_fall = wide_bits_left(words, their_words) < query.need
+  they_may_fall = query.their_need > 0 and wide_bits_left(their_words, words) < query.their_need
+  if not (may_fall or they_may_fall) or found.has(position) { return false }
+
+  theirs = @tenants[position].servers
+  (may_fall and servers_left(query.servers, theirs) < query.need)
+    or (they_may_fall and servers_left(theirs, query.servers) < query.their_need)
+}
+
+fn Index.holders_of(self, server: Size) -> [Holder] { @holders.get(server) else [] }
+
 // Returns the positions of the other tenants that would take the victim down, in rising order. A
 // victim that has too few servers is down already, and so nobody takes it down.
 pub fn Index.threats_to(self, victim: Size, need: Positive) -> List<Size> {
@@ -187,61 +305,8 @@ pub fn Index.threats_to(self, victim: Size, need: Positive) -> List<Size> {
   servers = @tenants[victim].servers
   if servers.size < need { return [] }
 
-  // Of any `need` of the victim's servers, a threat holds at least one. So it's enough to try the
-  // holders of those that have the fewest.
-  quietest = servers.sorted_by(server => @holders_of(server).size)
-  sketch = sketch_of(servers)
-  words = @wide_sketches[victim]
-  var threats = Set<Size>()
-  for at, server in quietest[..need] {
-    invariant every other in threats { takes_down(@tenants, other, victim, need) }
-    invariant every other: Size {
-      if takes_down(@tenants, other, victim, need) and not threats.has(other) {
-        every tried in quietest[..at] { not @tenants[other].servers.has(tried) }
-      }
-    }
-
-    holders = @holders_of(server)
-    for next, noisy in holders {
-      invariant every other in threats { takes_down(@tenants, other, victim, need) }
-      invariant every other: Size {
-        if takes_down(@tenants, other, victim, need) and not threats.has(other) {
-          (every tried in quietest[..at] { not @tenants[other].servers.has(tried) })
-            and every holder in holders[..next] {
-              holder.position != other or holder.sketch != sketched(@tenants[other].servers)
-            }
-        }
-      }
-
-      proof if noisy.position < @tenants.size {
-        spec swamped = @tenants[noisy.position].servers
-        sketches_undercount(servers, swamped)
-        wide_sketches_undercount(servers, words, swamped, @wide_sketches[noisy.position], @width)
-      }
-
-      if bits_left(sketch, noisy.sketch) >= need or noisy.position == victim { continue }
-      if wide_bits_left(words, @wide_sketches[noisy.position]) >= need { continue }
-      if threats.has(noisy.position) { continue }
-      if servers_left(@tenants[victim], @tenants[noisy.position]) < need {
-        threats.add(noisy.position)
-      }
-    }
-  }
-
-  prove every other: Size {
-    if takes_down(@tenants, other, victim, need) { threats.has(other) }
-  } by {
-    a_threat_holds_one(servers, quietest, @tenants[other].servers, need)
-  }
-
-  threats.keys().sorted()
-}
-
-// Their overload would leave fewer than `need` of these servers working, or they would be left with
-// fewer than `their_need`.
-pub spec fn clashes(servers: [Size], theirs: [Size], need: Int, their_need: Int) -> Bool {
-  not theirs.is_empty()
-    and (working(servers, theirs) < need or working(theirs, servers) < their_need)
+  query = Query { servers, words: @wide_sketches[victim], need, skipped: victim }
+  @find(query, need, :all).sorted()
 }
 
 pub fn Index.has_clash(self, servers: [Size], need: Int, their_need: Int, smallest: Int) -> Bool {
@@ -253,7 +318,7 @@ pub fn Index.has_clash(self, servers: [Size], need: Int, their_need: Int, smalle
 
   claim result == any tenant in @tenants { clashes(servers, tenant.servers, need, their_need) }
 
-  // Of any `enough` of the servers, a tenant that clashes holds at least one.
+  // A tenant that clashes leaves fewer than `enough` of the servers working.
   enough = max(need, servers.size + their_need - smallest)
   prove every tenant in @tenants {
     if clashes(servers, tenant.servers, need, their_need) {
@@ -265,84 +330,20 @@ pub fn Index.has_clash(self, servers: [Size], need: Int, their_need: Int, smalle
 
   if enough <= 0 { return false }
 
-  quietest = servers.sorted_by(server => @holders_of(server).size)
-  sketch = sketch_of(servers)
   words = wide_sketch_of(servers, @width)
-  for at, server in quietest[..enough] {
-    invariant every tenant in @tenants {
-      if clashes(servers, tenant.servers, need, their_need) {
-        every tried in quietest[..at] { not tenant.servers.has(tried) }
-      }
-    }
-
-    holders = @holders_of(server)
-    for next, holder in holders {
-      invariant every position, tenant in @tenants {
-        if clashes(servers, tenant.servers, need, their_need) {
-          every tried in holders[..next] {
-            tried.position != position or tried.sketch != sketched(tenant.servers)
-          }
-        }
-      }
-
-      proof sketches_undercount(servers, @tenants[holder.position].servers)
-      proof sketches_undercount(@tenants[holder.position].servers, servers)
-      if bits_left(sketch, holder.sketch) >= need
-          and bits_left(holder.sketch, sketch) >= their_need {
-        continue
-      }
-
-      theirs = @tenants[holder.position].servers
-      their_words = @wide_sketches[holder.position]
-      if leaves_fewer(need, servers, words, theirs, their_words) { return true }
-      if leaves_fewer(their_need, theirs, their_words, servers, words) { return true }
-    }
-  }
-
-  prove every tenant in @tenants { not clashes(servers, tenant.servers, need, their_need) } by {
-    a_threat_holds_one(servers, quietest, tenant.servers, enough)
-  }
-
-  false
+  not @find(Query { servers, words, need, their_need }, enough, :first).is_empty()
 }
 
-// Returns the positions of the tenants that hold at least `least` of the servers, and perhaps of a
-// few that hold fewer.
-pub fn Index.sharers(self, servers: [Size], least: Int) -> List<Size> {
+// Returns the positions of the tenants that hold at least `least` of the servers.
+pub fn Index.sharers(self, servers: [Size], least: Positive) -> List<Size> {
   claim every position in result {
     position < @tenants.size and not @tenants[position].servers.is_empty()
   }
 
-  // Of any `spare + 1` of the servers, such a tenant holds at least one.
-  spare = servers.size - least
-  quietest = servers.sorted_by(server => @holders_of(server).size)
-  sketch = sketch_of(servers)
-  var sharers = Set<Size>()
-  for server in quietest.first_items(max(spare + 1, 0)) {
-    for holder in @holders_of(server) {
-      if bits_left(sketch, holder.sketch) <= spare { sharers.add(holder.position) }
-    }
-  }
+  // Such a tenant leaves fewer than `need` of the servers working.
+  need = servers.size - least + 1
+  if need <= 0 { return [] }
 
-  sharers.keys()
+  words = wide_sketch_of(servers, @width)
+  @find(Query { servers, words, need }, need, :all)
 }
-
-// The wide sketches nearly always settle this, without comparing the servers.
-fn leaves_fewer(
-  need: Int,
-  servers: [Size],
-  words: [u64],
-  swamped: [Size],
-  swamped_words: [u64],
-) -> Bool {
-  proved require words.size >= 1
-  proved require is_wide_sketch(words, servers, words.size)
-  proved require is_wide_sketch(swamped_words, swamped, words.size)
-  claim result == (working(servers, swamped) < need)
-
-  proof wide_sketches_undercount(servers, words, swamped, swamped_words, words.size)
-  wide_bits_left(words, swamped_words) < need
-    and servers.count(server => not swamped.has(server)) < need
-}
-
-fn Index.holders_of(self, server: Size) -> [Holder] { @holders.get(server) else [] }

@@ -30,7 +30,7 @@ test "the threats match trying every pair" (holdings: List<Holding>, need: Need)
     var expected = List<Size>()
     for noisy, swamped in holdings {
       left = (held & ~swamped).count_ones()
-      expect servers_left(index.tenants[victim], index.tenants[noisy]) == left
+      expect servers_left(index.tenants[victim].servers, index.tenants[noisy].servers) == left
       if noisy != victim and left < need <= held.count_ones() { expected.push(noisy) }
     }
 
