@@ -48,15 +48,18 @@ pub fn in_assignment(assignment: Assignment) -> Ambiguity? {
 fn ambiguity_among(kind: Str, names: [Text]) -> Ambiguity? {
   claim (result is none) == names.all_distinct(name => bare_name(name))
 
-  var seen = Map<Text, Text>()
+  var seen = Map<Text, Size>()
   for at, name in names {
     invariant every key, _ in seen {
       any earlier in 0..at { bare_name(names[earlier]) == key }
     }
 
     bare = bare_name(name)
-    if seen.get(bare) is some(first) { return Ambiguity { kind, first, second: name } }
-    seen[bare] = name
+    if seen.get(bare) is some(first) {
+      return Ambiguity { kind, first: names[first], second: name }
+    }
+
+    seen[bare] = at
   }
 
   none
