@@ -7,6 +7,7 @@
 part proofs/searches
 
 import random { Rng }
+import ./budgets { Budget }
 import ./counting { no_more_than, sharing_is_mutual, working }
 import ./crowds { Crowd, are_servers, avoids, reaches }
 import ./inventories { Inventory }
@@ -82,9 +83,9 @@ pub fn find_subset(
     // No safe subset keeps more, so those that keep at least this many keep exactly this many.
     search = Search { crowd, lineup, size, had, kept }
     lottery.aim(had, kept, size - kept)
-    var pick = Pick {}
+    var pick = Pick {}, budget = Budget.new(had.size)
     root = Branch { chosen: [], start: 0, had: copy had, to_keep: kept, missing }
-    search.visit(root, edit pick, edit lottery, edit rng)
+    search.visit(root, edit pick, edit budget, edit lottery, edit rng)
     if pick.servers is not none { return pick.servers }
   }
 
@@ -104,67 +105,74 @@ data Branch {
 }
 
 // The answer so far. It's final if it was drawn, and otherwise it's one of the safe subsets seen.
-data Pick { servers: List<Size>? = none, is_drawn: Bool = false, seen: Size = 0, steps: Size = 0 }
+type Pick { servers: List<Size>? = none, is_drawn: Bool = false, seen: Size = 0 }
+  claim if @servers is none { @seen == 0 and not @is_drawn }
 
-// Quotas can spare the search almost all of its steps, but may also take far longer than drawing
-// would. So they only get about as much time as the steps have taken.
-const effort_per_step = 32
+// Replacing the pick this often leaves each subset that's been seen with the same chance.
+fn Pick.offer(edit self, take servers: List<Size>, edit rng: Rng) {
+  claim @servers is not none and (@servers == old servers or @servers == old @servers)
 
-// Just finding the quotas takes about this long.
-fn Search.steps_between_checks(self) -> Int { 32 + @had.size * @had.size }
+  if rng.below(@seen + 1) == 0 { @servers = servers }
+  @seen += 1
+}
 
-fn Search.visit(self, take branch: Branch, edit pick: Pick, edit lottery: Lottery, edit rng: Rng) {
+// Walks through a branch's subsets, and gives the draws a turn before each step.
+fn Search.visit(
+  self,
+  take branch: Branch,
+  edit pick: Pick,
+  edit budget: Budget,
+  edit lottery: Lottery,
+  edit rng: Rng,
+) {
   proved require @is_ready() and @is_consistent(branch)
-  proved require if pick.servers is some(subset) {
-    @accepts(subset)
-  } else {
-    pick.seen == 0 and not pick.is_drawn
-  }
-
-  claim if pick.servers is some(subset) {
-    @accepts(subset)
-  } else {
-    pick.seen == 0 and not pick.is_drawn
-  }
-
+  proved require if pick.servers is some(subset) { @accepts(subset) }
+  claim if pick.servers is some(subset) { @accepts(subset) }
   claim if pick.servers is none { old pick.servers is none and @is_barren(old branch) }
 
   if not @can_finish(branch) or @is_ruled_out(branch) { return }
   if branch.chosen.size == @size {
-    // Replacing the pick this often leaves each subset that's been seen with the same chance.
-    pick.seen += 1
-    if rng.below(pick.seen) == 0 { pick.servers = branch.chosen }
+    pick.offer(branch.chosen, edit rng)
     return
   }
 
-  var checked_at = pick.steps
+  var account = budget.open_account()
   while not pick.is_drawn and @can_finish(branch) {
     invariant if pick.servers is none and @is_barren(branch) { @is_barren(old branch) }
 
-    if @draw_safe(edit lottery, edit rng) is some(servers) {
+    if @draw_in_turn(edit budget, edit lottery, edit rng) is some(servers) {
       pick = Pick { servers, is_drawn: true }
       return
     }
 
-    pick.steps += 1
-
-    // Each try has twice the effort of the last.
-    if pick.steps >= @steps_between_checks() and pick.steps.count_ones() == 1 {
-      @narrow(edit lottery, pick.steps * effort_per_step)
-    }
-
-    if pick.steps - checked_at >= @steps_between_checks() {
-      if not @can_keep_enough(branch, (pick.steps - checked_at) * effort_per_step) { return }
-      checked_at = pick.steps
+    if budget.for_branch(edit account) is some(effort) and not @can_keep_enough(branch, effort) {
+      return
     }
 
     spec before = branch
     taking = @taking_next(branch)
     spec taken = taking
-    @visit(taking, edit pick, edit lottery, edit rng)
+    @visit(taking, edit pick, edit budget, edit lottery, edit rng)
     @skip_next(edit branch)
     proof taken_or_skipped(self, before, taken, branch)
   }
+}
+
+// Returns a safe draw, or else counts the step and narrows the later draws if that's due.
+fn Search.draw_in_turn(
+  self,
+  edit budget: Budget,
+  edit lottery: Lottery,
+  edit rng: Rng,
+) -> List<Size>? {
+  proved require @is_ready()
+  claim if result is some(subset) { @accepts(subset) }
+
+  if @draw_safe(edit lottery, edit rng) is some(servers) { return servers }
+
+  budget.count_step()
+  if budget.for_narrowing() is some(effort) { @narrow(edit lottery, effort) }
+  none
 }
 
 // Makes one draw, and returns it if it's safe. The lottery isn't proved, so each draw is checked.
@@ -180,6 +188,15 @@ fn Search.draw_safe(self, edit lottery: Lottery, edit rng: Rng) -> List<Size>? {
     and @had.count(server => subset.has(server)) == @kept
   if not is_as_asked { panic("a lottery draws what it's aimed at") }
   if @crowd.admits(subset) { subset } else { none }
+}
+
+// Few draws are safe if most of them drop an old server that every safe subset has.
+fn Search.narrow(self, edit lottery: Lottery, effort: Int) {
+  proved require @is_ready()
+
+  if @kept == 0 or @kept == @had.size { return }
+  sure = indispensable(@had, @kept, @crowd.quotas(@size, [], @had), effort)
+  lottery.aim(@had, @kept, @size - @kept, sure)
 }
 
 fn Search.skip_next(self, edit branch: Branch) {
@@ -254,13 +271,4 @@ fn Search.can_keep_enough(self, branch: Branch, take effort: Int) -> Bool {
   }
 
   can_take(branch.had, branch.to_keep, @crowd.quotas(@size, branch.chosen, branch.had), edit effort)
-}
-
-// Few draws are safe if most of them drop an old server that every safe subset has.
-fn Search.narrow(self, edit lottery: Lottery, effort: Int) {
-  proved require @is_ready()
-
-  if @kept == 0 or @kept == @had.size { return }
-  sure = indispensable(@had, @kept, @crowd.quotas(@size, [], @had), effort)
-  lottery.aim(@had, @kept, @size - @kept, sure)
 }
