@@ -1,9 +1,19 @@
 // Finds a safe subset for one tenant, or shows that there's none.
 //
-// Drawing until a subset is safe is quick while there's room, but never ends if there's none. Going
-// through all the subsets always ends, but there may be trillions. So the two take turns, and the
-// first to finish gives the answer. Each gives every safe subset the same chance, and which of them
-// finishes first doesn't depend on the subset that it picks.
+// Drawing until a subset is safe is quick while there's room, but never ends if there's none.
+// Walking through all the subsets always ends, but there may be trillions. So the two take turns,
+// and the first to finish gives the answer.
+//
+// Each neighbor sets a quota on the old servers that a tenant can keep, and weighing those together
+// speeds up both. The walk skips a branch that can't keep enough, and the draws are narrowed to the
+// subsets that have every old server which has to be kept.
+//
+// Every safe subset has the same chance:
+// - The walk meets each of them once and picks evenly. The quotas only skip branches that have
+//   none.
+// - A draw is even among subsets that include all the safe ones. Narrowing only drops unsafe ones.
+// - Which of the two finishes first doesn't depend on the subset that it picks. Nor does the time
+//   when the quotas are weighed, since the budget goes by the number of steps alone.
 part proofs/searches
 
 import random { Rng }
@@ -84,7 +94,7 @@ pub fn find_subset(
     search = Search { crowd, lineup, size, had, kept }
     lottery.aim(had, kept, size - kept)
     var pick = Pick {}, budget = Budget.new(had.size)
-    root = Branch { chosen: [], start: 0, had: copy had, to_keep: kept, missing }
+    root = Branch { chosen: [], start: 0, keepable: copy had, to_keep: kept, missing }
     search.visit(root, edit pick, edit budget, edit lottery, edit rng)
     if pick.servers is not none { return pick.servers }
   }
@@ -99,9 +109,9 @@ data Search { crowd: read Crowd, lineup: read Lineup, size: Size, had: [Size], k
 data Branch {
   chosen: List<Size>,
   start: Size,
-  had: List<Size>,      // the tenant's old servers that are still to come
-  to_keep: Size,        // the fewest of those that the subset has to take
-  missing: List<Size>,  // the zones that it hasn't reached
+  keepable: List<Size>,  // the tenant's old servers that are still to come
+  to_keep: Size,         // the fewest of those that the subset has to take
+  missing: List<Size>,   // the zones that it hasn't reached
 }
 
 // The answer so far. It's final if it was drawn, and otherwise it's one of the safe subsets seen.
@@ -205,7 +215,7 @@ fn Search.skip_next(self, edit branch: Branch) {
   claim branch.chosen == old branch.chosen and branch.start == old branch.start + 1
 
   next = @lineup.servers[branch.start]
-  branch.had.retain(server => server != next)
+  branch.keepable.retain(server => server != next)
   branch.start += 1
 }
 
@@ -220,8 +230,8 @@ fn Search.taking_next(self, branch: Branch) -> Branch {
   Branch {
     chosen: branch.chosen + [next],
     start: branch.start + 1,
-    had: branch.had.filter(server => server != next),
-    to_keep: max(branch.to_keep - Int(branch.had.has(next)), 0),
+    keepable: branch.keepable.filter(server => server != next),
+    to_keep: max(branch.to_keep - Int(branch.keepable.has(next)), 0),
     missing: branch.missing.filter(zone => zone != @crowd.inventory.zone_of_server[next]),
   }
 }
@@ -235,10 +245,10 @@ fn Search.can_finish(self, branch: Branch) -> Bool {
   left = @size - branch.chosen.size
   zone_of_server = @crowd.inventory.zone_of_server
   needing_others =
-    branch.missing.count(zone => not branch.had.any(server => zone_of_server[server] == zone))
+    branch.missing.count(zone => not branch.keepable.any(server => zone_of_server[server] == zone))
 
   branch.missing.size <= left <= @lineup.servers.size - branch.start
-    and branch.to_keep <= min(branch.had.size, left - needing_others)
+    and branch.to_keep <= min(branch.keepable.size, left - needing_others)
     and branch.missing.all(zone => @lineup.zone_ends[zone] > branch.start)
 }
 
@@ -252,7 +262,7 @@ fn Search.is_ruled_out(self, branch: Branch) -> Bool {
   chosen = branch.chosen
   left = @size - chosen.size
   @crowd.rules_out(@size, chosen, [], 0)
-    or (branch.to_keep > 0 and @crowd.rules_out(@size, chosen, branch.had, branch.to_keep))
+    or (branch.to_keep > 0 and @crowd.rules_out(@size, chosen, branch.keepable, branch.to_keep))
     or (left > 0 and @crowd.rules_out(@size, chosen, @lineup.servers[branch.start..], left))
 }
 
@@ -263,12 +273,19 @@ fn Search.can_keep_enough(self, branch: Branch, take effort: Int) -> Bool {
   claim result or @is_barren(branch)
 
   // With no choice among the old servers, one neighbor at a time is enough to go by.
-  if branch.to_keep == 0 or branch.to_keep == branch.had.size { return true }
+  if branch.to_keep == 0 or branch.to_keep == branch.keepable.size { return true }
   prove every subset: [Size] {
-    if @is_on(branch, subset) and @accepts(subset) { kept_by(subset, branch.had) >= branch.to_keep }
+    if @is_on(branch, subset) and @accepts(subset) {
+      kept_by(subset, branch.keepable) >= branch.to_keep
+    }
   } by {
     takes_the_rest(self, branch, subset)
   }
 
-  can_take(branch.had, branch.to_keep, @crowd.quotas(@size, branch.chosen, branch.had), edit effort)
+  can_take(
+    branch.keepable,
+    branch.to_keep,
+    @crowd.quotas(@size, branch.chosen, branch.keepable),
+    edit effort,
+  )
 }

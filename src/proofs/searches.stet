@@ -31,10 +31,10 @@ spec fn Search.is_consistent(self, branch: Branch) -> Bool {
     and are_servers(inventory, branch.chosen)
     and avoids(branch.chosen, @crowd.drained)
     and (every server in branch.chosen { not @to_come(branch).has(server) })
-    and branch.had.all_distinct(server => server)
-    and (every server in branch.had { @had.has(server) and @to_come(branch).has(server) })
+    and branch.keepable.all_distinct(server => server)
+    and (every server in branch.keepable { @had.has(server) and @to_come(branch).has(server) })
     and (every server in @had {
-      if @to_come(branch).has(server) { branch.had.has(server) }
+      if @to_come(branch).has(server) { branch.keepable.has(server) }
     })
     and branch.to_keep == max(@kept - kept_by(branch.chosen, @had), 0)
     and branch.missing.all_distinct(zone => zone)
@@ -57,9 +57,10 @@ spec fn Search.is_barren(self, branch: Branch) -> Bool {
 
 spec fn Search.has_enough_left(self, branch: Branch) -> Bool {
   left = @size - branch.chosen.size
-  needing_others = branch.missing.count(zone => not reaches(@crowd.inventory, branch.had, zone))
+  needing_others =
+    branch.missing.count(zone => not reaches(@crowd.inventory, branch.keepable, zone))
   branch.missing.size <= left <= @lineup.servers.size - branch.start
-    and branch.to_keep <= min(branch.had.size, left - needing_others)
+    and branch.to_keep <= min(branch.keepable.size, left - needing_others)
     and every zone in branch.missing { (@lineup.zone_ends.get(zone) else 0) > branch.start }
 }
 
@@ -81,13 +82,13 @@ proof fn takes_the_rest(search: Search, branch: Branch, subset: [Size]) {
   require search.is_ready(), search.is_consistent(branch)
   require search.is_on(branch, subset), search.accepts(subset)
   claim working(subset, branch.chosen) == search.size - branch.chosen.size
-  claim kept_by(subset, branch.had) >= branch.to_keep
+  claim kept_by(subset, branch.keepable) >= branch.to_keep
   claim kept_by(subset, search.to_come(branch)) >= search.size - branch.chosen.size
 
   sharing_is_mutual(subset, branch.chosen)
   no_more_than(
     search.had,
-    branch.had,
+    branch.keepable,
     server => subset.has(server) and not branch.chosen.has(server),
     server => subset.has(server),
   )
@@ -124,10 +125,15 @@ proof fn needs_enough_left(search: Search, branch: Branch, subset: [Size]) {
   one_for_each_zone(inventory, branch.missing, rest)
   one_for_each_zone(
     inventory,
-    branch.missing.filter(zone => not reaches(inventory, branch.had, zone)),
-    rest.filter(server => not branch.had.has(server)),
+    branch.missing.filter(zone => not reaches(inventory, branch.keepable, zone)),
+    rest.filter(server => not branch.keepable.has(server)),
   )
-  no_more_than(branch.had, rest, server => subset.has(server), server => branch.had.has(server))
+  no_more_than(
+    branch.keepable,
+    rest,
+    server => subset.has(server),
+    server => branch.keepable.has(server),
+  )
 }
 
 proof fn barren_without_enough(search: Search, branch: Branch) {
@@ -150,7 +156,7 @@ proof fn leaves_out_no_more(search: Search, branch: Branch) {
   claim every subset: [Size] {
     if search.is_on(branch, subset) and search.accepts(subset) {
       working(chosen, subset) == 0
-        and working(chosen + branch.had, subset) <= branch.had.size - branch.to_keep
+        and working(chosen + branch.keepable, subset) <= branch.keepable.size - branch.to_keep
         and working(chosen + to_come, subset) <= to_come.size - (search.size - chosen.size)
     }
   } by {
