@@ -61,8 +61,8 @@
   server that isn't `ZONE/NAME`. `audit` also refuses one with no server, and `assign` one with no tenant.
 - For a server that the fleet doesn't list, the error gives the first one and its line. That holds even
   with `--mend`, so a server that has left the fleet can't be drained.
-- `#Store #1 east/1` is refused as `Store #1 east/1` is. A line whose first word is a lone `#` is a
-  comment whatever its other words, so `# #1 east/1` is one.
+- `#Store #1 east/1` is refused as `Store #1 east/1` is, but `#e/1 #1 east/1` is a comment, since its first
+  word has a slash. A line whose first word is a lone `#` is always a comment, even `# #1 east/1`.
 
 ### Audits
 - A dangerous pair has a direction, so two tenants that take each other down count as two pairs.

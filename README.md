@@ -1,27 +1,54 @@
 # Tenant Overlap Planner
 
-If each tenant gets a small random subset of your servers, one tenant's overload rarely covers all of
-another's. `overlap` works out exactly how rarely and recommends a subset size (`plan`), hands out
-safe subsets (`assign`), and checks an assignment for dangerous pairs (`audit`). A subset has to have
-at least one server in every zone.
+`overlap` is a command for engineers who run many customers, or *tenants*, on shared servers. If each
+tenant gets a small random subset of the servers, then one tenant's overload rarely covers all of
+another's. This program works out exactly how rarely, and helps you to choose and keep such subsets.
 
-Build it with `stet release -o out/overlap`.
+- `overlap plan` compares subset sizes, and recommends the one with the lowest risk. That's its main job.
+- `overlap assign` gives each tenant a safe subset of your real servers.
+- `overlap audit` checks an existing assignment for dangerous pairs of tenants.
+
+The servers are in *zones*, and a subset has to span them, which means that it has at least one server in
+every zone. A tenant that overloads swamps all of its servers. Another tenant is *down* if that leaves it
+fewer working servers than it needs, and the two are then a *dangerous pair*.
+
+Build the program with the command below. The examples that follow run as shown, in order, from the
+same folder.
+
+    stet release -o out/overlap
 
 ## Choosing a size
 
+Say that you have three zones of four servers, a tenant needs one working server, and two tenants may
+overload at once. This compares subsets of three to six servers:
+
     out/overlap plan --zones 4,4,4 --sizes 3-6 --need 1 --noisy 2
+
+The report ends with each size's chance that a *bystander*, a tenant that isn't overloading, goes down:
+
+    size  subsets  outage chance  odds
+       3       64         8.374%  1 in 11.94
+       4      288          7.17%  1 in 13.95
+       5      624         8.545%  1 in 11.7
+       6      840          12.4%  1 in 8.063
+
+    Recommended size: 4, with a bystander's outage chance of 7.17%.
+
+**A plan may recommend a size for which `assign` has no room**, even if you give `--tenants`. It lets two
+tenants draw the same subset, and `assign` doesn't. Here a size of 4 has only 288 subsets, so it can't hold
+300 tenants, though a size of 5 can.
 
 | Option | Meaning |
 |-|-|
 | `--zones` | the servers in each zone |
 | `--sizes` | the candidate subset sizes, such as `3-6,9` |
 | `--need` | how many working servers a tenant needs |
-| `--noisy` | how many tenants may overload at once, each swamping all of its servers |
+| `--noisy` | how many tenants may overload at once |
 | `--tenants` | optional: how many tenants there are, to see how many of them a given one takes down on average |
 
-Each size gets a bystander's exact outage chance, with all the noisy tenants overloading. Below that
-is how the possible subsets overlap one tenant's. That depends on how its servers are spread, so the
-spread that takes down the most is shown, here one server each in two zones and two in the other:
+Earlier in the report, each size has its exact chance, and a table of how the possible subsets overlap one
+tenant's. That depends on how the tenant's servers are spread, so the report shows the spread that takes
+down the most. Here it's two servers in one zone and one in each of the others:
 
     Size 4
     A bystander's outage chance is exactly 5947/82944.
@@ -33,16 +60,6 @@ spread that takes down the most is shown, here one server each in two zones and 
           3       22  up
           4        1  down
       total      288
-
-The report ends with a comparison:
-
-    size  subsets  outage chance  odds
-       3       64         8.374%  1 in 11.94
-       4      288          7.17%  1 in 13.95
-       5      624         8.545%  1 in 11.7
-       6      840          12.4%  1 in 8.063
-
-    Recommended size: 4, with a bystander's outage chance of 7.17%.
 
 With `--tenants`, one more table gives the average number of neighbors that go down when a given tenant
 overloads: one that's picked before the others draw, and has the worst spread. **That's not the most that
@@ -57,27 +74,16 @@ Taking one server from each zone and then filling up at random doesn't.
 
 ## Assigning servers
 
-Give each tenant a line, with its name and then its servers as `ZONE/NAME`. A word that begins
-with `#` starts a comment. To comment a tenant out, put a space after the `#`: a line like
-`#42 east/1` could be a tenant, and is refused.
-
-A name is one word. `assign` and `audit` also refuse a line whose second word is `#` with anything joined
-to it, and whose third is `ZONE/NAME`. In `Store #1 east/1 west/1` those could be the store's servers, so
-write `Store#1` if they are, or `Store # 1` if that's a comment. A comment that follows a server may have
-any words.
-
-A name can't have a character that doesn't show, such as a zero-width space. The error names the word and
-the first such character, as `U+200B`, and so does one for the fleet or `--drain`.
-
-List the real servers in another file, any number to a line, and give that as `--fleet`. Either file
-may be `-` for standard input, but not both.
+List your real servers in one file, which is called the *fleet*. Write each as `ZONE/NAME`, any number to
+a line.
 
     cat > fleet.txt <<END
     east/1 east/2 east/3 east/4 east/5
     west/1 west/2 west/3
     END
 
-A tenant with no servers is new, and `assign` gives it `--size` of them:
+In another file, give each tenant a line with its name and then its servers. A tenant with no servers is
+new, and `assign` gives it `--size` of them:
 
     cat > tenants.txt <<END
     acme   east/1 west/1 west/2  # since May
@@ -87,27 +93,33 @@ A tenant with no servers is new, and `assign` gives it `--size` of them:
 
     out/overlap assign tenants.txt --fleet fleet.txt --size 4 --need 2 > assigned.txt
 
-It changes no file, so send its output to a new one: with `> tenants.txt`, the shell would empty that
-file first. Only the lines of the tenants that it places change:
+It writes `Kept 1, moved 0, added 2.` to standard error. In assigned.txt, only the lines of the tenants
+that it placed have changed:
 
     acme   east/1 west/1 west/2  # since May
     birch east/1 east/3 east/5 west/3
     cedar east/3 east/4 west/2 west/3 # signed today
 
-Then it writes `Kept 1, moved 0, added 2.` to standard error.
+`assign` changes no file itself, so send its output to a new one. With `> tenants.txt`, the shell would
+empty that file first.
 
-A tenant that has servers stays, whatever its size, if none of them is being drained (see below), and
-it spans the fleet's zones, has the servers that it needs, and is in no dangerous pair with an earlier
-one that stays. A pair is dangerous if either one's overload leaves the other fewer than `--need`
-servers. Any other tenant has to move. That's costly, so `assign` names the first and stops, unless
-you give `--mend`.
+### Who stays and who moves
 
-Those that move are placed first, and then the new ones. Each gets a subset that spans the zones and
-is in no dangerous pair with those that stay or were placed before it. One that moves keeps as many of
-its servers as such a subset allows, and each subset that remains is equally likely. The same input
-and `--seed N` always give the same output, and the seed is 0 if it's left out. The tenants and the
-fleet are mixed into the seed, so you don't need a new one for each run: tenants that are added or moved
-in separate runs are spread just as well without.
+A tenant that has servers stays, whatever its size, if it spans the fleet's zones, has the servers that it
+needs, has none that's being drained (see below), and is in no dangerous pair with an earlier one that
+stays. Any other tenant has to move. That's costly, so `assign` names the first and stops, unless you give
+`--mend`.
+
+**Check the fleet's spelling before you give `--mend`.** A misspelled zone, as in `esat/6`, is a zone of its
+own. Every tenant then misses that zone, and `--mend` moves them all onto it. The first line of an audit
+lists the zones.
+
+Those that move are placed first, and then the new ones. Each gets a subset of exactly `--size` that spans
+the zones and is in no dangerous pair with those that stay or were placed before it. One that moves keeps
+as many of its servers as such a subset allows, and each subset that remains is equally likely.
+
+The same input and `--seed N` always give the same output, and the seed is 0 if it's left out. The tenants
+and the fleet are mixed into the seed, so you don't need a new one for each run.
 
 If no subset is safe for a tenant, `assign` says that there's no room for it. Earlier draws aren't
 reconsidered, so **another seed may find room**.
@@ -115,6 +127,26 @@ reconsidered, so **another seed may find room**.
 **A plan's chances assume independent draws, and these aren't**, since each avoids the tenants before
 it. After `assign`, no single overload takes a neighbor down, but several at once still can, and the
 plan's chance of that isn't exact for this assignment.
+
+### Names and comments
+
+`assign` and `audit` read the two files in the same way. Either file may be `-` for standard input, but
+not both. A name is one word, and names are compared exactly. A word that begins with `#` starts a
+comment, so to comment a tenant out, put `# ` before its line.
+
+**A `#` at the start of any word of a name turns the rest of the line into a comment.** The program refuses
+the likeliest of these slips, but it can't catch them all:
+
+| A tenant's line | How it's read |
+|-|-|
+| `Store#1 east/1` | This is the tenant `Store#1`, with one server. |
+| `Store east/1 #1 east/2` | This is the tenant `Store`, with one server. A comment after a server may have any words. |
+| `#42 east/1` or `Store #1 east/1` | These are refused, since a server follows a word that begins with `#`. Put a space after the `#` if it's a comment. |
+| `Store #1 Main east/1` | **This is a new tenant, `Store`, with a comment**, so `assign` gives it other servers. |
+| `#42` | **This is only a comment**, so that tenant gets no servers, and nothing reports it. |
+
+A name can't have a character that doesn't show, such as a zero-width space. The error names the word and
+the first such character, as `U+200B`, whether it's in either file or in `--drain`.
 
 ## Retiring a server
 
@@ -127,6 +159,9 @@ plan's chance of that isn't exact for this assignment.
    the assignment passed its audit, nobody else moves. Here only one line changes:
 
        cedar east/2 east/3 west/2 west/3 # signed today
+
+   **A tenant that's larger than `--size` is cut to that size when it moves**, even for one drained
+   server. With `--size 4`, one that had twelve servers is left with four, and is only counted as moved.
 
 2. Move the data of the tenants whose lines changed, and use drained.txt from then on.
 3. Take the server out of the fleet's file.
@@ -167,8 +202,8 @@ It prints:
     Tenants that miss a zone: 1
     Tenants with too few servers: 0
 
-An assignment with a server that the fleet doesn't list is refused, and names are compared exactly. A
-tenant has to have a server in every zone of the fleet, even a zone that nobody else uses.
+An assignment with a server that the fleet doesn't list is refused. A tenant has to have a server in every
+zone of the fleet, even a zone that nobody else uses.
 
 `--fleet` is optional, but without it the audit knows only the servers that the assignment names, and
 **can exit with 0 for an assignment that's dangerous**. A misspelled server then counts as another one,
@@ -184,42 +219,32 @@ or 2, `assign` writes nothing to standard output.
 
 ## How long it takes
 
-Nothing is approximated, so a plan's time grows steeply with the number of *unequal* zones. With one
-noisy tenant, six of them take 1.5 s for sizes 6 to 16, eight take 10 s for size 16, and each one
-more costs several times as much. Equal zones are much cheaper. The exact fraction also gets longer
-with each noisy tenant: those six zones take about 2.5 s with a hundred, and 27 s with a thousand.
-Large sizes are slow too, and each candidate adds its own time. A plan has no limit on its work, so a
-`--noisy` in the billions, or a size in the millions, runs until it's stopped or memory runs out.
+Most jobs take a second or so. For example, that's about how long it takes to plan for six unequal zones,
+or to assign, drain or audit 100,000 tenants that each have 6 of 99 servers and need 2.
 
-An audit's time grows with the square of the number of tenants that share servers, and with the need.
-100,000 tenants on 99 servers take about a second if each has 6 and needs 1, and 7 s if each has 12
-and needs 4.
-
-While most subsets are safe, assigning takes about as long as auditing the result. With a size of 6
-and a need of 2 on 99 servers, adding or mending 100,000 tenants takes about a second, and adding
-500,000 takes 25 s. Adding 1,000 of size 40 to forty zones of two takes well under a second.
-Draining a server takes about as long as adding all the tenants did.
-
-Mending is quick while the fleet has plenty of room, even if several neighbors limit what a tenant can
-keep. On those 99 servers, mending 200 such tenants to a size of 12 and a need of 4 takes a few
-hundredths of a second.
-
-**Assigning is slow when only a tiny share of a great many subsets is safe**, as in a fleet that's
-nearly full, or with a need that's close to the size. It draws until a subset is safe, and can only
-say that there's no room once it has ruled them all out. Filling 30 servers with tenants that have 6
-and need 2 takes 10 s, and filling 99 with those that have 6 and need 5 takes 20 s. With a need of 4
-there, or of 13 for those forty zones, it takes over a minute, and perhaps far longer. The same goes
-for mending: that mend takes 3 s for 500 tenants and minutes or more for 1,000, and about 25 s for the
-200 with a need of 5. Draining many servers can leave a fleet nearly full: with 32 of one zone's 33
-drained, those 100,000 tenants take a minute or two.
-
-Even with room, a tenant that had more than about 20 servers, most of them shared with several neighbors,
-can take seconds or far longer to mend. As with a plan, there's no limit on the work.
+Nothing is approximated and **there's no limit on the work**, so these can take minutes or far longer:
+- A plan is slow with many *unequal* zones. Eight take several seconds, and each one more costs several
+  times as much, while equal zones are cheap. Large sizes and a large `--noisy` are slow too, and if they're
+  in the millions, a plan may run until it's stopped or memory runs out.
+- An audit's time grows with the need, and with the square of the number of tenants that share servers.
+  Assigning takes about as long as auditing its result, as long as most subsets are safe.
+- Assigning is slow when only a tiny share of a great many subsets is safe, since it can only say that
+  there's no room once it has ruled them all out. That happens if the need is close to the size, or if the
+  fleet is nearly full, as it may be once you raise the need or drain many servers.
+- Even with room, mending can be slow for a tenant that had more than about 20 servers, if it shares most
+  of them with several neighbors.
 
 ## What's proved, and what's tested
 
-Proved of a plan, for every input on which the calculation finishes. src/draws.stet says what the
-numbers mean, by listing every subset that has a server in every zone.
+The compiler proves, for every input, that a plan's counts and outage chances are exact, that an audit's
+findings are right, and that what `assign` chooses is safe. Splitting the input into names, writing the
+results as text, and the equal chances of `assign` are only tested. `stet prove --thorough` checks the
+proofs, and `stet test --thorough --scripts` runs the tests.
+
+### Proved of a plan
+
+These hold whenever the calculation finishes. src/draws.stet says what the numbers mean, by listing every
+subset that has a server in every zone.
 - The number of subsets, and each count by overlap, is what that list gives, and the counts add up
   to the number of subsets.
 - The outage chance is exact, for any fleet and any number of noisy tenants. Of all the ways that a
@@ -233,7 +258,9 @@ numbers mean, by listing every subset that has a server in every zone.
 - The odds are written as "never" or "always" just when that's so, and only a certain outage is
   written as 100%.
 
-Proved of an audit, from where a line has been split into names:
+### Proved of an audit
+
+These hold from the point where a line has been split into names.
 - No name that's accepted has a character that isn't printable or doesn't show. Which characters
   those are is only tested.
 - A line's first name is its tenant, which has just the servers that the other names give. Servers
@@ -256,13 +283,15 @@ Proved of an audit, from where a line has been split into names:
 - The dangerous pairs depend only on the need and the names of each tenant's servers, so a fleet that
   lists those servers doesn't change them.
 
-Proved of the servers that `assign` chooses, whenever it finishes. Reading the files and options, and
-writing the lines, are only tested.
+### Proved of assigning
+
+These hold of the servers that `assign` chooses, whenever it finishes.
 - Every tenant is there, in its place. Each has servers of the fleet, one or more in every zone and as
   many as it needs, and no pair is dangerous.
 - No tenant has a server that `--drain` names.
-- A tenant stays just if the rule under "Assigning servers" says so, and then keeps exactly its servers.
-  One that moves or is new gets exactly `--size`, however many it had. Without `--mend`, nobody moves.
+- A tenant stays just if the rule under "Who stays and who moves" says so, and then keeps exactly its
+  servers. One that moves or is new gets exactly `--size`, however many it had. Without `--mend`,
+  nobody moves.
 - A tenant that moves keeps as many of its servers as any safe subset would. A safe subset has the size,
   spans the zones, has no drained server, and is in no dangerous pair with the tenants that stay or were
   placed earlier.
@@ -271,7 +300,9 @@ writing the lines, are only tested.
 These rely on a check that's made on every random draw: that it has the right size, no server twice and
 the right number of old servers. If that check failed, the command would stop with a panic.
 
-Only tested:
+### Only tested
+
+These things are tested, and not proved:
 - That `assign` gives each safe subset the same chance, over many seeds and over many runs that share one.
 - That `assign` places those that move before the new ones, names the first that has to move and its
   first drained server, and repeats its output for a seed. Its whole output, with the counts, is compared
@@ -292,4 +323,4 @@ As a check on what the claims mean, the outage chance is also compared with tryi
 small fleets, and with a second method on fleets of up to 44 servers. Each run checks that a chance
 is from 0 to 1.
 
-NOTES.md has the open questions and the smaller rules.
+NOTES.md has the rules that must always hold, and the smaller ones that this page leaves out.
