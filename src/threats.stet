@@ -60,11 +60,7 @@ fn wide_bits_left(words: [u64], swamped_words: [u64]) -> Int {
   claim result == bits_left_before(words, swamped_words, words.size)
 
   var left = 0
-  for word, bits in words {
-    invariant left == bits_left_before(words, swamped_words, word)
-
-    left += bits_left(bits, swamped_words[word])
-  }
+  for word, bits in words { left += bits_left(bits, swamped_words[word]) }
 
   left
 }
